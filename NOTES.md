@@ -1,0 +1,49 @@
+# Notes
+
+## Open questions
+The brief leaves these open. Each has the answer that the app gives today.
+
+- **How often do pieces clump?** Once between each occupied depth and the next occupied one, however
+  many empty depths lie between. Nothing clumps above the shallowest creature.
+- **What becomes of the pieces that nobody eats?** They settle on the seabed, and aren't carried into
+  the next round.
+- **Who wins a tie?** Everyone who has the highest total shares the win.
+- **May a depth be changed once it's sealed?** No.
+- **What if somebody stops playing?** Nothing happens by itself. Once the game's patience has run
+  out, a player who is waiting may have the computer stand in for them until they come back.
+
+## Rules that must always hold
+### Who may see and do what
+- **A visitor** can read how to play, create an account and sign in.
+- **Anyone who is signed in** can host a game. With a game's code, they can see who is waiting in it
+  and join it, until it starts.
+- **A player** sees the games that they're in, and no others. They choose only their own creature,
+  their own depth and their own piece.
+- **The host** chooses the number of rounds, adds computer players, removes players and starts the
+  game, or cancels it before it starts. Once it has started, the host is a player like any other.
+- **Staff and admins** look after accounts. They see no more of a game than anyone else.
+
+### The game
+- Nobody learns another player's depth until everyone has chosen. That includes the host and the
+  computer players.
+- The depth that's revealed is the one that the player sealed, and nobody can change it.
+- The shallowest creature eats first. Those at the same depth eat in the posted order, which moves on
+  by one each round.
+- Nobody eats out of turn, or more than one piece in a round. Nobody goes hungry while a piece is left.
+- Between occupied depths, the pieces that are left clump in pairs from the left, and their values
+  are added. An odd piece at the end stays as it is.
+- No food is created or lost: what's eaten and what settles add up to what fell.
+- A move that has been made is never changed, and a move that was meant for one round never counts in
+  another.
+- Once a game has started, its players and its settings stay as they are.
+- A game ends after the number of rounds that the host chose, and the biggest eater wins.
+- Nobody is hurried before the game's patience has run out.
+
+## Other rules
+- A game has 2 to 8 players, each a different creature, and 1 to 12 rounds. There are five depths.
+- A row has a flake for each player, and up to three more. A flake is worth 1 to 9, and most are
+  small. A row isn't drawn until its round begins.
+- Who is first in the posted order in round 1 is drawn by lot.
+- A player who is offered just one piece eats it without being asked.
+- Someone whom the host has removed can't join that game again.
+- Nobody is in more than 30 unfinished games at once.
