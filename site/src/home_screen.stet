@@ -1,0 +1,48 @@
+// The first screen has a player's games, and the ways into a new one.
+import widgets/relative_time { RelativeTime }
+import ../../share/settings { max_rounds }
+import ../../src/game_list { ListedGame }
+import ../../src/lobby
+import ./layout { PlayerLayout }
+
+view HomeScreen() at "/" in PlayerLayout {
+  live unfinished = await Server.game_list.unfinished()
+
+  <div class="with-sidebar">
+    <div class="stack">
+      <h1>"Your games"</h1>
+      if @unfinished.is_empty() {
+        <p class="empty">"The water is still. Host a game, or join a friend's with its code."</p>
+      }
+      <ul class="games">
+        for game in @unfinished { <GameRow game={game}/> }
+      </ul>
+    </div>
+    <aside class="stack"><HostForm/></aside>
+  </div>
+}
+
+view GameRow(game: ListedGame) {
+  <li class="card">
+    <strong>"{game.host_name}'s game"</strong>
+    <small class="muted">
+      "{game.round_count.with_noun("round", "rounds")} · "
+      <RelativeTime at={game.moved_at} is_past={true}/>
+    </small>
+  </li>
+}
+
+view HostForm() {
+  <form class="card" on.submit={_ = await Server.lobby.host(form)}>
+    <h2>"Host a game"</h2>
+    <label>
+      "Rounds"
+      <select name="round_count" value="6">
+        for count in 1..=max_rounds {
+          <option value="{count}">{count.with_noun("round", "rounds")}</option>
+        }
+      </select>
+    </label>
+    <button class="primary">"Host a game"</button>
+  </form>
+}
