@@ -1,0 +1,43 @@
+// A round is kept as the moves that everyone has seen, and the rest is worked out from those.
+// Sealed depths aren't here, so all of it may be shown to any player.
+import ./creatures { Creature }
+import ./depths { Depth }
+import ./feeding { Diver, Feeding }
+
+pub data Round {
+  flakes: List<Int>,
+  order: List<Creature>,     // the posted order, which breaks ties at a depth
+  depths: List<Depth> = [],  // in the posted order, once they've been revealed
+  picks: List<Int> = [],     // the position of each piece that has been eaten, in turn
+} where depths.size == order.size or (depths.is_empty() and picks.is_empty())
+
+pub fn Round.is_sealed(self) -> Bool { @depths.is_empty() }
+
+// The feeding so far. While the depths are sealed, it has no divers.
+pub fn Round.feeding(self) -> Feeding {
+  posted = List.filled_by(@depths.size, i => Diver { creature: @order[i], depth: @depths[i] })
+  var replay = Feeding(@flakes, posted)
+  for position in @picks {
+    if not replay.eat(position) { panic("a pick is checked before it's saved") }
+  }
+
+  replay
+}
+
+// The creature whose turn it is to take a piece.
+pub fn Round.picker(self) -> Creature? { @feeding().next()?.creature }
+
+pub fn Round.is_over(self) -> Bool { not @is_sealed() and @picker() is none }
+
+// The next round's posted order. Whoever was first goes to the back.
+pub fn rotated(order: [Creature]) -> List<Creature> {
+  claim result.size == order.size
+  claim every i in 1..order.size { result[i - 1] == order[i] }
+  claim result.last() == order.first()
+
+  if order.is_empty() { return [] }
+  var next = List<Creature>()
+  next.extend(order[1..])
+  next.push(order[0])
+  next
+}
