@@ -1,13 +1,14 @@
 // The creatures that people play as. No two players in a game have the same one, so within a game a
 // creature also says who is meant.
 
-pub table Creature | label: Str {
-  jellyfish        | "Jellyfish"
-  anglerfish       | "Anglerfish"
-  crab             | "Crab"
-  octopus          | "Octopus"
-  eel              | "Eel"
-  squid            | "Squid"
-  starfish         | "Starfish"
-  snail            | "Snail"
+// A computer player goes by its creature's nickname.
+pub table Creature | label: Str   | nickname: Str {
+  jellyfish        | "Jellyfish"  | "Wobble"
+  anglerfish       | "Anglerfish" | "Lumen"
+  crab             | "Crab"       | "Pinch"
+  octopus          | "Octopus"    | "Dumbo"
+  eel              | "Eel"        | "Gulper"
+  squid            | "Squid"      | "Inky"
+  starfish         | "Starfish"   | "Twinkle"
+  snail            | "Snail"      | "Dawdle"
 }

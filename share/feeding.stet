@@ -18,6 +18,7 @@ pub fn clump(row: [Int]) -> List<Int> {
   var clumps = List<Int>()
   for pair in 0..row.size / 2 {
     invariant clumps.sum() == row[..2 * pair].sum()
+
     clumps.push(row[2 * pair] + row[2 * pair + 1])
   }
 

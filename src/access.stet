@@ -1,10 +1,70 @@
 // Who may see and do what. Queries and mutations get their rows from these functions, and don't
 // test the user themselves.
+import calls
 import server/backend { User }
-import ./game { Game }
+import ./game { Game, Seat }
 import ./state { State }
 
+const max_unfinished_games = 30
+
+// The game, and the user's seat in it. Anyone else is told what they'd be if it didn't exist.
+pub fn game(db: State, user: User, id: Str) -> (Game, Seat) {
+  claim succeeds == (db.games.row(id) is some(row) and row.seats.any(it => it.user_id == user.id))
+  claim if succeeds { db.games.row(id) == result.0 and result.1.user_id == user.id }
+
+  if db.games.get(id) is some(found) and found.seat_of(user.id) is some(seat) {
+    return (found, seat)
+  }
+
+  fail calls.not_found("You aren't in that game. The host may have canceled it, or removed you.")
+}
+
 // The games that `user` is in, with their ids.
-pub fn games(db: State, user: User) -> List<(Text, Game)> {
-  db.games.all_with_key(it => it.player, user.id).map(row => (row.key(), row.value()))
+pub fn unfinished_games(db: State, user: User) -> List<(Text, Game)> {
+  db.games.all_with_key(it => it.unfinished, user.id).map(row => (row.key(), row.value()))
+}
+
+pub fn check_room_for_game(db: State, user: User) {
+  if db.games.count_by(it => it.unfinished, user.id) >= max_unfinished_games {
+    fail calls.forbidden(
+      "You're in {max_unfinished_games} games already. Finish or leave one first."
+    )
+  }
+}
+
+// ## Before a game starts
+
+pub fn is_host(user: User, hosted: Game) -> Bool { hosted.host_id == user.id }
+
+// A game that the user is in, and that hasn't started.
+pub fn lobby(db: State, user: User, id: Str) -> Game {
+  (found, _) = game(db, user, id)
+  check_not_started(found)
+  found
+}
+
+pub fn hosted_lobby(db: State, user: User, id: Str) -> Game {
+  found = lobby(db, user, id)
+  if not is_host(user, found) { fail calls.forbidden("Only the host can do that.") }
+  found
+}
+
+// A game that the user is in or may join, and its id. The code may be in any case, and have spaces
+// or hyphens.
+pub fn game_by_code(db: State, user: User, typed: Str) -> (Text, Game) {
+  code = typed.upper_ascii().replace("-", "").replace(" ", "")
+  (id, found) = db.games.find(it => it.code, code)
+    else fail calls.not_found("No game has that code. Check it with the host.")
+  if found.seat_of(user.id) is none {
+    check_not_started(found)
+    if found.removed_ids.has(user.id) {
+      fail calls.forbidden("The host has removed you from that game.")
+    }
+  }
+
+  (id, found)
+}
+
+fn check_not_started(found: Game) {
+  if found.has_started() { fail calls.forbidden("That game has already started.") }
 }

@@ -8,7 +8,7 @@ pub data ListedGame { key id: Text, host_name: Text, round_count: Int, moved_at:
 
 // Gives the newest first.
 export query unfinished(user: User, db: State) -> List<ListedGame> {
-  access.games(db, user).reversed().map(((id, game)) => ListedGame {
+  access.unfinished_games(db, user).reversed().map(((id, game)) => ListedGame {
     id,
     host_name: account.name_of(db, game.host_id),
     round_count: game.settings.round_count,

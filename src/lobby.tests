@@ -1,8 +1,11 @@
+import tasks
 import test_tabs { css }
 import server/scenarios { anonymous, kill, start }
 import ./account { joined }
 import ./game_list
+import ./helpers { hosted_by, view_of }
 import ./main { play }
+import ../share/creatures
 
 with scenarios
 
@@ -17,6 +20,65 @@ test "a game is hosted once, even if the call is sent again after a restart" {
     expect ann.send(Server.game_list.unfinished()).map(game => game.id) == [id]
     expect joined("bo").send(Server.game_list.unfinished()).is_empty()
     expect anonymous().send(Server.game_list.unfinished()) fails e and e.kind is :signed_out
+  })
+}
+
+test "a friend sees who is waiting and joins, once, by a code that's typed loosely" {
+  play(() => {
+    (ann, bo) = (joined("ann"), joined("bo"))
+    id = hosted_by(ann)
+    code = copy view_of(ann, id).code
+    typed = " {code[..4].lower_ascii()}-{code[4..]} "
+    expect bo.send(Server.lobby.invitation(typed)) is :open(lobby)
+      and lobby.players.map(it => it.name) == ["ann"]
+    expect bo.send(Server.lobby.join(typed)) == id and bo.send(Server.lobby.join(code)) == id
+    expect bo.send(Server.lobby.invitation(code)) == :already_in(id)
+    expect view_of(bo, id).players.map(it => "{it.name} {it.creature.name}")
+      == ["ann jellyfish", "bo anglerfish"]
+  })
+}
+
+test "without the code, a stranger can't see a game or join it" {
+  play(() => {
+    (id, bo) = (hosted_by(joined("ann")), joined("bo"))
+    expect view_of(bo, id) fails e and e.kind is :not_found
+    for guess in ["", "AAAAAAAA", copy id, "A".repeat(5_000)] {
+      expect bo.send(Server.lobby.join(guess)) fails e and e.message.starts_with("No game has")
+    }
+  })
+}
+
+test "when nine friends join at once, the seven who fit get a creature each" {
+  play(() => {
+    ann = joined("ann")
+    id = hosted_by(ann)
+    (friends, code) = (List.filled_by(9, i => joined("friend{i}")), copy view_of(ann, id).code)
+    replies = tasks.map_index(9, i => friends[i].post_call(Server.lobby.join(code)))
+    expect replies.count(reply => reply.contains("That game is full")) == 2
+    expect view_of(ann, id).players.map(it => it.creature.name)
+      == creatures.Creature.all.map(it => it.name)
+  })
+}
+
+test "a guest can leave but not cancel, and the host can cancel but not leave" {
+  play(() => {
+    (ann, bo) = (joined("ann"), joined("bo"))
+    id = hosted_by(ann, [copy bo])
+    expect bo.send(Server.lobby.cancel(id)) fails e and e.message == "Only the host can do that."
+    expect ann.send(Server.lobby.leave(id)) fails e and e.message.contains("Cancel the game")
+    bo.send(Server.lobby.leave(id))
+    expect view_of(ann, id).players.size == 1 and view_of(bo, id) fails _
+    ann.send(Server.lobby.cancel(id))
+    expect ann.send(Server.game_list.unfinished()).is_empty()
+  })
+}
+
+test "nobody is in more than 30 unfinished games" {
+  play(() => {
+    (ann, bo) = (joined("ann"), joined("bo"))
+    for _ in 0..30 { _ = hosted_by(ann) }
+    expect hosted_by(ann) fails e and e.message.starts_with("You're in 30 games")
+    expect hosted_by(bo, [ann]) fails e and e.message.starts_with("You're in 30 games")
   })
 }
 

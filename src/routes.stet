@@ -4,6 +4,7 @@ import server/http
 import ./account
 import ./account_mail
 import ./game_list
+import ./game_view
 import ./lobby
 import ./people
 import ./reset
@@ -20,6 +21,7 @@ pub fn config() -> http.Config {
 pub fn add(edit router: backend.Router) {
   account.add_routes(edit router)
   game_list.add_routes(edit router)
+  game_view.add_routes(edit router)
   lobby.add_routes(edit router)
   people.add_routes(edit router)
   reset.add_routes(edit router)

@@ -10,12 +10,14 @@ import ./roles { Role }
 pub type UserName = Text
   where not it.is_blank() and it.char_count() <= 30, "Enter a name of up to 30 characters."
 
-pub data GameIndexes { player: store.Index<Text> }
+pub data GameIndexes { code: store.Index<Text>, unfinished: store.Index<Text> }
 
 pub GameIndexes is store.Indexes<Text, Game> {
   fn add_keys(edit self, _id: Text, game: Game) {
+    @code.add_unique(game.code)
+    if game.is_over() { return }
     for seat in game.seats {
-      if seat.user_id is some(user_id) { @player.add(user_id) }
+      if seat.user_id is some(user_id) { @unfinished.add(user_id) }
     }
   }
 }

@@ -3,9 +3,15 @@
 import ../share/settings { Settings }
 import ./game { Seat }
 
-fn anns_game() -> Game {
+fn anns_game(code: Text = "ONE") -> Game {
   seats: List<Seat> = [Seat { user_id: "ann", creature: :crab }]
-  Game { host_id: "ann", settings: Settings { round_count: 2 }, seats, moved_at: Moment.epoch() }
+  Game {
+    host_id: "ann",
+    code,
+    settings: Settings { round_count: 2 },
+    seats,
+    moved_at: Moment.epoch(),
+  }
 }
 
 // Returns whether the rules let `user_id` make this edit, starting from a State in which Ann has
@@ -26,6 +32,6 @@ test "only staff can set someone else's name" {
 }
 
 test "nobody hosts a game in someone else's name" {
-  expect is_allowed("ann", db => db.games.put("2", anns_game()))
-  expect not is_allowed("bo", db => db.games.put("2", anns_game()))
+  expect is_allowed("ann", db => db.games.put("2", anns_game(code: "TWO")))
+  expect not is_allowed("bo", db => db.games.put("2", anns_game(code: "TWO")))
 }
