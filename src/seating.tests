@@ -1,0 +1,63 @@
+import tasks
+import server/scenarios { TestClient }
+import ./account { joined }
+import ./helpers { hosted_by, view_of }
+import ./lobby
+import ./main { play }
+
+with scenarios
+
+fn names_in(player: TestClient, id: Str) -> List<Text> {
+  view_of(player, id).players.map(it => it.name)
+}
+
+test "when two players reach for one creature, only one gets it" {
+  play(() => {
+    both = [joined("ann"), joined("bo")]
+    id = hosted_by(both[0], both[1..])
+    replies = tasks.map_index(2, i => both[i].post_call(Server.seating.choose_creature(id, :eel)))
+    expect replies.count(reply => reply.contains("Someone else has just taken the eel.")) == 1
+    expect both.count(player => view_of(player, id).me == :eel) == 1
+  })
+}
+
+test "only the host adds computer players and removes anyone" {
+  play(() => {
+    (ann, bo) = (joined("ann"), joined("bo"))
+    id = hosted_by(ann, [copy bo])
+    expect bo.send(Server.seating.add_computer(id)) fails e and e.kind is :forbidden
+    ann.send(Server.seating.add_computer(id))
+    expect names_in(bo, id) == ["ann", "bo", "Pinch"]
+
+    removing = Server.seating.remove(id, Seen.of(view_of(ann, id).players[2]))
+    expect bo.send(removing) fails e and e.kind is :forbidden
+    ann.send(removing)
+    expect ann.send(Server.seating.remove(id, Seen.of(view_of(ann, id).players[0]))) fails e
+      and e.message.contains("Cancel the game")
+    expect names_in(bo, id) == ["ann", "bo"]
+  })
+}
+
+test "someone who has been removed can't see the game or come back" {
+  play(() => {
+    (ann, bo) = (joined("ann"), joined("bo"))
+    id = hosted_by(ann, [copy bo])
+    game = view_of(ann, id)
+    ann.send(Server.seating.remove(id, Seen.of(game.players[1])))
+    expect view_of(bo, id) fails e and e.kind is :not_found
+    expect bo.send(Server.lobby.join(game.code)) fails e and e.message.contains("has removed you")
+  })
+}
+
+test "a host whose screen is out of date doesn't remove the wrong player" {
+  play(() => {
+    (ann, bo, cy) = (joined("ann"), joined("bo"), joined("cy"))
+    id = hosted_by(ann, [copy bo])
+    game = view_of(ann, id)
+    bo.send(Server.lobby.leave(id))
+    _ = cy.send(Server.lobby.join(game.code))
+    expect ann.send(Server.seating.remove(id, Seen.of(game.players[1]))) fails e
+      and e.message.contains("changed since you saw it")
+    expect names_in(ann, id) == ["ann", "cy"]
+  })
+}
