@@ -9,6 +9,8 @@
   --popover: #0c2236;
   --border: #1f3d56;
   --muted: #12304a;
+  --secondary: #17395a;
+  --accent: #1b4266;
   --muted-foreground: #9db9cd;
   --radius: 0.75rem;
   --font-heading: "Iowan Old Style", "Palatino Linotype", Palatino, Georgia, serif;
@@ -42,3 +44,12 @@ fieldset[name=code] { display: contents }
 @media (width < 56rem) {
   .with-sidebar { grid-template-columns: minmax(0, 1fr) }
 }
+
+.creature-jellyfish { --creature: #f7a8dc }
+.creature-anglerfish { --creature: #7fb5ff }
+.creature-crab { --creature: #ff8672 }
+.creature-octopus { --creature: #bd9cff }
+.creature-eel { --creature: #9fe07a }
+.creature-squid { --creature: #5fe3d0 }
+.creature-starfish { --creature: #ffdb66 }
+.creature-snail { --creature: #f0b183 }

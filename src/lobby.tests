@@ -87,6 +87,7 @@ test "a hosted game is listed with its number of rounds" with test_tabs {
     tab = joined("ann").open_tab("/")
     tab.type("Rounds", "4 rounds")
     tab.click(css("button", text: "Host a game"))
+    tab.visit("/")
     expect tab.has_text(css(".games li"), "4 rounds")
   })
 }

@@ -1,5 +1,6 @@
 import tasks
-import server/scenarios { TestClient }
+import test_tabs { css }
+import server/scenarios { TestClient, becomes_true }
 import ./account { joined }
 import ./helpers { hosted_by, view_of }
 import ./lobby
@@ -59,5 +60,39 @@ test "a host whose screen is out of date doesn't remove the wrong player" {
     expect ann.send(Server.seating.remove(id, Seen.of(game.players[1]))) fails e
       and e.message.contains("changed since you saw it")
     expect names_in(ann, id) == ["ann", "cy"]
+  })
+}
+
+// ## Through the page
+
+test "the lobby shows the players as they come, change creatures and go" with test_tabs {
+  play(() => {
+    (ann, bo) = (joined("ann"), joined("bo"))
+    id = hosted_by(ann, [copy bo])
+    (host, guest) = (ann.open_tab("/games/{id}"), bo.open_tab("/games/{id}"))
+    host.click("Add a computer player")
+    guest.click("Snail")
+    expect becomes_true(5s, () => host.is_disabled("Snail") and host.is_enabled("Anglerfish"))
+    expect guest.texts(css(".seats strong")) == ["ann", "bo", "Pinch"]
+    expect guest.texts(css(".seats small")) == ["Host", "You", "Computer"]
+    expect not guest.is_visible("Add a computer player") and not guest.is_visible("Remove Pinch")
+
+    host.click("Remove bo")
+    host.click("Remove")
+    expect host.texts(css(".seats strong")) == ["ann", "Pinch"]
+    expect becomes_true(5s, () => guest.has_text(css("h1"), "You aren't in that game."))
+  })
+}
+
+test "a guest leaves, and then the host cancels the game" with test_tabs {
+  play(() => {
+    (ann, bo) = (joined("ann"), joined("bo"))
+    id = hosted_by(ann, [copy bo])
+    (host, guest) = (ann.open_tab("/games/{id}"), bo.open_tab("/games/{id}"))
+    guest.click("Leave")
+    expect guest.address() == "/" and names_in(ann, id) == ["ann"]
+    host.click("Cancel game")
+    host.click("Cancel it")
+    expect host.address() == "/" and host.count(css(".games li")) == 0
   })
 }

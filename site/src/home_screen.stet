@@ -1,4 +1,5 @@
 // The first screen has a player's games, and the ways into a new one.
+import router
 import widgets/relative_time { RelativeTime }
 import ../../share/settings { max_rounds }
 import ../../src/game_list { ListedGame }
@@ -24,7 +25,7 @@ view HomeScreen() at "/" in PlayerLayout {
 
 view GameRow(game: ListedGame) {
   <li class="card">
-    <strong>"{game.host_name}'s game"</strong>
+    <a href="/games/{game.id}">"{game.host_name}'s game"</a>
     <small class="muted">
       "{game.round_count.with_noun("round", "rounds")} · "
       <RelativeTime at={game.moved_at} is_past={true}/>
@@ -33,7 +34,13 @@ view GameRow(game: ListedGame) {
 }
 
 view HostForm() {
-  <form class="card" on.submit={_ = await Server.lobby.host(form)}>
+  <form
+    class="card"
+    on.submit={
+      id = await Server.lobby.host(form)
+      router.push("/games/{id}")
+    }
+  >
     <h2>"Host a game"</h2>
     <label>
       "Rounds"

@@ -1,0 +1,143 @@
+// A game that hasn't started, where the players gather.
+import browser
+import calls
+import icons { Icon }
+import router
+import widgets/dialog
+import widgets/toasts
+import ../../share/creatures { Creature }
+import ../../src/game_view { GameView }
+import ../../src/lobby
+import ../../src/players { Player }
+import ../../src/seating
+import ./creature_art { Portrait }
+import ./words
+
+pub view LobbyView(game: GameView) {
+  live title = words.game_title(game.players)
+
+  <title>{@title}</title>
+  <header>
+    <hgroup><h1>{@title}</h1><p>{words.settings_summary(game.settings)}</p></hgroup>
+    if game.is_host {
+      <HostButtons game={game}/>
+    } else {
+      <button
+        class="ghost"
+        on.click={
+          await Server.lobby.leave(game.id)
+          router.push("/")
+        }
+      >
+        "Leave"
+      </button>
+    }
+  </header>
+  <div class="with-sidebar">
+    <div class="stack">
+      <Seats game={game}/>
+      <CreatureChoice game={game}/>
+    </div>
+    <Invite code={game.code}/>
+  </div>
+}
+
+view HostButtons(game: GameView) {
+  fn cancel() {
+    if await dialog.confirm(
+      "Cancel this game?",
+      accept: "Cancel it",
+      decline: "Keep it",
+      is_destructive: true,
+    ) {
+      await Server.lobby.cancel(game.id)
+      router.push("/")
+    }
+  }
+
+  <div class="row">
+    <button class="ghost" on.click={await cancel()}>"Cancel game"</button>
+  </div>
+}
+
+view Seats(game: GameView) {
+  <div class="card stack">
+    <h2>"Players " <small class="muted">"{game.players.size} of {Creature.all.size}"</small></h2>
+    <ul class="seats" tabindex="-1">
+      for player in game.players { <SeatTile game={game} player={player}/> }
+    </ul>
+    if game.is_host and game.players.size < Creature.all.size {
+      <div class="row">
+        <button on.click={await Server.seating.add_computer(game.id)}>
+          <Icon name={icons.bot}/>
+          "Add a computer player"
+        </button>
+      </div>
+    }
+  </div>
+}
+
+view SeatTile(game: GameView, player: Player) {
+  live decision = calls.deciding_on(player)
+
+  fn remove() {
+    detail = "They won't be able to join this game again."
+    if player.is_computer
+        or await dialog.confirm(
+          "Remove {player.name}?",
+          detail,
+          accept: "Remove",
+          is_destructive: true,
+        ) {
+      await Server.seating.remove(game.id, @decision.seen)
+    }
+  }
+
+  <li class="creature-{player.creature.name}">
+    <Portrait creature={player.creature}/>
+    <strong>{player.name}</strong>
+    <small class="muted">{words.seat_note(player, game.me)}</small>
+    if game.is_host and not player.is_host {
+      <button class="icon ghost small" aria-label="Remove {player.name}" on.click={await remove()}>
+        <Icon name={icons.x}/>
+      </button>
+    }
+  </li>
+}
+
+view CreatureChoice(game: GameView) {
+  <div class="card stack">
+    <h2>"Your creature"</h2>
+    <div class="creatures" role="group" aria-label="Your creature">
+      for creature in Creature.all {
+        <button
+          class="plain creature-{creature.name}"
+          aria-pressed={creature == game.me}
+          disabled={creature != game.me and game.players.any(it => it.creature == creature)}
+          on.click={await Server.seating.choose_creature(game.id, creature)}
+        >
+          <Portrait creature={creature}/>
+          {creature.label}
+        </button>
+      }
+    </div>
+  </div>
+}
+
+view Invite(code: Text) {
+  fn copy_link() {
+    link = "{browser.window.origin}/join/{code}"
+    if await Clipboard.write(link) {
+      toasts.show("The link has been copied.", kind: :success)
+    } else {
+      toasts.show("Copy this link: {link}", duration: 0s)
+    }
+  }
+
+  <aside class="card stack">
+    <h2>"Invite friends"</h2>
+    <p class="code">"{code[..4]}-{code[4..]}"</p>
+    <p class="muted">"Anyone who has this code or the link can join, until the game starts."</p>
+    <button on.click={await copy_link()}><Icon name={icons.link}/>"Copy the link"</button>
+  </aside>
+}
