@@ -1,7 +1,7 @@
 import tasks
-import test_tabs { css }
+import test_tabs { css, open_tab }
 import server/scenarios { anonymous, kill, start }
-import ./account { joined }
+import ./account { join_by_form, joined }
 import ./game_list
 import ./helpers { hosted_by, view_of }
 import ./main { play }
@@ -82,6 +82,8 @@ test "nobody is in more than 30 unfinished games" {
   })
 }
 
+// ## Through the page
+
 test "a hosted game is listed with its number of rounds" with test_tabs {
   play(() => {
     tab = joined("ann").open_tab("/")
@@ -89,5 +91,36 @@ test "a hosted game is listed with its number of rounds" with test_tabs {
     tab.click(css("button", text: "Host a game"))
     tab.visit("/")
     expect tab.has_text(css(".games li"), "4 rounds")
+  })
+}
+
+test "a newcomer follows the host's link, creates an account and joins" with test_tabs {
+  play(() => {
+    ann = joined("ann")
+    id = hosted_by(ann, round_count: 5)
+    (host, path) = (ann.open_tab("/games/{id}"), "/join/{view_of(ann, id).code}")
+    host.click("Copy the link")
+    expect host.copied() is some(link) and link.starts_with("http") and link.ends_with(path)
+
+    guest = open_tab(path)
+    join_by_form(guest, "bo")
+    expect guest.is_visible("Join ann's game") and guest.has_text(css("hgroup"), "5 rounds")
+    expect view_of(ann, id).players.size == 1
+    guest.click("Dive in")
+    expect guest.address() == "/games/{id}" and guest.texts(css(".seats strong")) == ["ann", "bo"]
+  })
+}
+
+test "a wrong code is explained, and the one that the host reads out works" with test_tabs {
+  play(() => {
+    ann = joined("ann")
+    id = hosted_by(ann)
+    guest = joined("bo").open_tab("/")
+    guest.type("Game code", "nope")
+    guest.click("Join")
+    expect guest.is_visible("No game has that code. Check it with the host.")
+    guest.type("Game code", ann.open_tab("/games/{id}").texts(css(".code"))[0])
+    guest.click("Join")
+    expect guest.address() == "/games/{id}"
   })
 }

@@ -4,7 +4,7 @@ import widgets/relative_time { RelativeTime }
 import ../../share/settings { max_rounds }
 import ../../src/game_list { ListedGame }
 import ../../src/lobby
-import ./layout { PlayerLayout }
+import ./layout { Field, PlayerLayout }
 
 view HomeScreen() at "/" in PlayerLayout {
   live unfinished = await Server.game_list.unfinished()
@@ -19,7 +19,7 @@ view HomeScreen() at "/" in PlayerLayout {
         for game in @unfinished { <GameRow game={game}/> }
       </ul>
     </div>
-    <aside class="stack"><HostForm/></aside>
+    <aside class="stack"><HostForm/><CodeForm/></aside>
   </div>
 }
 
@@ -51,5 +51,19 @@ view HostForm() {
       </select>
     </label>
     <button class="primary">"Host a game"</button>
+  </form>
+}
+
+view CodeForm() {
+  <form
+    class="card"
+    on.submit={
+      id = await Server.lobby.join(form)
+      router.push("/games/{id}")
+    }
+  >
+    <h2>"Join friends"</h2>
+    <Field label="Game code" name="code" placeholder="ABCD-2345" autocomplete="off" required/>
+    <button>"Join"</button>
   </form>
 }
