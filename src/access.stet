@@ -2,6 +2,9 @@
 // test the user themselves.
 import calls
 import server/backend { User }
+import server/private_rows
+import ../share/creatures { Creature }
+import ../share/depths { Depth }
 import ./game { Game, Seat }
 import ./state { State }
 
@@ -67,4 +70,38 @@ pub fn game_by_code(db: State, user: User, typed: Str) -> (Text, Game) {
 
 fn check_not_started(found: Game) {
   if found.has_started() { fail calls.forbidden("That game has already started.") }
+}
+
+// ## Sealed depths
+// main.stet claims that nothing else looks inside a seal.
+
+// That someone has chosen is no secret.
+pub fn has_sealed(db: State, id: Str, played: Game, seat: Seat) -> Bool {
+  seat.user_id is some(user_id) and db.seals.has((id, played.rounds.size, user_id))
+}
+
+// The depth that the user has sealed in this round.
+pub fn own_depth(db: State, user: User, id: Str, played: Game) -> Depth? {
+  seal = try db.seals.get((id, played.rounds.size, user.id))
+  seal.read(private_rows.read_as(user.id))?.depth
+}
+
+// Everyone's sealed depths, or none while anyone has yet to choose.
+pub fn open_seals(db: State, id: Str, played: Game) -> Map<Creature, Depth>? {
+  claim (result is none) == (any seat in played.seats {
+    seat.user_id is some(user_id) and db.seals.row((id, played.rounds.size, user_id)) is none
+  })
+
+  if played.seats.any(seat => seat.user_id is not none and not has_sealed(db, id, played, seat)) {
+    return none
+  }
+
+  var depths = Map<Creature, Depth>()
+  for seat in played.seats {
+    user_id = seat.user_id else continue
+    seal = db.seals.get((id, played.rounds.size, user_id)) else continue
+    if seal.read(private_rows.read_as(user_id)) is some(open) { depths[seat.creature] = open.depth }
+  }
+
+  depths
 }

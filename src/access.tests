@@ -2,8 +2,10 @@ import server/access_test { Customer }
 import server/scenarios { anonymous }
 import server/two_worlds
 import ./account { joined, signed_in }
+import ./helpers { started_by }
 import ./main { play }
 import ./people { invited }
+import ./moves
 
 // This fails if a user can see or change what's another's, or use what's only for staff. It finds
 // each export by itself. What the app is meant to share is listed here.
@@ -29,6 +31,22 @@ test "only staff can tell what a member's email address is" with scenarios {
       outsiders: [bo, anonymous()],
       () => admin.post_call(Server.people.invite("Ann", "ann@example.com", :member)),
       () => admin.post_call(Server.people.invite("Ann", "amy@example.com", :member)),
+    )
+  })
+}
+
+test "nobody can tell which depth a player has sealed, not even the host or an admin"
+    with scenarios {
+  set_time_limit(5m)
+  two_worlds.run(play, worlds => {
+    (ann, bo, cy, di) = (joined("ann"), joined("bo"), joined("cy"), joined("di"))
+    id = started_by([copy ann, copy bo, copy cy, di])
+    cy.send(Server.moves.seal(id, 1, :abyss))
+    _ = worlds.secretly_either(
+      owner: bo,
+      outsiders: [ann, cy, signed_in("admin"), anonymous()],
+      () => bo.post_call(Server.moves.seal(id, 1, :sunlight)),
+      () => bo.post_call(Server.moves.seal(id, 1, :abyss)),
     )
   })
 }

@@ -1,10 +1,13 @@
 // A game as one of its players sees it.
 import server/backend { User }
 import ../share/creatures { Creature }
+import ../share/depths { Depth }
+import ../share/round { Round }
 import ../share/settings { Settings }
 import ./access
 import ./players
 import ./players { Player }
+import ./referee
 import ./state { State }
 
 pub data GameView {
@@ -14,6 +17,9 @@ pub data GameView {
   players: List<Player>,
   me: Creature,
   is_host: Bool,
+  rounds: List<Round>,
+  my_depth: Depth?,         // in the latest round
+  awaited: List<Creature>,  // those whose move it is
 }
 
 export query show(user: User, db: State, id: Text) -> GameView {
@@ -25,5 +31,8 @@ export query show(user: User, db: State, id: Text) -> GameView {
     players: players.in_game(db, game),
     me: seat.creature,
     is_host: access.is_host(user, game),
+    rounds: game.rounds,
+    my_depth: access.own_depth(db, user, id, game),
+    awaited: referee.awaited(db, id, game),
   }
 }

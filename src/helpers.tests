@@ -3,6 +3,7 @@ import server/scenarios { TestClient }
 import ../share/settings { RoundCount, Settings }
 import ./game_view { GameView }
 import ./lobby
+import ./moves
 
 pub fn view_of(player: TestClient, id: Str) -> GameView { player.send(Server.game_view.show(id)) }
 
@@ -10,5 +11,12 @@ pub fn view_of(player: TestClient, id: Str) -> GameView { player.send(Server.gam
 pub fn hosted_by(host: TestClient, guests: [TestClient] = [], round_count: RoundCount = 2) -> Text {
   id = host.send(Server.lobby.host(Settings { round_count }))
   for guest in guests { _ = guest.send(Server.lobby.join(view_of(host, id).code)) }
+  id
+}
+
+// Starts a game that the first of the players hosts, and returns its id.
+pub fn started_by(players: [TestClient], round_count: RoundCount = 2) -> Text {
+  id = hosted_by(players[0], players[1..], round_count)
+  players[0].send(Server.moves.start(id))
   id
 }

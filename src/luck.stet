@@ -2,6 +2,7 @@
 import random
 import random { Rng }
 import server/backend { Tx }
+import ../share/creatures { Creature }
 
 // Each change has its own generator, seeded by the part of a new id that can't be guessed. The seed
 // is never saved or sent, so nothing that a player has seen tells them about a later draw.
@@ -21,4 +22,25 @@ pub fn join_code(edit rng: Rng) -> Text {
   }
 
   code
+}
+
+// Most flakes are scraps, so that a rich one is worth racing for.
+const flake_values = [1, 1, 1, 2, 2, 2, 2, 3, 3, 3, 4, 4, 5, 6, 7, 8, 9]
+
+const max_spare_flakes = 3
+
+// A flake for each player, and maybe a few more. The shorter the row, the riskier it is to wait.
+pub fn snowfall(player_count: Size, edit rng: Rng) -> List<Int> {
+  var flakes = List<Int>()
+  for _ in 0..player_count + rng.below(max_spare_flakes + 1) {
+    flakes.push(flake_values[rng.below(flake_values.size)])
+  }
+
+  flakes
+}
+
+pub fn first_order(take creatures: List<Creature>, edit rng: Rng) -> List<Creature> {
+  var order = creatures
+  rng.shuffle(edit order)
+  order
 }

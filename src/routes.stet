@@ -6,6 +6,7 @@ import ./account_mail
 import ./game_list
 import ./game_view
 import ./lobby
+import ./moves
 import ./people
 import ./reset
 import ./seating
@@ -24,6 +25,7 @@ pub fn add(edit router: backend.Router) {
   game_list.add_routes(edit router)
   game_view.add_routes(edit router)
   lobby.add_routes(edit router)
+  moves.add_routes(edit router)
   people.add_routes(edit router)
   reset.add_routes(edit router)
   seating.add_routes(edit router)

@@ -1,14 +1,22 @@
 // What the server saves, and the rules that it follows. Rows are held in memory, and each change is
 // synced to a log on disk before the reply is sent.
 import server/members
+import server/private_rows { Private }
 import server/saved_state
 import server/store
+import ../share/depths { Depth }
 import ./game { Game }
 import ./roles { Role }
 
 // A form shows the message that follows each `where`.
 pub type UserName = Text
   where not it.is_blank() and it.char_count() <= 30, "Enter a name of up to 30 characters."
+
+// The depth that a player chose. It's kept apart from the game until everyone has chosen.
+pub data Seal { depth: Depth }
+
+// A game's id, a round's number counting from 1, and a user's id.
+pub type SealKey = (Text, Int, Text)
 
 pub data GameIndexes { code: store.Index<Text>, unfinished: store.Index<Text> }
 
@@ -26,6 +34,7 @@ pub type State {
   // By user id. Show these to others, and not email addresses.
   pub names: store.Table<Text, UserName> = store.Table(),
   pub games: store.Table<Text, Game, store.InMemory, GameIndexes> = store.Table(),  // by id
+  pub seals: store.Table<SealKey, Private<Seal>> = store.Table(),
 }
 
 pub State is store.Tables
@@ -52,7 +61,7 @@ pub State is saved_state.Stored {
   // nothing is saved. To add a rule, copy one of these, and test it in state.tests.
   fn rules(before: State, after: State, edit tx: saved_state.Tx) {
     // A new table won't compile until it's listed here. Give it a rule, or write `name: _`.
-    State { names, games } = after
+    State { names, games, seals } = after
 
     only_own_name = names.all_changes(before.names, (member_id, _, _) => member_id == tx.user_id)
     tx.guard_rule(
@@ -62,5 +71,16 @@ pub State is saved_state.Stored {
 
     is_own_game = games.all_new_values(before.games, game => game.host_id, id => id == tx.user_id)
     tx.guard_rule("nobody hosts a game in someone else's name", is_own_game)
+
+    seals_stay = seals.all_old_rows(before.seals, _ => false)
+    kept_seals = tx.keeps_rule("a sealed depth is never changed or withdrawn", seals_stay)
+    proved require kept_seals
+
+    is_own_seal = seals.all_changes(before.seals, (key, _, seal) => {
+      key.2 == tx.user_id and seal?.owner == tx.user_id
+    })
+
+    kept_own_seals = tx.keeps_rule("nobody seals a depth for someone else", is_own_seal)
+    proved require kept_own_seals
   }
 }

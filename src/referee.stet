@@ -1,0 +1,61 @@
+// Moves a game along between the players' own moves.
+import random { Rng }
+import server/backend { Tx }
+import ../share/creatures { Creature }
+import ../share/depths { Depth }
+import ../share/round { Round, rotated }
+import ./access
+import ./computer
+import ./game { Game }
+import ./luck
+import ./state { State }
+
+// The players whom the game is waiting for.
+pub fn awaited(db: State, id: Str, game: Game) -> List<Creature> {
+  round = game.rounds.last() else return []
+  if round.picker() is some(picker) { return [picker] }
+  if round.is_over() { return [] }
+  game.seats
+    .filter(seat => seat.user_id is not none and not access.has_sealed(db, id, game, seat))
+    .map(seat => seat.creature)
+}
+
+// Does everything that needs nobody, and saves the game once it's waiting for someone or is over.
+pub fn play_on(edit db: State, edit tx: Tx, id: Str, take game: Game) {
+  var rng = luck.fresh(edit tx), played = game
+  while step(db, id, edit played, edit rng) { played.moved_at = tx.now }
+  db.games.put(id, played)
+}
+
+// Returns false if there's nothing to do.
+fn step(db: State, id: Str, edit game: Game, edit rng: Rng) -> Bool {
+  if game.is_over() { return false }
+  if game.rounds.last() is some(round) and not round.is_over() {
+    return round.is_sealed() and reveal_depths(db, id, edit game, edit rng)
+  }
+
+  begin_round(edit game, edit rng)
+  true
+}
+
+fn begin_round(edit game: Game, edit rng: Rng) {
+  order = match game.rounds.last() {
+    some(previous) => rotated(previous.order)
+    none => luck.first_order(game.seats.map(seat => seat.creature), edit rng)
+  }
+
+  game.rounds.push(Round { flakes: luck.snowfall(order.size, edit rng), order })
+}
+
+// The computer makes its choices here, so it has no depth to keep secret.
+fn reveal_depths(db: State, id: Str, edit game: Game, edit rng: Rng) -> Bool {
+  sealed = access.open_seals(db, id, game) else return false
+  edit round = game.rounds[game.rounds.size - 1]
+  var depths = List<Depth>()
+  for creature in round.order {
+    depths.push(sealed.get(creature) else computer.choose_depth(round, creature, edit rng))
+  }
+
+  round.depths = depths
+  true
+}
