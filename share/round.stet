@@ -1,5 +1,6 @@
 // A round is kept as the moves that everyone has seen, and the rest is worked out from those.
 // Sealed depths aren't here, so all of it may be shown to any player.
+import calls
 import ./creatures { Creature }
 import ./depths { Depth }
 import ./feeding { Diver, Feeding }
@@ -28,6 +29,21 @@ pub fn Round.feeding(self) -> Feeding {
 pub fn Round.picker(self) -> Creature? { @feeding().next()?.creature }
 
 pub fn Round.is_over(self) -> Bool { not @is_sealed() and @picker() is none }
+
+pub fn Round.pick(edit self, creature: Creature, position: Int) {
+  spec before = (old self).feeding()
+  claim succeeds == (before.next()?.creature == creature and 0 <= position < before.row.size)
+  claim @picks == if succeeds { old @picks + [position] } else { old @picks }
+
+  if @is_sealed() {
+    fail calls.invalid("Nobody eats until everyone has chosen a depth.")
+  }
+
+  so_far = @feeding()
+  if so_far.next()?.creature != creature { fail calls.invalid("It isn't your turn to eat.") }
+  if not (0 <= position < so_far.row.size) { fail calls.invalid("That piece isn't there.") }
+  @picks.push(position)
+}
 
 // The next round's posted order. Whoever was first goes to the back.
 pub fn rotated(order: [Creature]) -> List<Creature> {

@@ -30,6 +30,10 @@ pub fn Game.seat_of(self, user_id: Str) -> Seat? {
   @seats.first_where(seat => seat.user_id == user_id)
 }
 
+pub fn Game.is_computer(self, creature: Creature) -> Bool {
+  @seats.any(seat => seat.creature == creature and seat.user_id is none)
+}
+
 pub fn Game.is_taken(self, creature: Creature) -> Bool {
   @seats.any(seat => seat.creature == creature)
 }

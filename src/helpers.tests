@@ -1,5 +1,6 @@
 // Steps that many scenes take.
 import server/scenarios { TestClient }
+import ../share/depths { Depth }
 import ../share/settings { RoundCount, Settings }
 import ./game_view { GameView }
 import ./lobby
@@ -19,4 +20,17 @@ pub fn started_by(players: [TestClient], round_count: RoundCount = 2) -> Text {
   id = hosted_by(players[0], players[1..], round_count)
   players[0].send(Server.moves.start(id))
   id
+}
+
+// The player whose turn it is to eat, if anyone's.
+pub fn picker(players: [TestClient], id: Str) -> TestClient? {
+  creature = try view_of(players[0], id).rounds.last()?.picker()
+  copy players.first_where(player => view_of(player, id).me == creature)
+}
+
+// Each player seals their depth, and then takes the leftmost piece.
+pub fn play_round(players: [TestClient], id: Str, depths: [Depth]) {
+  number = view_of(players[0], id).rounds.size
+  for i, player in players { player.send(Server.moves.seal(id, number, depths[i])) }
+  while picker(players, id) is some(eater) { eater.send(Server.moves.eat(id, number, 0)) }
 }

@@ -38,6 +38,23 @@ export mutation seal(
   referee.play_on(edit db, edit tx, id, game)
 }
 
+// `position` counts from 0, along the pieces that are left.
+export mutation eat(
+  user: User,
+  edit db: State,
+  edit tx: Tx,
+  id: Text,
+  round_number: Int,
+  position: Int,
+) {
+  (found, seat) = access.game(db, user, id)
+  check_in_round(found, round_number)
+  var game = found
+  game.rounds[round_number - 1].pick(seat.creature, position)
+  game.moved_at = tx.now
+  referee.play_on(edit db, edit tx, id, game)
+}
+
 fn check_in_round(game: Game, round_number: Int) {
   if game.is_over() { fail calls.invalid("The game is over.") }
   if not game.has_started() { fail calls.invalid("The game hasn't started yet.") }

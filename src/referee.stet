@@ -31,7 +31,8 @@ pub fn play_on(edit db: State, edit tx: Tx, id: Str, take game: Game) {
 fn step(db: State, id: Str, edit game: Game, edit rng: Rng) -> Bool {
   if game.is_over() { return false }
   if game.rounds.last() is some(round) and not round.is_over() {
-    return round.is_sealed() and reveal_depths(db, id, edit game, edit rng)
+    if round.is_sealed() { return reveal_depths(db, id, edit game, edit rng) }
+    return eat_unasked(edit game)
   }
 
   begin_round(edit game, edit rng)
@@ -57,5 +58,15 @@ fn reveal_depths(db: State, id: Str, edit game: Game, edit rng: Rng) -> Bool {
   }
 
   round.depths = depths
+  true
+}
+
+// Takes a piece for the computer, or for someone who has only one to choose from.
+fn eat_unasked(edit game: Game) -> Bool {
+  latest = game.rounds.size - 1
+  feeding = game.rounds[latest].feeding()
+  eater = feeding.next() else return false
+  if feeding.row.size > 1 and not game.is_computer(eater.creature) { return false }
+  game.rounds[latest].picks.push(computer.choose_piece(feeding.row))
   true
 }
