@@ -35,12 +35,15 @@ pub fn Round.pick(edit self, creature: Creature, position: Int) {
   claim succeeds == (before.next()?.creature == creature and 0 <= position < before.row.size)
   claim @picks == if succeeds { old @picks + [position] } else { old @picks }
 
-  if @is_sealed() {
-    fail calls.invalid("Nobody eats until everyone has chosen a depth.")
+  so_far = @feeding()
+  if so_far.next()?.creature != creature {
+    if @is_sealed() {
+      fail calls.invalid("Nobody eats until everyone has chosen a depth.")
+    }
+
+    fail calls.invalid("It isn't your turn to eat.")
   }
 
-  so_far = @feeding()
-  if so_far.next()?.creature != creature { fail calls.invalid("It isn't your turn to eat.") }
   if not (0 <= position < so_far.row.size) { fail calls.invalid("That piece isn't there.") }
   @picks.push(position)
 }

@@ -17,8 +17,12 @@ import ./people
 import ./routes
 import ./state { database }
 
-// A seal can only be opened for its owner, or once everyone has chosen.
-claim never uses private_rows.read_as except [access.own_depth, access.open_seals]
+// A seal is only opened for its owner, once everyone has chosen, or to check a change.
+claim never uses private_rows.read_as except [
+  access.own_depth,
+  access.open_seals,
+  state.State.rules,
+]
 
 fn main() {
   system.private_file_modes()  // so that this machine's other users can't read what it saves

@@ -1,10 +1,12 @@
 // What the server saves, and the rules that it follows. Rows are held in memory, and each change is
 // synced to a log on disk before the reply is sent.
 import server/members
+import server/private_rows
 import server/private_rows { Private }
 import server/saved_state
 import server/store
 import ../share/depths { Depth }
+import ./fair_play
 import ./game { Game }
 import ./roles { Role }
 
@@ -58,9 +60,9 @@ pub State is saved_state.Stored {
   staff_role = Role.staff.rank()  // The lowest rank for an export that takes `Staff`.
 
   // This runs after every change, whichever mutation, job or sign-up made it. If a rule is broken,
-  // nothing is saved. To add a rule, copy one of these, and test it in state.tests.
+  // nothing is saved. state.tests breaks each of them on purpose.
   fn rules(before: State, after: State, edit tx: saved_state.Tx) {
-    // A new table won't compile until it's listed here. Give it a rule, or write `name: _`.
+    // A new table won't compile until it's listed here.
     State { names, games, seals } = after
 
     only_own_name = names.all_changes(before.names, (member_id, _, _) => member_id == tx.user_id)
@@ -68,9 +70,6 @@ pub State is saved_state.Stored {
       "only staff can set someone else's name",
       only_own_name or tx.role >= Role.staff.rank(),
     )
-
-    is_own_game = games.all_new_values(before.games, game => game.host_id, id => id == tx.user_id)
-    tx.guard_rule("nobody hosts a game in someone else's name", is_own_game)
 
     seals_stay = seals.all_old_rows(before.seals, _ => false)
     kept_seals = tx.keeps_rule("a sealed depth is never changed or withdrawn", seals_stay)
@@ -82,5 +81,42 @@ pub State is saved_state.Stored {
 
     kept_own_seals = tx.keeps_rule("nobody seals a depth for someone else", is_own_seal)
     proved require kept_own_seals
+
+    reveals_seals = games.all_changes(before.games, (id, was, now) => {
+      fair_play.reveals_seals(was, now, (round_number, user_id) => {
+        seals.get((id, round_number, user_id))?.read(private_rows.read_as(user_id))?.depth
+      })
+    })
+
+    tx.guard_rule(
+      "depths are revealed as they were sealed, once everyone has chosen",
+      reveals_seals,
+    )
+
+    check_games(before, after, edit tx)
   }
+}
+
+fn check_games(before: State, after: State, edit tx: saved_state.Tx) {
+  (games, user_id) = (after.games, copy tx.user_id)
+  tx.guard_rule(
+    "nobody hosts a game in someone else's name",
+    games.all_new_values(before.games, game => game.host_id, id => id == user_id),
+  )
+  tx.guard_rule(
+    "only the host starts or cancels a game, or changes another's seat",
+    games.all_changes(before.games, (_, was, now) => fair_play.respects_host(was, now, user_id)),
+  )
+  tx.guard_rule(
+    "a game that has started keeps its players and settings",
+    games.all_changes(before.games, (_, was, now) => fair_play.keeps_setup(was, now)),
+  )
+  tx.guard_rule(
+    "a move that has been made is never changed",
+    games.all_changes(before.games, (_, was, now) => fair_play.keeps_moves(was, now)),
+  )
+  tx.guard_rule(
+    "nobody chooses someone else's piece",
+    games.all_changes(before.games, (_, was, now) => fair_play.picks_are_own(was, now, user_id)),
+  )
 }

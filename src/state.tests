@@ -1,53 +1,123 @@
 // These tests break each rule in `State.rules` on purpose. The mutations never do, so nothing else
 // would notice if a rule were weakened or removed.
+import ../share/round { Round }
 import ../share/settings { Settings }
 import ./game { Seat }
 
-fn anns_game(code: Text = "ONE") -> Game {
-  seats: List<Seat> = [Seat { user_id: "ann", creature: :crab }]
+fn gathering() -> Game {
   Game {
     host_id: "ann",
-    code,
+    code: "CODE",
     settings: Settings { round_count: 2 },
-    seats,
+    seats: [Seat { user_id: "ann", creature: :crab }, Seat { user_id: "bo", creature: :eel }],
     moved_at: Moment.epoch(),
+  }
+}
+
+fn playing(depths: List<Depth> = [], picks: List<Int> = []) -> Game {
+  Game {
+    ..gathering(),
+    rounds: [Round { flakes: [1, 2, 3, 4], order: [:crab, :eel], depths, picks }],
   }
 }
 
 fn sealed(owner: Str, depth: Depth) -> Private<Seal> { Private(owner, Seal { depth }) }
 
-// Returns whether the rules let `user_id` make this edit, starting from a State in which Ann has
-// one game.
-fn is_allowed(user_id: Str, role: Int = 0, make_edit: fn(edit State)) -> Bool {
+// Returns the rule that `user_id` would break by this edit, or "" if there's none. The State starts
+// with one game, in which Ann has sealed the abyss.
+fn broken_by(
+  user_id: Str,
+  game: Game = playing(),
+  role: Int = 0,
+  make_edit: fn(edit State),
+) -> Text {
   var before = State {}
-  before.games.insert("1", anns_game())
+  before.games.insert("1", game)
   before.seals.insert(("1", 1, "ann"), sealed("ann", :abyss))
   var after = copy before, tx = saved_state.fake_tx(user_id, Moment.epoch(), role)
   make_edit(edit after)
   saved_state.run_rules(before, after, edit tx)
-  tx.broken_rule is none  // It's an Error, whose text() is the rule's message, or else its name.
+  if tx.broken_rule is some(rule) { "{rule.text()}" } else { "" }
+}
+
+fn broken_by_change(user_id: Str, was: Game, now: Game) -> Text {
+  broken_by(user_id, was, db => db.games.put("1", now))
 }
 
 test "only staff can set someone else's name" {
-  expect is_allowed("ann", db => db.names.put("ann", "Ann"))
-  expect not is_allowed("bo", db => db.names.put("ann", "Ann"))
-  expect is_allowed("bo", Role.staff.rank(), db => db.names.put("ann", "Ann"))
+  expect broken_by("ann", db => db.names.put("ann", "Ann")) == ""
+  expect broken_by("bo", db => db.names.put("ann", "Ann")).starts_with("only staff")
+  expect broken_by("bo", role: Role.staff.rank(), db => db.names.put("ann", "Ann")) == ""
 }
 
 test "nobody hosts a game in someone else's name" {
-  expect is_allowed("ann", db => db.games.put("2", anns_game(code: "TWO")))
-  expect not is_allowed("bo", db => db.games.put("2", anns_game(code: "TWO")))
+  another = Game { ..gathering(), code: "OTHER" }
+  expect broken_by("ann", db => db.games.put("2", another)) == ""
+  expect broken_by("bo", db => db.games.put("2", another)).starts_with("nobody hosts")
 }
 
 test "a sealed depth is never changed or withdrawn" {
-  expect not is_allowed("ann", db => db.seals.put(("1", 1, "ann"), sealed("ann", :trench)))
-  expect not is_allowed("ann", db => db.seals.remove(("1", 1, "ann")))
+  key: SealKey = ("1", 1, "ann")
+  expect broken_by("ann", db => db.seals.put(key, sealed("ann", :trench))).starts_with("a sealed")
+  expect broken_by("ann", db => db.seals.remove(key)).starts_with("a sealed")
 }
 
 test "nobody seals a depth for someone else" {
-  expect is_allowed("bo", db => db.seals.put(("1", 1, "bo"), sealed("bo", :trench)))
-  expect not is_allowed(
-    "ann",
-    db => db.seals.put(("1", 1, "bo"), sealed(each("ann", "bo"), :trench)),
-  )
+  key: SealKey = ("1", 1, "bo")
+  expect broken_by("bo", db => db.seals.put(key, sealed("bo", :trench))) == ""
+  forged = sealed(each("ann", "bo"), :trench)
+  expect broken_by("ann", db => db.seals.put(key, forged)).starts_with("nobody seals")
+}
+
+fn broken_by_reveal(depths: List<Depth>) -> Text {
+  broken_by("bo", db => {
+    db.seals.put(("1", 1, "bo"), sealed("bo", :trench))
+    db.games.put("1", playing(depths))
+  })
+}
+
+test "depths are revealed as they were sealed, once everyone has chosen" {
+  expect broken_by_reveal([:abyss, :trench]) == ""
+  expect broken_by_reveal([:trench, :trench]).starts_with("depths are revealed")
+  expect broken_by_change("ann", playing(), playing([:abyss, :trench]))
+    .starts_with("depths are revealed")
+}
+
+test "only the host starts or cancels a game, or changes another's seat" {
+  var without_bo = gathering()
+  _ = without_bo.seats.pop()
+  expect broken_by_change(each("ann", "bo"), gathering(), without_bo) == ""
+  expect broken_by_change("cy", gathering(), without_bo).starts_with("only the host")
+  expect broken_by_change("bo", gathering(), playing()).starts_with("only the host")
+  expect broken_by("bo", gathering(), db => db.games.remove("1")).starts_with("only the host")
+}
+
+test "a game that has started keeps its players and settings" {
+  shorter = Game { ..playing(), settings: Settings { round_count: 1 } }
+  emptied = Game { ..playing(), seats: [] }
+  expect broken_by_change("ann", playing(), each(shorter, emptied)).contains("keeps its players")
+  expect broken_by("ann", db => db.games.remove("1")).contains("keeps its players")
+}
+
+test "a move that has been made is never changed" {
+  was = playing([:abyss, :trench], [0])
+  var richer = copy was
+  richer.rounds[0].flakes[0] = 9
+  for now in [
+    richer,
+    playing([:abyss, :trench], [3]),
+    playing([:abyss, :abyss], [0]),
+    playing(),
+    gathering(),
+  ] {
+    expect broken_by_change("ann", was, now).starts_with("a move that")
+  }
+}
+
+test "nobody chooses someone else's piece" {
+  (was, now) = (playing([:abyss, :trench]), playing([:abyss, :trench], [0]))
+  expect broken_by_change("ann", was, now) == ""
+  expect broken_by_change("bo", was, now).starts_with("nobody chooses")
+  expect broken_by_change("ann", was, playing([:abyss, :trench], [0, 0]))
+    .starts_with("nobody chooses")
 }

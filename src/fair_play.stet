@@ -1,0 +1,83 @@
+// What `State.rules` asks of every change to a game, whichever mutation made it. A game is none
+// before it's hosted, and after it's canceled.
+import ../share/depths { Depth }
+import ../share/feeding { Feeding }
+import ../share/round { Round }
+import ./game { Game }
+
+// A guest can only add, change or give up their own seat, and only the host starts the game.
+pub fn respects_host(before: Game?, after: Game?, user_id: Str) -> Bool {
+  was = before else return true
+  if was.has_started() or was.host_id == user_id { return true }
+  now = after else return false
+  not now.has_started()
+    and now.settings == was.settings
+    and now.removed_ids == was.removed_ids
+    and now.seats.filter(it => it.user_id != user_id)
+      == was.seats.filter(it => it.user_id != user_id)
+}
+
+pub fn keeps_setup(before: Game?, after: Game?) -> Bool {
+  was = before else return true
+  if not was.has_started() { return true }
+  now = after else return false
+  now.settings == was.settings and now.seats == was.seats
+}
+
+pub fn keeps_moves(before: Game?, after: Game?) -> Bool {
+  was = before else return true
+  now = after else return not was.has_started()
+  was.rounds.size <= now.rounds.size
+    and (every i in 0..was.rounds.size { continues(was.rounds[i], now.rounds[i]) })
+}
+
+fn continues(was: Round, now: Round) -> Bool {
+  now.flakes == was.flakes
+    and now.order == was.order
+    and (was.is_sealed() or now.depths == was.depths)
+    and was.picks.size <= now.picks.size
+    and now.picks[..was.picks.size] == was.picks
+}
+
+// Each person in a round that has just been revealed is at the depth that they sealed, so none of
+// them was still choosing. `sealed` takes a round's number and a user's id.
+pub fn reveals_seals(before: Game?, after: Game?, sealed: fn(Int, Str) -> Depth?) -> Bool {
+  now = after else return true
+  for i, round in now.rounds {
+    was_revealed = before?.rounds.get(i)?.is_sealed() == false
+    if round.is_sealed() or was_revealed { continue }
+    for seat in now.seats {
+      user_id = seat.user_id else continue
+      place = round.order.find(seat.creature) else return false
+      if sealed(i + 1, user_id) != round.depths[place] { return false }
+    }
+  }
+
+  true
+}
+
+// Wherever a person had a choice of pieces, it was that person who made it.
+pub fn picks_are_own(before: Game?, after: Game?, user_id: Str) -> Bool {
+  now = after else return true
+  for i, round in now.rounds {
+    earlier_count = before?.rounds.get(i)?.picks.size else 0
+    if round.picks.size <= earlier_count { continue }
+    var feeding = feeding_after(round, earlier_count)
+    for position in round.picks[earlier_count..] {
+      if not may_pick(now, feeding, user_id) or not feeding.eat(position) { return false }
+    }
+  }
+
+  true
+}
+
+fn feeding_after(round: Round, pick_count: Int) -> Feeding {
+  Round { ..round, picks: round.picks[..pick_count] }.feeding()
+}
+
+fn may_pick(game: Game, feeding: Feeding, user_id: Str) -> Bool {
+  eater = feeding.next() else return false
+  feeding.row.size == 1 or game.seats.any(seat => {
+    seat.creature == eater.creature and (seat.user_id is none or seat.user_id == user_id)
+  })
+}
