@@ -2,16 +2,16 @@
 
 @palette { color: #4fd1e8; gray: cool }
 
-/* The game is played far below the daylight, so the page is always dark. */
+/* The game is played far below the daylight, so the page is dark everywhere but on paper. */
 :root {
-  --background: #061524;
-  --card: #0c2236;
-  --popover: #0c2236;
-  --border: #1f3d56;
-  --muted: #12304a;
-  --secondary: #17395a;
-  --accent: #1b4266;
-  --muted-foreground: #9db9cd;
+  --background: light-dark(#fff, #061524);
+  --card: light-dark(#fff, #0c2236);
+  --popover: light-dark(#fff, #0c2236);
+  --border: light-dark(#d5e0e8, #1f3d56);
+  --muted: light-dark(#eef4f8, #12304a);
+  --secondary: light-dark(#eef4f8, #17395a);
+  --accent: light-dark(#eef4f8, #1b4266);
+  --muted-foreground: light-dark(#46596a, #a9c3d6);
   --radius: 0.75rem;
   --font-heading: "Iowan Old Style", "Palatino Linotype", Palatino, Georgia, serif;
 }
@@ -53,3 +53,5 @@ fieldset[name=code] { display: contents }
 .creature-squid { --creature: #5fe3d0 }
 .creature-starfish { --creature: #ffdb66 }
 .creature-snail { --creature: #f0b183 }
+
+@keyframes sink { from { opacity: 0; translate: 0 -1.5rem } }

@@ -2,9 +2,10 @@
 import ../../src/game_view
 import ./layout { PlayerLayout }
 import ./lobby_view { LobbyView }
+import ./play_view { PlayView }
 
 view GameScreen(id: Text) at "/games/{id}" in PlayerLayout {
   live game = await Server.game_view.show(id)
 
-  <LobbyView game={@game}/>
+  if @game.rounds.is_empty() { <LobbyView game={@game}/> } else { <PlayView game={@game}/> }
 }

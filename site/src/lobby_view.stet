@@ -6,8 +6,10 @@ import router
 import widgets/dialog
 import widgets/toasts
 import ../../share/creatures { Creature }
+import ../../share/settings { min_players }
 import ../../src/game_view { GameView }
 import ../../src/lobby
+import ../../src/moves
 import ../../src/players { Player }
 import ../../src/seating
 import ./creature_art { Portrait }
@@ -57,6 +59,13 @@ view HostButtons(game: GameView) {
 
   <div class="row">
     <button class="ghost" on.click={await cancel()}>"Cancel game"</button>
+    <button
+      class="primary"
+      disabled={game.players.size < min_players}
+      on.click={await Server.moves.start(game.id)}
+    >
+      "Start the game"
+    </button>
   </div>
 }
 
@@ -66,6 +75,11 @@ view Seats(game: GameView) {
     <ul class="seats" tabindex="-1">
       for player in game.players { <SeatTile game={game} player={player}/> }
     </ul>
+    if not game.is_host {
+      <p class="muted">"The host will start the game when everyone is here."</p>
+    } else if game.players.size < 3 {
+      <p class="muted">"It takes two to play, and it's best with three or more."</p>
+    }
     if game.is_host and game.players.size < Creature.all.size {
       <div class="row">
         <button on.click={await Server.seating.add_computer(game.id)}>

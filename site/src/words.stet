@@ -1,4 +1,5 @@
 // Phrases that several screens use.
+import locale
 import ../../share/creatures { Creature }
 import ../../share/settings { Settings }
 import ../../src/players { Player }
@@ -19,4 +20,13 @@ pub fn seat_note(player: Player, me: Creature) -> Str {
 
   if player.is_host { return "Host" }
   if player.is_computer { "Computer" } else { "Ready" }
+}
+
+pub fn name(players: [Player], creature: Creature) -> Text {
+  players.first_where(player => player.creature == creature)?.name else creature.label
+}
+
+// As in "Ann, Bo, and Cy".
+pub fn names(players: [Player], creatures: [Creature]) -> Text {
+  locale.list(creatures.map(creature => name(players, creature)))
 }

@@ -1,0 +1,2 @@
+.round { display: grid; grid-template-columns: minmax(0, 1fr); gap: 0.75rem }
+h1 { margin: 0 }
