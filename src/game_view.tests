@@ -1,9 +1,10 @@
 // Scenes that play a game through the page, and read back what it shows.
 import test_tabs { css }
 import server/scenarios { becomes_true }
-import ./account { joined }
-import ./helpers { hosted_by, started_by, view_of }
+import ./account { joined, signed_in }
+import ./helpers { hosted_by, picker, started_by, view_of }
 import ./main { play }
+import ./moves
 
 with scenarios, test_tabs
 
@@ -46,5 +47,65 @@ test "a depth can be tried before it's sealed, and the others see only that it h
     expect becomes_true(5s, () => theirs.texts(css(".posted-order li:has(.sealed)")) == ["ann"])
     expect theirs.count(css("[aria-pressed=true]")) == 0
     expect not theirs.received_text().contains(`"abyss"`)
+  })
+}
+
+fn as_texts(numbers: [Int]) -> List<Text> { numbers.map(number => "{number}") }
+
+test "a round is played out on two screens, and stays on each until its player moves on" {
+  play(() => {
+    (ann, bo) = (joined("ann"), joined("bo"))
+    id = started_by([copy ann, copy bo, joined("cy"), joined("di"), joined("ed")])
+    (shallow, deep) = (ann.open_tab("/games/{id}"), bo.open_tab("/games/{id}"))
+    for name in ["cy", "di", "ed"] { signed_in(name).send(Server.moves.seal(id, 1, :trench)) }
+    deep.click("Midnight")
+    deep.click("Seal it")
+    shallow.click("Twilight")
+    shallow.click("Seal it")
+    expect becomes_true(5s, () => deep.is_visible("ann is taking a piece"))
+    expect deep.count(css(".pieces button")) == 0 and shallow.is_disabled("Eat")
+
+    // Ann takes the second flake, so the first and the third become neighbors.
+    flakes = copy view_of(ann, id).rounds[0].flakes
+    clumps = [flakes[0] + flakes[2]] + flakes[3..].chunks(2).map(pair => pair.sum())
+    shallow.click("Piece 2, worth {flakes[1]}")
+    expect shallow.texts(css(".depth-midnight .foreseen .flake")) == as_texts(clumps)
+    shallow.click("Eat the {flakes[1]}")
+    expect becomes_true(5s, () => deep.is_visible("Take a piece"))
+    expect deep.texts(css(".depth-midnight .flake")) == as_texts(clumps)
+    expect deep.texts(css(".depth-midnight .pieces small"))[0] == "{flakes[0]}+{flakes[2]}"
+    expect deep.texts(css(".depth-twilight .eaten")) == ["{flakes[1]}"]
+
+    deep.click("Piece 1, worth {clumps[0]}")
+    deep.click("Eat the {clumps[0]}")
+    others = ["cy", "di", "ed"].map(name => signed_in(name))
+    while picker(others, id) is some(eater) { eater.send(Server.moves.eat(id, 1, 0)) }
+    expect becomes_true(5s, () => shallow.is_visible("You ate {flakes[1]}"))
+    expect shallow.texts(css(".divers small"))[..2] == ["ate {flakes[1]}", "ate {clumps[0]}"]
+    expect shallow.texts(css(".divers small")).last() == "went hungry"
+    expect shallow.texts(css(".seabed small")) == ["0 uneaten"]
+
+    deep.click("On to round 2")
+    expect deep.is_visible("Choose your depth") and deep.is_disabled("Seal it")
+    shallow.reload()
+    expect shallow.is_visible("Round 1 of 2")
+  })
+}
+
+test "the second at a depth takes the piece that they pressed, and the rest settle" {
+  play(() => {
+    everyone = [joined("ann"), joined("bo"), joined("cy")]
+    id = started_by(everyone)
+    for player in everyone { player.send(Server.moves.seal(id, 1, :abyss)) }
+    flakes = copy view_of(everyone[0], id).rounds[0].flakes
+    (picker(everyone, id) else panic("someone is first")).send(Server.moves.eat(id, 1, 0))
+
+    tab = (picker(everyone, id) else panic("someone is second")).open_tab("/games/{id}")
+    tab.click(css(".pieces li:nth-child(3) button"))
+    tab.click("Eat the {flakes[2]}")
+    if picker(everyone, id) is some(last) { last.send(Server.moves.eat(id, 1, 0)) }
+    expect becomes_true(5s, () => tab.is_visible("You ate {flakes[2]}"))
+    expect tab.texts(css(".seabed .flake")) == as_texts(flakes[3..])
+    expect tab.texts(css(".seabed small")) == ["{flakes[3..].sum()} uneaten"]
   })
 }

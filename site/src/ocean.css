@@ -16,6 +16,11 @@
 .band { position: relative; display: grid; grid-template-columns: 6rem minmax(0, 1fr); align-items: center; gap: 0.25rem 0.5rem; min-height: 4.25rem; padding: 0.5rem 1rem; border-top: 1px dashed #ffffff24 }
 .surface { min-height: 5.25rem; border: 0; background: linear-gradient(#ffffff1a, transparent) }
 .seabed { margin: 0.25rem -2rem 0; padding-inline: 3rem; border: 0; border-radius: 60% 40% 0 0 / 1.5rem 2rem 0 0; background: linear-gradient(#35304a, #1b182b) }
+.depth-sunlight { --sinking-time: 0s }
+.depth-twilight { --sinking-time: 0.15s }
+.depth-midnight { --sinking-time: 0.3s }
+.depth-abyss { --sinking-time: 0.45s }
+.depth-trench { --sinking-time: 0.6s }
 .label { display: grid; line-height: 1.25 }
 .label strong { font: 600 1.05rem var(--font-heading) }
 .label small { color: #dcecf5 }
