@@ -17,6 +17,7 @@ pub data GameView {
   players: List<Player>,
   me: Creature,
   is_host: Bool,
+  is_over: Bool,
   rounds: List<Round>,
   my_depth: Depth?,         // in the latest round
   awaited: List<Creature>,  // those whose move it is
@@ -31,6 +32,7 @@ export query show(user: User, db: State, id: Text) -> GameView {
     players: players.in_game(db, game),
     me: seat.creature,
     is_host: access.is_host(user, game),
+    is_over: game.is_over(),
     rounds: game.rounds,
     my_depth: access.own_depth(db, user, id, game),
     awaited: referee.awaited(db, id, game),

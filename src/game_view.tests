@@ -1,8 +1,8 @@
 // Scenes that play a game through the page, and read back what it shows.
-import test_tabs { css }
+import test_tabs { css, role }
 import server/scenarios { becomes_true }
 import ./account { joined, signed_in }
-import ./helpers { hosted_by, picker, started_by, view_of }
+import ./helpers { hosted_by, picker, play_round, started_by, view_of }
 import ./main { play }
 import ./moves
 
@@ -107,5 +107,46 @@ test "the second at a depth takes the piece that they pressed, and the rest sett
     expect becomes_true(5s, () => tab.is_visible("You ate {flakes[2]}"))
     expect tab.texts(css(".seabed .flake")) == as_texts(flakes[3..])
     expect tab.texts(css(".seabed small")) == ["{flakes[3..].sum()} uneaten"]
+  })
+}
+
+// ## Scores
+
+// Returns what each player ate in a round where all were at one depth and took the leftmost piece.
+fn meals_in(round: Round, creatures: [Creature]) -> List<Int> {
+  creatures.map(creature => round.flakes[round.order.find(creature) else panic("not in the game")])
+}
+
+test "the standings and the final table show what each player ate, and who won" {
+  play(() => {
+    (names, creatures) = (["ann", "bo", "cy"], [Creature.jellyfish, :anglerfish, :crab])
+    everyone = names.map(name => joined(name))
+    id = started_by(everyone)
+    tab = everyone[1].open_tab("/games/{id}")
+    play_round(everyone, id, [:abyss, :abyss, :abyss])
+    first = meals_in(view_of(everyone[0], id).rounds[0], creatures)
+    expect becomes_true(
+      5s,
+      () => tab.texts(css(".standings b")) == as_texts(first.sorted().reversed()),
+    )
+    expect tab.count(css(".result")) == 0
+
+    play_round(everyone, id, [:abyss, :abyss, :abyss])
+    second = meals_in(view_of(everyone[0], id).rounds[1], creatures)
+    totals = [0, 1, 2].map(i => first[i] + second[i])
+    expect becomes_true(5s, () => tab.count(css(".result")) == 1)
+    for row, i in [0, 1, 2].sorted_by(i => -totals[i]) {
+      place = 1 + totals.count(total => total > totals[i])
+      expect tab.texts(css("tbody tr:nth-child({row + 1}) > *"))
+        == ["{place}", names[i], "{totals[i]}", "{first[i]}", "{second[i]}"]
+      expect tab.texts(css(".standings strong"))[row] == names[i]
+      expect tab.count(css(".winners > .creature-{creatures[i].name}"))
+        == if place == 1 { 1 } else { 0 }
+    }
+
+    tab.click(role(:tab, "2"))
+    expect tab.is_visible("You ate {second[1]}")
+    tab.click(role(:tab, "1"))
+    expect tab.is_visible("You ate {first[1]}")
   })
 }

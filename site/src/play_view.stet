@@ -1,57 +1,25 @@
 // A game that has started.
-import icons { Icon }
-import widgets/tabs
+import ../../share/scores
 import ../../src/game_view { GameView }
-import ./choosing_view { ChoosingView }
-import ./feeding_view { FeedingView }
-import ./posted_order { PostedOrder }
+import ./result_view { ResultView }
+import ./round_view { RoundView }
+import ./standings_view { StandingsView }
 import ./words
 
 pub view PlayView(game: GameView) {
-  // A round that ends stays on the screen until the player moves on, so they can see how it went.
-  var shown = first_shown(game)
-  live latest = game.rounds.size
-  live round = game.rounds[@shown - 1]
   live title = words.game_title(game.players)
+  live standings = scores.standings(game.players.map(player => player.creature), game.rounds)
 
   <title>
     {if game.awaited.has(game.me) { "Your move · {@title}" } else { @title }}
   </title>
+  if game.is_over {
+    <ResultView game={game} standings={@standings}/>
+  } else {
+    <h1 class="sr-only">{@title}</h1>
+  }
   <div class="with-sidebar">
-    <div class="round">
-      <header>
-        <h1>"Round {@shown} of {game.settings.round_count}"</h1>
-        <tabs.Tabs
-          id="rounds"
-          aria-label="Rounds"
-          items={List.filled_by(@latest, i => i + 1)}
-          selected={@shown}
-          on.select={@shown = value}
-        >
-          view label(number) { "{number}" }
-        </tabs.Tabs>
-      </header>
-      <tabs.Panel id="rounds" class="round">
-        <PostedOrder game={game} round={@round}/>
-        if @round.is_sealed() {
-          <ChoosingView key={@shown} game={game} round={@round} number={@shown}/>
-        } else {
-          <FeedingView key={@shown} game={game} feeding={@round.feeding()} number={@shown}>
-            if @shown < @latest {
-              <button class="primary" on.click={@shown = @latest}>
-                "On to round {@latest}"
-                <Icon name={icons.arrow_right}/>
-              </button>
-            }
-          </FeedingView>
-        }
-      </tabs.Panel>
-    </div>
+    <RoundView game={game}/>
+    <aside class="stack"><StandingsView game={game} standings={@standings}/></aside>
   </div>
-}
-
-// Someone who comes back between rounds may not have seen how the last one ended.
-fn first_shown(game: GameView) -> Int {
-  is_between_rounds = game.rounds.last()?.is_sealed() == true and game.my_depth is none
-  if is_between_rounds { max(game.rounds.size - 1, 1) } else { game.rounds.size }
 }

@@ -3,6 +3,7 @@ import locale
 import ../../share/creatures { Creature }
 import ../../share/feeding { Feeding }
 import ../../share/settings { Settings }
+import ../../src/game_view { GameView }
 import ../../src/players { Player }
 
 pub fn game_title(players: [Player]) -> Text {
@@ -21,6 +22,11 @@ pub fn seat_note(player: Player, me: Creature) -> Str {
 
   if player.is_host { return "Host" }
   if player.is_computer { "Computer" } else { "Ready" }
+}
+
+pub fn who_plays(game: GameView, creature: Creature) -> Str {
+  if creature == game.me { return "you" }
+  if game.players.any(it => it.creature == creature and it.is_computer) { "computer" } else { "" }
 }
 
 pub fn name(players: [Player], creature: Creature) -> Text {
@@ -51,4 +57,10 @@ pub fn recap(players: [Player], feeding: Feeding) -> Text {
   hungry = feeding.divers[feeding.meals.size..].map(diver => diver.creature)
   feast = "The biggest meal was {most}, for {names(players, feasters)}."
   if hungry.is_empty() { feast } else { "{feast} {names(players, hungry)} went hungry." }
+}
+
+pub fn verdict(players: [Player], winners: [Creature], me: Creature) -> Text {
+  if winners == [me] { return "You're the biggest eater!" }
+  who = names(players, winners)
+  if winners.size == 1 { "{who} is the biggest eater!" } else { "{who} share the win!" }
 }

@@ -1,0 +1,69 @@
+// How a game ended.
+import fields
+import extra/data_table
+import ../../share/creatures { Creature }
+import ../../share/scores { Standing }
+import ../../src/game_view { GameView }
+import ./creature_art { Portrait }
+import ./words
+
+pub view ResultView(game: GameView, standings: List<Standing>) {
+  live winners = standings.filter(it => it.place == 1).map(it => it.creature)
+
+  <div class="card result" id="result">
+    <div class="winners">
+      for creature in @winners {
+        <span class="creature-{creature.name}"><Portrait creature={creature}/></span>
+      }
+    </div>
+    <hgroup>
+      <h1>{words.verdict(game.players, @winners, game.me)}</h1>
+      <p>"{standings[0].total} eaten in {game.rounds.size.with_noun("round", "rounds")}"</p>
+    </hgroup>
+    <ScoreTable game={game} standings={standings}/>
+  </div>
+}
+
+data ScoreRow { creature: Creature, place: Int, name: Text, total: Int }
+
+ScoreRow is fields.Fields
+
+view ScoreTable(game: GameView, standings: List<Standing>) {
+  live feedings = game.rounds.map(round => round.feeding())
+  live columns = score_columns(game.rounds.size)
+  live rows = standings.map(it => ScoreRow {
+    creature: it.creature,
+    place: it.place,
+    name: words.name(game.players, it.creature),
+    total: it.total,
+  })
+
+  live table = data_table.table(@rows, row => row.creature.name, @columns)
+
+  <data_table.Table table={@table} label="Scores" cards={false}>
+    view cell(row, field) {
+      if field.to_int() is some(number) {
+        "{@feedings[number - 1].eaten_by(row.creature)}"
+      } else if field == "name" {
+        <span class="player"><Portrait creature={row.creature}/>{row.name}</span>
+      } else {
+        <strong>{@table.cell_text(row, field)}</strong>
+      }
+    }
+  </data_table.Table>
+}
+
+// A round's column is named by its number.
+fn score_columns(round_count: Size) -> List<data_table.Column> {
+  var columns: List<data_table.Column> = [
+    data_table.column("place", "#", sortable: false, width: 48),
+    data_table.column("name", "Player", sortable: false),
+    data_table.column("total", "Total", sortable: false),
+  ]
+
+  for number in 1..=round_count {
+    columns.push(data_table.column("{number}", "R{number}", numeric: true, has_data: false))
+  }
+
+  columns
+}

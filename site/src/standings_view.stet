@@ -1,0 +1,29 @@
+// How much each player has eaten so far.
+import ../../share/scores { Standing }
+import ../../src/game_view { GameView }
+import ./creature_art { Portrait }
+import ./words
+
+pub view StandingsView(game: GameView, standings: List<Standing>) {
+  live most = max(standings.first()?.total else 0, 1)
+
+  <div class="card stack">
+    <h2>
+      if game.is_over { "Eaten in all" } else { "Eaten so far" }
+    </h2>
+    <ol class="standings">
+      for standing in standings {
+        <li class="creature-{standing.creature.name}">
+          <Portrait creature={standing.creature}/>
+          <span>
+            <strong>{words.name(game.players, standing.creature)}</strong>
+            " "
+            <small class="muted">{words.who_plays(game, standing.creature)}</small>
+          </span>
+          <b class="number">"{standing.total}"</b>
+          <div class="bar" style.width="{100 * standing.total / @most}%"></div>
+        </li>
+      }
+    </ol>
+  </div>
+}

@@ -1,0 +1,37 @@
+import messages
+import ../../share/round { Round }
+
+with Intl = messages.English {}
+
+fn players() -> List<Player> {
+  [
+    Player { creature: :crab, name: "Ann", is_computer: false, is_host: false },
+    Player { creature: :eel, name: "Bo", is_computer: false, is_host: true },
+    Player { creature: :snail, name: "Cy", is_computer: false, is_host: false },
+  ]
+}
+
+fn feeding_after(picks: List<Int>) -> Feeding {
+  Round {
+    flakes: [5, 6, 4],
+    order: [:crab, :eel, :snail],
+    depths: [:abyss, :abyss, :sunlight],
+    picks,
+  }.feeding()
+}
+
+test "the verdict names every winner" {
+  expect verdict(players(), [:crab], :crab) == "You're the biggest eater!"
+  expect verdict(players(), [:eel], :crab) == "Bo is the biggest eater!"
+  expect verdict(players(), [:crab, :snail], :crab) == "Ann and Cy share the win!"
+}
+
+test "a round's recap names who feasted and who went hungry" {
+  expect recap(players(), feeding_after([1, 0]))
+    == "The biggest meal was 9, for Ann. Bo went hungry."
+}
+
+test "a player is told whether what they leave will clump" {
+  expect what_follows(feeding_after([])).contains("will clump")
+  expect what_follows(feeding_after([1])).contains("at this depth")
+}
