@@ -129,12 +129,13 @@ test "the standings and the final table show what each player ate, and who won" 
       5s,
       () => tab.texts(css(".standings b")) == as_texts(first.sorted().reversed()),
     )
-    expect tab.count(css(".result")) == 0
+    expect not tab.is_visible("Result")
 
     play_round(everyone, id, [:abyss, :abyss, :abyss])
     second = meals_in(view_of(everyone[0], id).rounds[1], creatures)
     totals = [0, 1, 2].map(i => first[i] + second[i])
-    expect becomes_true(5s, () => tab.count(css(".result")) == 1)
+    expect becomes_true(5s, () => tab.is_visible("See who won"))
+    tab.click("See who won")
     for row, i in [0, 1, 2].sorted_by(i => -totals[i]) {
       place = 1 + totals.count(total => total > totals[i])
       expect tab.texts(css("tbody tr:nth-child({row + 1}) > *"))

@@ -25,7 +25,7 @@
 .label strong { font: 600 1.05rem var(--font-heading) }
 .label small { color: #dcecf5 }
 
-.flakes { display: flex; flex-wrap: wrap; align-items: center; gap: 0.4rem; margin: 0; padding: 0; list-style: none; font-size: var(--flake-size) }
+.flakes { display: flex; flex-wrap: wrap; align-items: center; gap: 0.3em; margin: 0; padding: 0; list-style: none; font-size: var(--flake-size) }
 .flakes li { margin: 0; animation: sink 0.6s ease-out backwards }
 .seabed .flakes { opacity: 0.7; font-size: 0.75rem }
 
@@ -37,7 +37,9 @@ li:nth-child(3n + 1) .flake { border-radius: 58% 42% 45% 55% / 52% 56% 44% 48% }
 @keyframes drift { to { translate: 0 260px } }
 
 @media (width < 36rem) {
-  .ocean { --flake-size: 0.9rem }
+  /* Which pieces are neighbors matters, so a long row shrinks to stay on one line. */
+  .ocean { --flake-size: clamp(0.65rem, (100vw - 4rem) / var(--flake-count) / 2.6, 1.05rem) }
+  .flake { width: 2em; height: 2em }
   .band { grid-template-columns: minmax(0, 1fr); align-content: start; min-height: 3.5rem; padding-inline: 0.75rem }
   .seabed { padding: 1rem 2.75rem 0.5rem }
   .label { display: flex; align-items: baseline; gap: 0.5rem }

@@ -3,7 +3,7 @@ import ../../share/depths { Depth }
 
 // `band` draws what's at each depth, and `settled` is what nobody ate, once that's known.
 pub view Ocean(flakes: List<Int>, settled: List<Int>? = none, band: view(Depth)) {
-  <div class="ocean">
+  <div class="ocean" style.--flake-count="{flakes.size}">
     <div class="band surface">
       <Label name="Snowfall" note="{flakes.sum()} in all"/>
       <Flakes values={flakes} aria-label="Snowfall"/>

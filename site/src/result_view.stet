@@ -10,14 +10,14 @@ import ./words
 pub view ResultView(game: GameView, standings: List<Standing>) {
   live winners = standings.filter(it => it.place == 1).map(it => it.creature)
 
-  <div class="card result" id="result">
+  <div class="card result">
     <div class="winners">
       for creature in @winners {
         <span class="creature-{creature.name}"><Portrait creature={creature}/></span>
       }
     </div>
     <hgroup>
-      <h1>{words.verdict(game.players, @winners, game.me)}</h1>
+      <h2>{words.verdict(game.players, @winners, game.me)}</h2>
       <p>"{standings[0].total} eaten in {game.rounds.size.with_noun("round", "rounds")}"</p>
     </hgroup>
     <ScoreTable game={game} standings={standings}/>

@@ -55,7 +55,7 @@ pub fn recap(players: [Player], feeding: Feeding) -> Text {
   most = feeding.meals.map(meal => meal.value).max() else 0
   feasters = feeding.meals.filter(meal => meal.value == most).map(meal => meal.creature)
   hungry = feeding.divers[feeding.meals.size..].map(diver => diver.creature)
-  feast = "The biggest meal was {most}, for {names(players, feasters)}."
+  feast = "{names(players, feasters)} had the biggest meal, worth {most}."
   if hungry.is_empty() { feast } else { "{feast} {names(players, hungry)} went hungry." }
 }
 

@@ -28,7 +28,7 @@ test "the verdict names every winner" {
 
 test "a round's recap names who feasted and who went hungry" {
   expect recap(players(), feeding_after([1, 0]))
-    == "The biggest meal was 9, for Ann. Bo went hungry."
+    == "Ann had the biggest meal, worth 9. Bo went hungry."
 }
 
 test "a player is told whether what they leave will clump" {
