@@ -45,5 +45,11 @@ The brief leaves these open. Each has the answer that the app gives today.
   small. A row isn't drawn until its round begins.
 - Who is first in the posted order in round 1 is drawn by lot.
 - A player who is offered just one piece eats it without being asked.
+- The host chooses the game's patience: 2 minutes, 15 minutes or a day. It's counted afresh from the
+  start of each round, and from the start of each turn to eat.
+- A player may step away and come back at will. The computer keeps a depth that they've already
+  sealed. Someone who is away can't move, or hurry anyone.
+- If the last player who is here steps away, they're warned, and the computer finishes the game.
+- The computer guesses at the others' depths to choose its own, and always takes the biggest piece.
 - Someone whom the host has removed can't join that game again.
 - Nobody is in more than 30 unfinished games at once.

@@ -5,4 +5,11 @@ pub const max_rounds = 12
 
 pub type RoundCount = Int where 1 <= it <= max_rounds, "Choose from 1 to 12 rounds."
 
-pub data Settings { round_count: RoundCount }
+// How long a move may take before the others can have the computer make it.
+pub table Patience | limit: Duration | label: Str {
+  brisk            | 2m              | "2 minutes"
+  relaxed          | 15m             | "15 minutes"
+  daily            | 24h             | "a day"
+}
+
+pub data Settings { round_count: RoundCount, patience: Patience = :brisk }

@@ -22,6 +22,16 @@ pub fn game(db: State, user: User, id: Str) -> (Game, Seat) {
   fail calls.not_found("You aren't in that game. The host may have canceled it, or removed you.")
 }
 
+pub fn game_to_move_in(db: State, user: User, id: Str) -> (Game, Seat) {
+  (found, seat) = game(db, user, id)
+  found.check_under_way()
+  if seat.is_away {
+    fail calls.invalid("The computer is playing for you. Take over again first.")
+  }
+
+  (found, seat)
+}
+
 // The games that `user` is in, with their ids.
 pub fn unfinished_games(db: State, user: User) -> List<(Text, Game)> {
   db.games.all_with_key(it => it.unfinished, user.id).map(row => (row.key(), row.value()))
@@ -86,13 +96,15 @@ pub fn own_depth(db: State, user: User, id: Str, played: Game) -> Depth? {
   seal.read(private_rows.read_as(user.id))?.depth
 }
 
-// Everyone's sealed depths, or none while anyone has yet to choose.
+// Everyone's sealed depths, or none while anyone who is here has yet to choose.
 pub fn open_seals(db: State, id: Str, played: Game) -> Map<Creature, Depth>? {
   claim (result is none) == (any seat in played.seats {
-    seat.user_id is some(user_id) and db.seals.row((id, played.rounds.size, user_id)) is none
+    not seat.is_away
+      and seat.user_id is some(user_id)
+      and db.seals.row((id, played.rounds.size, user_id)) is none
   })
 
-  if played.seats.any(seat => seat.user_id is not none and not has_sealed(db, id, played, seat)) {
+  if played.seats.any(seat => seat.is_present() and not has_sealed(db, id, played, seat)) {
     return none
   }
 

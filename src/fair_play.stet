@@ -1,5 +1,6 @@
 // What `State.rules` asks of every change to a game, whichever mutation made it. A game is none
 // before it's hosted, and after it's canceled.
+import ../share/creatures { Creature }
 import ../share/depths { Depth }
 import ../share/feeding { Feeding }
 import ../share/round { Round }
@@ -21,7 +22,19 @@ pub fn keeps_setup(before: Game?, after: Game?) -> Bool {
   was = before else return true
   if not was.has_started() { return true }
   now = after else return false
-  now.settings == was.settings and now.seats == was.seats
+  now.settings == was.settings and who_sits(now) == who_sits(was)
+}
+
+fn who_sits(game: Game) -> List<(Text?, Creature)> {
+  game.seats.map(seat => (seat.user_id, seat.creature))
+}
+
+// People come and go as they like, but anyone else has to wait before replacing them.
+pub fn respects_patience(before: Game?, after: Game?, user_id: Str, time: Moment) -> Bool {
+  was = before else return true
+  now = after else return true
+  if time >= was.moved_at + was.settings.patience.limit { return true }
+  now.seats.all(seat => not seat.is_away or seat.user_id == user_id or was.seats.has(seat))
 }
 
 pub fn keeps_moves(before: Game?, after: Game?) -> Bool {
@@ -39,8 +52,8 @@ fn continues(was: Round, now: Round) -> Bool {
     and now.picks[..was.picks.size] == was.picks
 }
 
-// Each person in a round that has just been revealed is at the depth that they sealed, so none of
-// them was still choosing. `sealed` takes a round's number and a user's id.
+// Each person in a round that has just been revealed is at the depth that they sealed, and only
+// those who are away have sealed none. `sealed` takes a round's number and a user's id.
 pub fn reveals_seals(before: Game?, after: Game?, sealed: fn(Int, Str) -> Depth?) -> Bool {
   now = after else return true
   for i, round in now.rounds {
@@ -49,14 +62,15 @@ pub fn reveals_seals(before: Game?, after: Game?, sealed: fn(Int, Str) -> Depth?
     for seat in now.seats {
       user_id = seat.user_id else continue
       place = round.order.find(seat.creature) else return false
-      if sealed(i + 1, user_id) != round.depths[place] { return false }
+      depth = sealed(i + 1, user_id)
+      if depth != round.depths[place] and not (depth is none and seat.is_away) { return false }
     }
   }
 
   true
 }
 
-// Wherever a person had a choice of pieces, it was that person who made it.
+// Wherever a person who is here had a choice of pieces, it was that person who made it.
 pub fn picks_are_own(before: Game?, after: Game?, user_id: Str) -> Bool {
   now = after else return true
   for i, round in now.rounds {
@@ -78,6 +92,7 @@ fn feeding_after(round: Round, pick_count: Int) -> Feeding {
 fn may_pick(game: Game, feeding: Feeding, user_id: Str) -> Bool {
   eater = feeding.next() else return false
   feeding.row.size == 1 or game.seats.any(seat => {
-    seat.creature == eater.creature and (seat.user_id is none or seat.user_id == user_id)
+    seat.creature == eater.creature
+      and (seat.user_id is none or seat.is_away or seat.user_id == user_id)
   })
 }

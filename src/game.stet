@@ -4,8 +4,11 @@ import ../share/creatures { Creature }
 import ../share/round { Round }
 import ../share/settings { Settings }
 
-// A computer player's seat has no `user_id`.
-pub data Seat { user_id: Text?, creature: Creature }
+// A computer player's seat has no `user_id`. The computer also plays for a person who `is_away`.
+pub data Seat { user_id: Text?, creature: Creature, is_away: Bool = false }
+
+// Whether a person is making this seat's moves.
+pub fn Seat.is_present(self) -> Bool { @user_id is not none and not @is_away }
 
 pub data Game {
   host_id: Text,
@@ -14,7 +17,7 @@ pub data Game {
   seats: List<Seat> = [],
   removed_ids: List<Text> = [],  // those whom the host has removed
   rounds: List<Round> = [],      // The last is the one that's being played.
-  moved_at: Moment,
+  moved_at: Moment,              // when the current wait began
 } where rounds.size <= settings.round_count
 
 pub fn Game.has_started(self) -> Bool { not @rounds.is_empty() }
@@ -23,6 +26,13 @@ pub fn Game.is_over(self) -> Bool {
   @rounds.size == @settings.round_count and @rounds[@rounds.size - 1].is_over()
 }
 
+pub fn Game.check_under_way(self) {
+  if @is_over() { fail calls.invalid("The game is over.") }
+  if not @has_started() { fail calls.invalid("The game hasn't started yet.") }
+}
+
+pub fn Game.patient_until(self) -> Moment { @moved_at + @settings.patience.limit }
+
 pub fn Game.seat_of(self, user_id: Str) -> Seat? {
   claim if result is some(seat) { @seats.has(seat) and seat.user_id == user_id }
   claim (result is none) == @seats.all(seat => seat.user_id != user_id)
@@ -30,8 +40,8 @@ pub fn Game.seat_of(self, user_id: Str) -> Seat? {
   @seats.first_where(seat => seat.user_id == user_id)
 }
 
-pub fn Game.is_computer(self, creature: Creature) -> Bool {
-  @seats.any(seat => seat.creature == creature and seat.user_id is none)
+pub fn Game.is_present(self, creature: Creature) -> Bool {
+  @seats.any(seat => seat.creature == creature and seat.is_present())
 }
 
 pub fn Game.is_taken(self, creature: Creature) -> Bool {
@@ -43,4 +53,10 @@ pub fn Game.add_seat(edit self, user_id: Text?) {
   creature = Creature.all.first_where(it => not @is_taken(it))
     else fail calls.invalid("That game is full. It has room for {Creature.all.size} players.")
   @seats.push(Seat { user_id, creature })
+}
+
+pub fn Game.set_away(edit self, creatures: [Creature], is_away: Bool) {
+  for edit seat in @seats {
+    if creatures.has(seat.creature) { seat.is_away = is_away }
+  }
 }

@@ -27,7 +27,7 @@ export mutation seal(
   round_number: Int,
   depth: Depth,
 ) {
-  (game, _) = access.game(db, user, id)
+  (game, _) = access.game_to_move_in(db, user, id)
   check_in_round(game, round_number)
   key = (copy id, round_number, copy user.id)
   if db.seals.has(key) {
@@ -47,7 +47,7 @@ export mutation eat(
   round_number: Int,
   position: Int,
 ) {
-  (found, seat) = access.game(db, user, id)
+  (found, seat) = access.game_to_move_in(db, user, id)
   check_in_round(found, round_number)
   var game = found
   game.rounds[round_number - 1].pick(seat.creature, position)
@@ -56,8 +56,6 @@ export mutation eat(
 }
 
 fn check_in_round(game: Game, round_number: Int) {
-  if game.is_over() { fail calls.invalid("The game is over.") }
-  if not game.has_started() { fail calls.invalid("The game hasn't started yet.") }
   if round_number != game.rounds.size {
     fail calls.invalid(
       "That move was for round {round_number}, but this is round {game.rounds.size}."

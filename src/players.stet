@@ -4,7 +4,13 @@ import ./account
 import ./game { Game, Seat }
 import ./state { State }
 
-pub data Player { key creature: Creature, name: Text, is_computer: Bool, is_host: Bool }
+pub data Player {
+  key creature: Creature,
+  name: Text,
+  is_computer: Bool,
+  is_host: Bool,
+  is_away: Bool = false,
+}
 
 pub fn in_seat(db: State, game: Game, seat: Seat) -> Player {
   Player {
@@ -12,6 +18,7 @@ pub fn in_seat(db: State, game: Game, seat: Seat) -> Player {
     name: if seat.user_id is some(id) { account.name_of(db, id) } else { seat.creature.nickname },
     is_computer: seat.user_id is none,
     is_host: seat.user_id == game.host_id,
+    is_away: seat.is_away,
   }
 }
 

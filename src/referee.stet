@@ -16,7 +16,7 @@ pub fn awaited(db: State, id: Str, game: Game) -> List<Creature> {
   if round.picker() is some(picker) { return [picker] }
   if round.is_over() { return [] }
   game.seats
-    .filter(seat => seat.user_id is not none and not access.has_sealed(db, id, game, seat))
+    .filter(seat => seat.is_present() and not access.has_sealed(db, id, game, seat))
     .map(seat => seat.creature)
 }
 
@@ -66,7 +66,7 @@ fn eat_unasked(edit game: Game) -> Bool {
   latest = game.rounds.size - 1
   feeding = game.rounds[latest].feeding()
   eater = feeding.next() else return false
-  if feeding.row.size > 1 and not game.is_computer(eater.creature) { return false }
+  if feeding.row.size > 1 and game.is_present(eater.creature) { return false }
   game.rounds[latest].picks.push(computer.choose_piece(feeding.row))
   true
 }

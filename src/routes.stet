@@ -1,6 +1,7 @@
 // The server's routes.
 import server/backend
 import server/http
+import ./absence
 import ./account
 import ./account_mail
 import ./game_list
@@ -21,6 +22,7 @@ pub fn config() -> http.Config {
 
 // A file's add_routes serves its queries and mutations.
 pub fn add(edit router: backend.Router) {
+  absence.add_routes(edit router)
   account.add_routes(edit router)
   game_list.add_routes(edit router)
   game_view.add_routes(edit router)

@@ -98,7 +98,7 @@ pub State is saved_state.Stored {
 }
 
 fn check_games(before: State, after: State, edit tx: saved_state.Tx) {
-  (games, user_id) = (after.games, copy tx.user_id)
+  (games, user_id, time) = (after.games, copy tx.user_id, tx.now)
   tx.guard_rule(
     "nobody hosts a game in someone else's name",
     games.all_new_values(before.games, game => game.host_id, id => id == user_id),
@@ -110,6 +110,13 @@ fn check_games(before: State, after: State, edit tx: saved_state.Tx) {
   tx.guard_rule(
     "a game that has started keeps its players and settings",
     games.all_changes(before.games, (_, was, now) => fair_play.keeps_setup(was, now)),
+  )
+  tx.guard_rule(
+    "nobody is hurried before the game's patience has run out",
+    games.all_changes(
+      before.games,
+      (_, was, now) => fair_play.respects_patience(was, now, user_id, time),
+    ),
   )
   tx.guard_rule(
     "a move that has been made is never changed",

@@ -121,3 +121,12 @@ test "nobody chooses someone else's piece" {
   expect broken_by_change("ann", was, playing([:abyss, :trench], [0, 0]))
     .starts_with("nobody chooses")
 }
+
+test "nobody is hurried before the game's patience has run out" {
+  var without_bo = playing()
+  without_bo.seats[1].is_away = true
+  expect broken_by_change("bo", playing(), without_bo) == ""
+  expect broken_by_change("ann", playing(), without_bo).starts_with("nobody is hurried")
+  overdue = Game { ..playing(), moved_at: Moment.epoch() - 2m }
+  expect broken_by_change("ann", overdue, without_bo) == ""
+}

@@ -1,0 +1,42 @@
+// The computer stands in for a player who is away, so that nobody can hold a game up for good.
+import calls
+import server/backend { Tx, User }
+import ./access
+import ./referee
+import ./state { State }
+
+// If nobody else is here, the computer plays the game to its end at once. That can't be undone, so
+// the player has to have agreed that it `may_finish`.
+export mutation step_away(user: User, edit db: State, edit tx: Tx, id: Text, may_finish: Bool) {
+  (found, seat) = access.game(db, user, id)
+  found.check_under_way()
+  var game = found
+  game.set_away([seat.creature], true)
+  if not may_finish and not game.seats.any(it => it.is_present()) {
+    fail calls.invalid("Everyone else has stepped away, so this would end the game.")
+  }
+
+  referee.play_on(edit db, edit tx, id, game)
+}
+
+export mutation come_back(user: User, edit db: State, id: Text) {
+  (found, seat) = access.game(db, user, id)
+  found.check_under_way()
+  var game = found
+  game.set_away([seat.creature], false)
+  db.games.put(id, game)
+}
+
+// Has the computer stand in for whoever has kept the game waiting for too long.
+export mutation hurry(user: User, edit db: State, edit tx: Tx, id: Text) {
+  (found, seat) = access.game_to_move_in(db, user, id)
+  late = referee.awaited(db, id, found)
+  if late.has(seat.creature) { fail calls.invalid("The game is waiting for you.") }
+  if tx.now < found.patient_until() {
+    fail calls.invalid("They still have time. Each move may take {found.settings.patience.label}.")
+  }
+
+  var game = found
+  game.set_away(late, true)
+  referee.play_on(edit db, edit tx, id, game)
+}

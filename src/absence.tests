@@ -1,0 +1,96 @@
+import tasks
+import server/scenarios { kill, start, wait }
+import ../share/depths { Depth }
+import ../share/feeding { Diver }
+import ./account { joined }
+import ./helpers { hosted_by, play_round, started_by, view_of }
+import ./main { play }
+import ./moves
+
+with scenarios
+
+test "a late player can be hurried once the patience has run out, and not before" {
+  play(() => {
+    (ann, bo, cy) = (joined("ann"), joined("bo"), joined("cy"))
+    id = started_by([copy ann, copy bo, copy cy])
+    bo.send(Server.moves.seal(id, 1, :sunlight))
+    cy.send(Server.moves.seal(id, 1, :abyss))
+    wait(115s)
+    expect bo.send(Server.absence.hurry(id)) fails e
+      and e.message == "They still have time. Each move may take 2 minutes."
+
+    kill()
+    start([])
+    wait(5s)
+    expect ann.send(Server.absence.hurry(id)) fails e and e.message.contains("waiting for you")
+    expect joined("di").send(Server.absence.hurry(id)) fails e and e.kind is :not_found
+    bo.send(Server.absence.hurry(id))
+    game = view_of(ann, id)
+    expect game.players.map(it => it.is_away) == [true, false, false]
+    expect game.rounds[0].feeding().divers.has(Diver { creature: :crab, depth: :abyss })
+    expect ann.send(Server.moves.seal(id, 1, :trench)) fails e
+      and e.message.contains("playing for you")
+  })
+}
+
+test "each turn has its own time, so two presses at once hurry only one player" {
+  play(() => {
+    everyone = [joined("ann"), joined("bo"), joined("cy"), joined("di")]
+    id = started_by(everyone)
+    wait(10m)
+    for i, depth in [Depth.sunlight, :twilight, :trench, :trench] {
+      everyone[i].send(Server.moves.seal(id, 1, depth))
+    }
+
+    expect everyone[2].send(Server.absence.hurry(id)) fails e
+      and e.message.contains("still have time")
+    wait(2m)
+    _ = tasks.map_index(2, i => everyone[2 + i].post_call(Server.absence.hurry(id)))
+    game = view_of(everyone[0], id)
+    expect game.players.map(it => it.is_away) == [true, false, false, false]
+    expect game.rounds[0].feeding().meals.map(it => it.value)
+      == [game.rounds[0].flakes.max() else 0]
+  })
+}
+
+test "the computer keeps a sealed depth, and plays until its player comes back" {
+  play(() => {
+    (ann, bo) = (joined("ann"), joined("bo"))
+    id = started_by([copy ann, copy bo], round_count: 3)
+    bo.send(Server.moves.seal(id, 1, :trench))
+    bo.send(Server.absence.step_away(id, false))
+    play_round([copy ann], id, [:sunlight])
+    game = view_of(ann, id)
+    expect game.rounds[0].feeding().divers[1] == Diver { creature: :anglerfish, depth: :trench }
+    expect game.rounds.size == 2 and game.awaited == [:jellyfish]
+
+    wait(1h)
+    expect bo.send(Server.absence.hurry(id)) fails e and e.message.contains("playing for you")
+    bo.send(Server.absence.come_back(id))
+    expect view_of(ann, id).awaited == [:jellyfish, :anglerfish]
+  })
+}
+
+test "the last player to step away has to agree to end the game" {
+  play(() => {
+    both = [joined("ann"), joined("bo")]
+    id = started_by(both, round_count: 12)
+    replies = tasks.map_index(2, i => both[i].post_call(Server.absence.step_away(id, false)))
+    expect replies.count(reply => reply.contains("this would end the game")) == 1
+    last = replies.find_where(reply => reply.status() != 200) else panic("one was refused")
+    both[last].send(Server.absence.step_away(id, true))
+    expect view_of(both[0], id).is_over and view_of(both[0], id).rounds.size == 12
+    expect both[0].send(Server.absence.come_back(id)) fails e and e.message == "The game is over."
+  })
+}
+
+test "nobody steps away or is hurried in the lobby" {
+  play(() => {
+    ann = joined("ann")
+    id = hosted_by(ann, [joined("bo")])
+    wait(1h)
+    for call in [Server.absence.hurry(id), Server.absence.step_away(id, true)] {
+      expect ann.send(call) fails e and e.message == "The game hasn't started yet."
+    }
+  })
+}
