@@ -1,5 +1,6 @@
 import tasks
-import server/scenarios { kill, start, wait }
+import test_tabs { css }
+import server/scenarios { becomes_true, kill, start, wait }
 import ../share/depths { Depth }
 import ../share/feeding { Diver }
 import ./account { joined }
@@ -92,5 +93,40 @@ test "nobody steps away or is hurried in the lobby" {
     for call in [Server.absence.hurry(id), Server.absence.step_away(id, true)] {
       expect ann.send(call) fails e and e.message == "The game hasn't started yet."
     }
+  })
+}
+
+// ## Through the page
+
+test "the page offers to go on without a late player, who can then take over again" with test_tabs {
+  play(() => {
+    (ann, bo) = (joined("ann"), joined("bo"))
+    id = started_by([copy ann, copy bo])
+    (prompt, late) = (ann.open_tab("/games/{id}"), bo.open_tab("/games/{id}"))
+    prompt.click("Sunlight")
+    prompt.click("Seal it")
+    wait(110s)
+    expect not prompt.is_visible("Go on without them")
+    wait(15s)
+    expect not late.is_visible("Go on without them")
+    prompt.click("Go on without them")
+    expect prompt.is_visible("Take a piece") and prompt.texts(css(".standings small")).has("away")
+
+    expect becomes_true(5s, () => late.is_visible("The computer is playing for you."))
+    late.click("Take over again")
+    expect not view_of(ann, id).players[1].is_away and not late.is_visible("Go on without them")
+  })
+}
+
+test "only the last player to step away is asked about ending the game" with test_tabs {
+  play(() => {
+    (ann, bo) = (joined("ann"), joined("bo"))
+    id = started_by([copy ann, copy bo])
+    bo.open_tab("/games/{id}").click("Let it play for me")
+    tab = ann.open_tab("/games/{id}")
+    tab.click("Let it play for me")
+    expect tab.is_visible("End the game?") and not view_of(ann, id).is_over
+    tab.click("End it")
+    expect tab.is_visible("See who won") and not tab.is_visible("Take over again")
   })
 }

@@ -21,6 +21,7 @@ pub data GameView {
   rounds: List<Round>,
   my_depth: Depth?,         // in the latest round
   awaited: List<Creature>,  // those whose move it is
+  patient_until: Moment,
 }
 
 export query show(user: User, db: State, id: Text) -> GameView {
@@ -36,5 +37,6 @@ export query show(user: User, db: State, id: Text) -> GameView {
     rounds: game.rounds,
     my_depth: access.own_depth(db, user, id, game),
     awaited: referee.awaited(db, id, game),
+    patient_until: game.patient_until(),
   }
 }

@@ -88,7 +88,9 @@ test "a hosted game is listed with its number of rounds" with test_tabs {
   play(() => {
     tab = joined("ann").open_tab("/")
     tab.type("Rounds", "4 rounds")
+    tab.type(css("[name=patience]"), "a day")
     tab.click(css("button", text: "Host a game"))
+    expect tab.is_visible("4 rounds · a day for each move")
     tab.visit("/")
     expect tab.has_text(css(".games li"), "4 rounds")
   })

@@ -4,6 +4,7 @@ import ../../share/depths { Depth }
 import ../../share/round { Round }
 import ../../src/game_view { GameView }
 import ../../src/moves
+import ./absence_views { HurryButton }
 import ./creature_art { Portrait }
 import ./ocean { Ocean }
 import ./prompt { Prompt }
@@ -29,7 +30,9 @@ pub view ChoosingView(game: GameView, round: Round, number: Int) {
     <Prompt
       title="Waiting for {words.names(game.players, game.awaited)}"
       detail="Depths stay sealed until everyone has chosen."
-    ></Prompt>
+    >
+      <HurryButton game={game}/>
+    </Prompt>
   }
   <Ocean flakes={round.flakes}>
     view band(depth) {

@@ -3,6 +3,7 @@ import ../../share/creatures { Creature }
 import ../../share/feeding { Feeding }
 import ../../src/game_view { GameView }
 import ../../src/moves
+import ./absence_views { HurryButton }
 import ./feeding_ocean { FeedingOcean }
 import ./prompt { Prompt }
 import ./words
@@ -33,7 +34,9 @@ pub view FeedingView(game: GameView, feeding: Feeding, number: Int, children: vi
           "You're still to eat."
         }
       }
-    ></Prompt>
+    >
+      <HurryButton game={game}/>
+    </Prompt>
   } else {
     <Prompt title={outcome(feeding, game.me)} detail={words.recap(game.players, feeding)}>
       children()

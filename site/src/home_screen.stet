@@ -1,7 +1,7 @@
 // The first screen has a player's games, and the ways into a new one.
 import router
 import widgets/relative_time { RelativeTime }
-import ../../share/settings { max_rounds }
+import ../../share/settings { Patience, max_rounds }
 import ../../src/game_list { ListedGame }
 import ../../src/lobby
 import ./layout { Field, PlayerLayout }
@@ -49,6 +49,15 @@ view HostForm() {
           <option value="{count}">{count.with_noun("round", "rounds")}</option>
         }
       </select>
+    </label>
+    <label>
+      "Time for each move"
+      <select name="patience">
+        for patience in Patience.all {
+          <option value={patience.name}>{patience.label}</option>
+        }
+      </select>
+      <small>"After that, the others can have the computer stand in."</small>
     </label>
     <button class="primary">"Host a game"</button>
   </form>

@@ -3,6 +3,7 @@ import icons { Icon }
 import widgets/tabs
 import ../../share/scores
 import ../../src/game_view { GameView }
+import ./absence_views { AwayNotice, StepAway, am_away }
 import ./choosing_view { ChoosingView }
 import ./feeding_view { FeedingView }
 import ./posted_order { PostedOrder }
@@ -24,6 +25,7 @@ pub view PlayView(game: GameView) {
   <div class="with-sidebar">
     <div class="stage">
       <StageTabs game={game} shown={edit @shown}/>
+      if am_away(game) and not game.is_over { <AwayNotice game={game}/> }
       <tabs.Panel id="stages" class="stage">
         match @shown {
           :round(number) => <RoundView
@@ -36,7 +38,10 @@ pub view PlayView(game: GameView) {
         }
       </tabs.Panel>
     </div>
-    <aside class="stack"><StandingsView game={game} standings={@standings}/></aside>
+    <aside class="stack">
+      <StandingsView game={game} standings={@standings}/>
+      if not am_away(game) and not game.is_over { <StepAway game={game}/> }
+    </aside>
   </div>
 }
 

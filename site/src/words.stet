@@ -12,7 +12,7 @@ pub fn game_title(players: [Player]) -> Text {
 }
 
 pub fn settings_summary(settings: Settings) -> Text {
-  settings.round_count.with_noun("round", "rounds")
+  "{settings.round_count.with_noun("round", "rounds")} · {settings.patience.label} for each move"
 }
 
 pub fn seat_note(player: Player, me: Creature) -> Str {
@@ -26,6 +26,7 @@ pub fn seat_note(player: Player, me: Creature) -> Str {
 
 pub fn who_plays(game: GameView, creature: Creature) -> Str {
   if creature == game.me { return "you" }
+  if game.players.any(it => it.creature == creature and it.is_away) { return "away" }
   if game.players.any(it => it.creature == creature and it.is_computer) { "computer" } else { "" }
 }
 

@@ -1,0 +1,60 @@
+// Stepping away from a game, coming back, and going on without someone who is late.
+import icons { Icon }
+import widgets/dialog
+import ../../src/absence
+import ../../src/game_view { GameView }
+
+pub fn am_away(game: GameView) -> Bool {
+  game.players.any(player => player.creature == game.me and player.is_away)
+}
+
+pub view AwayNotice(game: GameView) {
+  <div class="alert warning row" role="status">
+    <span>"The computer is playing for you."</span>
+    <button class="primary end" on.click={await Server.absence.come_back(game.id)}>
+      "Take over again"
+    </button>
+  </div>
+}
+
+pub view StepAway(game: GameView) {
+  fn step_away() {
+    is_last = game.players.count(player => not player.is_computer and not player.is_away) == 1
+    detail = "Nobody else is here, so the computer will play all the rounds that are left."
+    if is_last
+        and not await dialog.confirm(
+          "End the game?",
+          detail,
+          accept: "End it",
+          is_destructive: true,
+        ) {
+      return
+    }
+
+    await Server.absence.step_away(game.id, is_last)
+  }
+
+  <div class="card stack">
+    <p class="muted">
+      "If a move takes more than {game.settings.patience.label}, the others can have the computer stand in."
+    </p>
+    <button on.click={await step_away()}><Icon name={icons.bot}/>"Let it play for me"</button>
+  </div>
+}
+
+// This appears once the game's patience has run out. The server checks that by its own clock.
+pub view HurryButton(game: GameView) {
+  var is_due = false
+
+  task wait_out_patience {
+    restart on game.patient_until
+
+    @is_due = false
+    await sleep(max(game.patient_until - Clock.now(), 0s))
+    @is_due = true
+  }
+
+  if @is_due and not am_away(game) {
+    <button on.click={await Server.absence.hurry(game.id)}>"Go on without them"</button>
+  }
+}
