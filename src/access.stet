@@ -3,6 +3,7 @@
 import calls
 import server/backend { User }
 import server/private_rows
+import server/store
 import ../share/creatures { Creature }
 import ../share/depths { Depth }
 import ./game { Game, Seat }
@@ -35,6 +36,17 @@ pub fn game_to_move_in(db: State, user: User, id: Str) -> (Game, Seat) {
 // The games that `user` is in, with their ids.
 pub fn unfinished_games(db: State, user: User) -> List<(Text, Game)> {
   db.games.all_with_key(it => it.unfinished, user.id).map(row => (row.key(), row.value()))
+}
+
+// A page of them, with the newest first.
+pub fn finished_games(db: State, user: User, cursor: Str, count: Int) -> store.Page<(Text, Game)> {
+  newest_first = db.games.all_with_key(it => it.finished, user.id).reversed()
+  newest_first.page(cursor, count, (id, found) => some((copy id, copy found)))
+}
+
+// How many games the user has finished, and how many of those they won.
+pub fn record(db: State, user: User) -> (Int, Int) {
+  (db.games.count_by(it => it.finished, user.id), db.games.count_by(it => it.won, user.id))
 }
 
 pub fn check_room_for_game(db: State, user: User) {

@@ -2,6 +2,8 @@
 import calls
 import ../share/creatures { Creature }
 import ../share/round { Round }
+import ../share/scores
+import ../share/scores { Standing }
 import ../share/settings { Settings }
 
 // A computer player's seat has no `user_id`. The computer also plays for a person who `is_away`.
@@ -24,6 +26,10 @@ pub fn Game.has_started(self) -> Bool { not @rounds.is_empty() }
 
 pub fn Game.is_over(self) -> Bool {
   @rounds.size == @settings.round_count and @rounds[@rounds.size - 1].is_over()
+}
+
+pub fn Game.standings(self) -> List<Standing> {
+  scores.standings(@seats.map(seat => seat.creature), @rounds)
 }
 
 pub fn Game.check_under_way(self) {

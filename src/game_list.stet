@@ -1,17 +1,67 @@
-// The list of a player's games.
+// The lists of a player's games.
 import server/backend { User }
 import ./access
-import ./account
+import ./game { Game }
+import ./players
+import ./players { Player }
+import ./referee
 import ./state { State }
 
-pub data ListedGame { key id: Text, host_name: Text, round_count: Int, moved_at: Moment }
+pub type Progress =
+  | gathering
+  | playing(round_number: Int, is_my_move: Bool)
+  | finished(place: Int, eaten: Int)
+
+pub data ListedGame {
+  key id: Text,
+  players: List<Player>,
+  round_count: Int,
+  progress: Progress,
+  moved_at: Moment,
+}
+
+// `older` is what to pass as `before` for the next page, if there is one.
+pub data History { played: Int, won: Int, games: List<ListedGame>, older: Text? }
+
+const page_size = 10
+
+// Gives those that are waiting for the user first, and otherwise the newest.
+export query unfinished(user: User, db: State) -> List<ListedGame> {
+  games =
+    access.unfinished_games(db, user).reversed().map(((id, game)) => listed(db, user, id, game))
+  games.sorted_by(game => game.progress is not :playing(_, true))
+}
 
 // Gives the newest first.
-export query unfinished(user: User, db: State) -> List<ListedGame> {
-  access.unfinished_games(db, user).reversed().map(((id, game)) => ListedGame {
+export query history(user: User, db: State, before: Text?) -> History {
+  (played, won) = access.record(db, user)
+  page = access.finished_games(db, user, before else "", page_size)
+  History {
+    played,
+    won,
+    games: page.items.map(((id, game)) => listed(db, user, id, game)),
+    older: page.next,
+  }
+}
+
+fn listed(db: State, user: User, id: Text, game: Game) -> ListedGame {
+  ListedGame {
     id,
-    host_name: account.name_of(db, game.host_id),
+    players: players.in_game(db, game),
     round_count: game.settings.round_count,
+    progress: progress(db, user, id, game),
     moved_at: game.moved_at,
-  })
+  }
+}
+
+fn progress(db: State, user: User, id: Str, game: Game) -> Progress {
+  if not game.has_started() { return :gathering }
+  me = game.seat_of(user.id)?.creature else panic("only the user's own games are listed")
+  if not game.is_over() {
+    return :playing(game.rounds.size, referee.awaited(db, id, game).has(me))
+  }
+
+  mine =
+    game.standings().first_where(it => it.creature == me) else panic("each seat has a standing")
+  :finished(mine.place, mine.total)
 }

@@ -84,7 +84,7 @@ test "nobody is in more than 30 unfinished games" {
 
 // ## Through the page
 
-test "a hosted game is listed with its number of rounds" with test_tabs {
+test "a hosted game has the settings that were chosen, and is listed" with test_tabs {
   play(() => {
     tab = joined("ann").open_tab("/")
     tab.type("Rounds", "4 rounds")
@@ -92,7 +92,7 @@ test "a hosted game is listed with its number of rounds" with test_tabs {
     tab.click(css("button", text: "Host a game"))
     expect tab.is_visible("4 rounds · a day for each move")
     tab.visit("/")
-    expect tab.has_text(css(".games li"), "4 rounds")
+    expect tab.texts(css(".games .badge")) == ["Gathering"]
   })
 }
 

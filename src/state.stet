@@ -20,14 +20,22 @@ pub data Seal { depth: Depth }
 // A game's id, a round's number counting from 1, and a user's id.
 pub type SealKey = (Text, Int, Text)
 
-pub data GameIndexes { code: store.Index<Text>, unfinished: store.Index<Text> }
+// All but `code` are by a player's user id.
+pub data GameIndexes {
+  code: store.Index<Text>,
+  unfinished: store.Index<Text>,
+  finished: store.Index<Text>,
+  won: store.Index<Text>,
+}
 
 pub GameIndexes is store.Indexes<Text, Game> {
   fn add_keys(edit self, _id: Text, game: Game) {
     @code.add_unique(game.code)
-    if game.is_over() { return }
+    (is_over, leaders) = (game.is_over(), game.standings().filter(it => it.place == 1))
     for seat in game.seats {
-      if seat.user_id is some(user_id) { @unfinished.add(user_id) }
+      user_id = seat.user_id else continue
+      if is_over { @finished.add(user_id) } else { @unfinished.add(user_id) }
+      if is_over and leaders.any(it => it.creature == seat.creature) { @won.add(user_id) }
     }
   }
 }

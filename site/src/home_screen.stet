@@ -1,36 +1,38 @@
 // The first screen has a player's games, and the ways into a new one.
 import router
-import widgets/relative_time { RelativeTime }
 import ../../share/settings { Patience, max_rounds }
-import ../../src/game_list { ListedGame }
+import ../../src/game_list { History }
 import ../../src/lobby
+import ./game_rows { GameRows }
 import ./layout { Field, PlayerLayout }
 
-view HomeScreen() at "/" in PlayerLayout {
+view HomeScreen(before: Text? = none) at "/" in PlayerLayout {
   live unfinished = await Server.game_list.unfinished()
+  live history = await Server.game_list.history(before)
 
   <div class="with-sidebar">
     <div class="stack">
       <h1>"Your games"</h1>
       if @unfinished.is_empty() {
         <p class="empty">"The water is still. Host a game, or join a friend's with its code."</p>
+      } else {
+        <GameRows games={@unfinished}/>
       }
-      <ul class="games">
-        for game in @unfinished { <GameRow game={game}/> }
-      </ul>
+      if @history.played > 0 {
+        <PastGames history={@history} is_first_page={before is none}/>
+      }
     </div>
     <aside class="stack"><HostForm/><CodeForm/></aside>
   </div>
 }
 
-view GameRow(game: ListedGame) {
-  <li class="card">
-    <a href="/games/{game.id}">"{game.host_name}'s game"</a>
-    <small class="muted">
-      "{game.round_count.with_noun("round", "rounds")} · "
-      <RelativeTime at={game.moved_at} is_past={true}/>
-    </small>
-  </li>
+view PastGames(history: History, is_first_page: Bool) {
+  <hgroup><h2>"Finished"</h2><p>"You've won {history.won} of {history.played}."</p></hgroup>
+  <GameRows games={history.games}/>
+  <nav class="row">
+    if not is_first_page { <a href="/">"Newest games"</a> }
+    if history.older is some(older) { <a class="end" href="/?before={older}">"Older games"</a> }
+  </nav>
 }
 
 view HostForm() {

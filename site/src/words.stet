@@ -65,3 +65,11 @@ pub fn verdict(players: [Player], winners: [Creature], me: Creature) -> Text {
   who = names(players, winners)
   if winners.size == 1 { "{who} is the biggest eater!" } else { "{who} share the win!" }
 }
+
+// There are at most eight places.
+pub table ordinal(place: Int) -> Text {
+  1    => "1st"
+  2    => "2nd"
+  3    => "3rd"
+  else => "{place}th"
+}
