@@ -52,4 +52,6 @@ The brief leaves these open. Each has the answer that the app gives today.
 - If the last player who is here steps away, they're warned, and the computer finishes the game.
 - The computer guesses at the others' depths to choose its own, and always takes the biggest piece.
 - Someone whom the host has removed can't join that game again.
+- Any player of a finished game may host a rematch, with the same settings and computer players. The
+  others are offered it, and nobody is seated without asking.
 - Nobody is in more than 30 unfinished games at once.

@@ -90,6 +90,12 @@ pub fn game_by_code(db: State, user: User, typed: Str) -> (Text, Game) {
   (id, found)
 }
 
+// The players of a game that has ended may join its rematch, while that's gathering.
+pub fn rematch_code(db: State, ended: Game) -> Text? {
+  (_, rematch) = try db.games.find(it => it.code, try ended.rematch_code)
+  if rematch.has_started() { none } else { copy rematch.code }
+}
+
 fn check_not_started(found: Game) {
   if found.has_started() { fail calls.forbidden("That game has already started.") }
 }

@@ -20,6 +20,7 @@ pub data Game {
   removed_ids: List<Text> = [],  // those whom the host has removed
   rounds: List<Round> = [],      // The last is the one that's being played.
   moved_at: Moment,              // when the current wait began
+  rematch_code: Text? = none,
 } where rounds.size <= settings.round_count
 
 pub fn Game.has_started(self) -> Bool { not @rounds.is_empty() }

@@ -22,6 +22,7 @@ pub data GameView {
   my_depth: Depth?,         // in the latest round
   awaited: List<Creature>,  // those whose move it is
   patient_until: Moment,
+  rematch_code: Text?,
 }
 
 export query show(user: User, db: State, id: Text) -> GameView {
@@ -38,5 +39,6 @@ export query show(user: User, db: State, id: Text) -> GameView {
     my_depth: access.own_depth(db, user, id, game),
     awaited: referee.awaited(db, id, game),
     patient_until: game.patient_until(),
+    rematch_code: access.rematch_code(db, game),
   }
 }

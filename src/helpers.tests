@@ -2,6 +2,7 @@
 import server/scenarios { TestClient }
 import ../share/depths { Depth }
 import ../share/settings { RoundCount, Settings }
+import ./absence
 import ./game_view { GameView }
 import ./lobby
 import ./moves
@@ -33,4 +34,9 @@ pub fn play_round(players: [TestClient], id: Str, depths: [Depth]) {
   number = view_of(players[0], id).rounds.size
   for i, player in players { player.send(Server.moves.seal(id, number, depths[i])) }
   while picker(players, id) is some(eater) { eater.send(Server.moves.eat(id, number, 0)) }
+}
+
+// Everyone steps away, so the computer plays what's left.
+pub fn finish(players: [TestClient], id: Str) {
+  for player in players { player.send(Server.absence.step_away(id, true)) }
 }

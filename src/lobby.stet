@@ -11,13 +11,34 @@ import ./state { State }
 
 // Returns the new game's id.
 export mutation host(user: User, edit db: State, edit tx: Tx, settings: Settings) -> Text {
+  game = new_game(db, edit tx, user, settings)
+  id = tx.new_id()
+  db.games.insert(id, game)
+  id
+}
+
+// Hosts a game with the same settings and computer players, which the others are then offered. If
+// one of them got there first, this joins theirs. Returns its id.
+export mutation play_again(user: User, edit db: State, edit tx: Tx, id: Text) -> Text {
+  (ended, seat) = access.game(db, user, id)
+  if not ended.is_over() { fail calls.invalid("That game isn't over yet.") }
+  if access.rematch_code(db, ended) is some(code) { return take_seat(edit db, user, code) }
+
+  var game = new_game(db, edit tx, user, ended.settings)
+  game.seats[0].creature = seat.creature
+  game.seats.extend(ended.seats.filter(it => it.user_id is none))
+  db.games.put(id, Game { ..ended, rematch_code: game.code })
+  rematch_id = tx.new_id()
+  db.games.insert(rematch_id, game)
+  rematch_id
+}
+
+fn new_game(db: State, edit tx: Tx, user: User, settings: Settings) -> Game {
   access.check_room_for_game(db, user)
   code = unused_code(db, edit tx)
   var game = Game { host_id: user.id, code, settings, moved_at: tx.now }
   game.add_seat(user.id)
-  id = tx.new_id()
-  db.games.insert(id, game)
-  id
+  game
 }
 
 fn unused_code(db: State, edit tx: Tx) -> Text {
@@ -39,6 +60,10 @@ export query invitation(user: User, db: State, code: Text) -> Invitation {
 
 // Returns the game's id. Joining a second time changes nothing.
 export mutation join(user: User, edit db: State, code: Text) -> Text {
+  take_seat(edit db, user, code)
+}
+
+fn take_seat(edit db: State, user: User, code: Str) -> Text {
   (id, found) = access.game_by_code(db, user, code)
   if found.seat_of(user.id) is not none { return id }
   access.check_room_for_game(db, user)

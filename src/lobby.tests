@@ -1,11 +1,13 @@
 import tasks
 import test_tabs { css, open_tab }
-import server/scenarios { anonymous, kill, start }
+import server/scenarios { anonymous, becomes_true, kill, start }
 import ./account { join_by_form, joined }
 import ./game_list
-import ./helpers { hosted_by, view_of }
+import ./helpers { finish, hosted_by, started_by, view_of }
 import ./main { play }
 import ../share/creatures
+import ./seating
+import ./moves
 
 with scenarios
 
@@ -82,6 +84,29 @@ test "nobody is in more than 30 unfinished games" {
   })
 }
 
+test "players who ask for a rematch at once end up in the same one" {
+  play(() => {
+    both = [joined("ann"), joined("bo")]
+    id = started_by(both)
+    expect both[0].send(Server.lobby.play_again(id)) fails e and e.message.contains("isn't over")
+    finish(both, id)
+    expect joined("cy").send(Server.lobby.play_again(id)) fails e and e.kind is :not_found
+    _ = tasks.map_index(2, i => both[i].post_call(Server.lobby.play_again(id)))
+    expect both[0].send(Server.game_list.unfinished()).map(game => game.players.size) == [2]
+  })
+}
+
+test "a rematch that has been canceled is no longer offered, and another can be hosted" {
+  play(() => {
+    both = [joined("ann"), joined("bo")]
+    id = started_by(both)
+    finish(both, id)
+    both[0].send(Server.lobby.cancel(both[0].send(Server.lobby.play_again(id))))
+    expect view_of(both[1], id).rematch_code is none
+    expect view_of(both[1], both[1].send(Server.lobby.play_again(id))).is_host
+  })
+}
+
 // ## Through the page
 
 test "a hosted game has the settings that were chosen, and is listed" with test_tabs {
@@ -124,5 +149,23 @@ test "a wrong code is explained, and the one that the host reads out works" with
     guest.type("Game code", ann.open_tab("/games/{id}").texts(css(".code"))[0])
     guest.click("Join")
     expect guest.address() == "/games/{id}"
+  })
+}
+
+test "a rematch keeps the settings and the computers, and the others choose to join"
+    with test_tabs {
+  play(() => {
+    (ann, bo) = (joined("ann"), joined("bo"))
+    id = hosted_by(ann, [copy bo], round_count: 3)
+    ann.send(Server.seating.add_computer(id))
+    ann.send(Server.moves.start(id))
+    finish([copy ann, copy bo], id)
+    (keen, other) = (bo.open_tab("/games/{id}"), ann.open_tab("/games/{id}"))
+    keen.click("Play again")
+    expect keen.is_visible("bo's game") and keen.has_text(css("hgroup"), "3 rounds")
+    expect keen.texts(css(".seats strong")) == ["bo", "Pinch"]
+    expect becomes_true(5s, () => other.is_visible("Join the rematch"))
+    other.click("Join the rematch")
+    expect other.texts(css(".seats strong")) == ["bo", "Pinch", "ann"]
   })
 }

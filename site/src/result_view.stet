@@ -1,9 +1,11 @@
 // How a game ended.
 import fields
+import router
 import extra/data_table
 import ../../share/creatures { Creature }
 import ../../share/scores { Standing }
 import ../../src/game_view { GameView }
+import ../../src/lobby
 import ./creature_art { Portrait }
 import ./words
 
@@ -21,6 +23,34 @@ pub view ResultView(game: GameView, standings: List<Standing>) {
       <p>"{standings[0].total} eaten in {game.rounds.size.with_noun("round", "rounds")}"</p>
     </hgroup>
     <ScoreTable game={game} standings={standings}/>
+    <PlayAgain game={game}/>
+  </div>
+}
+
+view PlayAgain(game: GameView) {
+  <div class="row again">
+    if game.rematch_code is some(code) {
+      <span role="status">"A rematch is gathering."</span>
+      <button
+        class="primary"
+        on.click={
+          id = await Server.lobby.join(code)
+          router.push("/games/{id}")
+        }
+      >
+        "Join the rematch"
+      </button>
+    } else {
+      <button
+        class="primary"
+        on.click={
+          id = await Server.lobby.play_again(game.id)
+          router.push("/games/{id}")
+        }
+      >
+        "Play again"
+      </button>
+    }
   </div>
 }
 
