@@ -1,5 +1,5 @@
 // Scenes that play a game through the page, and read back what it shows.
-import test_tabs { css, role }
+import test_tabs { css, open_tab, role }
 import server/scenarios { becomes_true }
 import ./account { joined, signed_in }
 import ./helpers { hosted_by, picker, play_round, started_by, view_of }
@@ -149,5 +149,38 @@ test "the standings and the final table show what each player ate, and who won" 
     expect tab.is_visible("You ate {second[1]}")
     tab.click(role(:tab, "1"))
     expect tab.is_visible("You ate {first[1]}")
+  })
+}
+
+// ## The practice round
+// Its flakes are always 3 7 2 4 4 1, so these answers were worked out by hand.
+
+test "a visitor plays the practice round, in which the last creature goes hungry" {
+  play(() => {
+    tab = open_tab("/")
+    tab.click("Learn to play, and try a round")
+    tab.click("Piece 2, worth 7")
+    expect tab.texts(css(".depth-twilight .flake")) == ["5", "8", "1"]
+    expect tab.texts(css(".depth-twilight .pieces small")) == ["3+2", "4+4"]
+    tab.click("Piece 1, worth 5")
+    tab.click("Piece 1, worth 9")
+    expect tab.texts(css(".divers li"))
+      == ["Pinch ate 7", "Lumen ate 5", "Wobble ate 9", "Dawdle went hungry"]
+    expect tab.is_visible("Wobble had the biggest meal, worth 9. Dawdle went hungry.")
+    expect tab.count(css(".depth-abyss .eaten.creature-jellyfish")) == 1
+  })
+}
+
+test "moving a creature starts the practice round over, and its scraps reach the seabed" {
+  play(() => {
+    tab = open_tab("/how-to-play")
+    tab.click("Piece 2, worth 7")
+    tab.type("Lumen's depth", "Sunlight")
+    tab.type("Dawdle's depth", "Sunlight")
+    for piece in ["Piece 2, worth 7", "Piece 3, worth 4", "Piece 1, worth 3"] { tab.click(piece) }
+    expect tab.texts(css(".depth-sunlight .eaten")) == ["3", "7", "4"]
+    expect tab.texts(css(".depth-abyss .flake")) == ["6", "1"]
+    tab.click("Piece 1, worth 6")
+    expect tab.texts(css(".seabed .flake")) == ["1"] and tab.is_visible("1 uneaten")
   })
 }

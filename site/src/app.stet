@@ -1,5 +1,4 @@
-// The page. Each screen is a view with an address. To add one, write it in a file of its own and
-// import that file here.
+// The page. Each screen is a view with an address. Its file has to be imported here.
 import calls { CallError }
 import site
 import ./layout { Layout }
@@ -9,7 +8,8 @@ import ./home_screen
 import ./join_screen
 import ./people_screen
 import ./reset_screens
-import ./sign_in { SignInForm }
+import ./rules_screen
+import ./welcome { Welcome }
 
 // The page's settings, which an ordinary app leaves as they are.
 const config = site.Config {}
@@ -19,7 +19,7 @@ const config = site.Config {}
 view ErrorPage(error: CallError) at else in Layout {
   // If a session has just ended, the layout is already offering a sign-in.
   if error.kind is :signed_out and not Server.session_ended {
-    <SignInForm/>
+    <Welcome/>
   } else {
     <h1>{error.message}</h1>
     <a href="/">"Back to your games"</a>

@@ -35,6 +35,7 @@ pub view PlayerLayout(children: view()) in Root {
   <header class="top-bar">
     <Brand/>
     <nav>
+      <a href="/how-to-play">"How to play"</a>
       <a href="/account" class="own-name">{@name}</a>
       <button class="ghost small" on.click={Server.sign_out("/")}>"Sign out"</button>
     </nav>

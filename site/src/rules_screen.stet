@@ -1,0 +1,105 @@
+// How to play, with a round to try things out on. Visitors can use it too.
+import ../../share/depths { Depth }
+import ../../share/feeding { Feeding }
+import ../../share/round { Round }
+import ../../src/players { Player }
+import ./creature_art { Portrait }
+import ./feeding_ocean { FeedingOcean }
+import ./layout { Layout }
+import ./prompt { Prompt }
+import ./words
+
+view RulesScreen() at "/how-to-play" in Layout {
+  <title>"How to play"</title>
+  <header>
+    <hgroup>
+      <h1>"How to play"</h1>
+      <p>
+        "Marine snow is the food that sinks through the ocean. Eat the most of it, and you win."
+      </p>
+    </hgroup>
+    <a class="button" href="/">"Go and play"</a>
+  </header>
+  <ol class="steps">
+    <Step title="Snow falls">
+      "Each round begins with a row of flakes. A flake's number is how much food it is."
+    </Step>
+    <Step title="Choose a depth">
+      "Everyone chooses in secret, and the depths stay sealed until the last player has."
+    </Step>
+    <Step title="The shallowest eats first">
+      "Each creature takes one piece. Those at the same depth go in the posted order, which moves on by one each round."
+    </Step>
+    <Step title="The scraps clump">
+      "On the way to the next occupied depth, what's left joins in pairs from the left, and adds up. An odd piece stays alone. So the deep may get a feast, or nothing."
+    </Step>
+  </ol>
+  <Practice/>
+}
+
+view Step(title: Str, children: view()) {
+  <li class="card"><h2>{title}</h2><p class="muted">children()</p></li>
+}
+
+const example = Round {
+  flakes: [3, 7, 2, 4, 4, 1],
+  order: [:crab, :anglerfish, :jellyfish, :snail],
+  depths: [:sunlight, :twilight, :abyss, :abyss],
+}
+
+view Practice() {
+  var round = example
+  live feeding = @round.feeding()
+  live players = example.order.map(creature => Player {
+    creature,
+    name: creature.nickname,
+    is_computer: true,
+    is_host: false,
+  })
+
+  <div class="with-sidebar">
+    <div class="practice">
+      <Prompt title={heading(@feeding)} detail={hint(@players, @feeding)}>
+        <button disabled={@round.picks.is_empty()} on.click={@round.picks.clear()}>
+          "Start over"
+        </button>
+      </Prompt>
+      <FeedingOcean
+        feeding={@feeding}
+        players={@players}
+        can_pick={true}
+        on.select={@round.picks.push(value)}
+      />
+    </div>
+    <aside class="card stack">
+      <h2>"Move them around"</h2>
+      <p class="muted">"They're listed in the posted order."</p>
+      for i, creature in example.order key i {
+        <div class="row depth-picker">
+          <Portrait creature={creature}/>
+          <select
+            aria-label="{creature.nickname}'s depth"
+            value={@round.depths[i]}
+            on.change={
+              @round.picks.clear()
+              @round.depths[i] = value
+            }
+          >
+            for depth in Depth.all {
+              <option value={depth.name}>{depth.label}</option>
+            }
+          </select>
+        </div>
+      }
+    </aside>
+  </div>
+}
+
+fn heading(feeding: Feeding) -> Text {
+  diver = feeding.next() else return "That's the round"
+  "Try it: take a piece for {diver.creature.nickname}"
+}
+
+fn hint(players: [Player], feeding: Feeding) -> Text {
+  if feeding.next() is none { words.recap(players, feeding) } else { words.what_follows(feeding) }
+}
