@@ -20,7 +20,9 @@ pub fn game(db: State, user: User, id: Str) -> (Game, Seat) {
     return (found, seat)
   }
 
-  fail calls.not_found("You aren't in that game. The host may have canceled it, or removed you.")
+  fail calls.not_found(
+    "You aren't in that game. It may have been canceled, or you may need its code."
+  )
 }
 
 pub fn game_to_move_in(db: State, user: User, id: Str) -> (Game, Seat) {

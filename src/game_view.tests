@@ -129,7 +129,7 @@ test "the standings and the final table show what each player ate, and who won" 
       5s,
       () => tab.texts(css(".standings b")) == as_texts(first.sorted().reversed()),
     )
-    expect not tab.is_visible("Result")
+    expect tab.is_disabled(role(:tab, "Result"))
 
     play_round(everyone, id, [:abyss, :abyss, :abyss])
     second = meals_in(view_of(everyone[0], id).rounds[1], creatures)

@@ -130,6 +130,8 @@ test "a newcomer follows the host's link, creates an account and joins" with tes
     expect host.copied() is some(link) and link.starts_with("http") and link.ends_with(path)
 
     guest = open_tab(path)
+    guest.click("Learn to play, and try a round")
+    guest.click("Got it")
     expect guest.has_text(css(".alert"), "You've been invited")
     join_by_form(guest, "bo")
     expect guest.is_visible("Join ann's game") and guest.has_text(css("hgroup"), "5 rounds")

@@ -9,7 +9,7 @@ pub fn am_away(game: GameView) -> Bool {
 }
 
 pub view AwayNotice(game: GameView) {
-  <div class="alert warning row" role="status">
+  <div id="away-notice" class="alert row" role="status">
     <span>"The computer is playing for you."</span>
     <button class="primary end" on.click={await Server.absence.come_back(game.id)}>
       "Take over again"
@@ -32,6 +32,7 @@ pub view StepAway(game: GameView) {
     }
 
     await Server.absence.step_away(game.id, is_last)
+    Window.scroll_into_view("away-notice")
   }
 
   <div class="card stack">

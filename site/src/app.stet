@@ -1,7 +1,8 @@
 // The page. Each screen is a view with an address. Its file has to be imported here.
 import calls { CallError }
 import site
-import ./layout { Layout }
+import ./creature_art { Portrait }
+import ./layout { Root }
 import ./account_screen
 import ./game_screen
 import ./home_screen
@@ -16,12 +17,15 @@ const config = site.Config {}
 
 // This takes a screen's place if there's no such address, or if a query that the screen awaits is
 // refused.
-view ErrorPage(error: CallError) at else in Layout {
+view ErrorPage(error: CallError) at else in Root {
   // If a session has just ended, the layout is already offering a sign-in.
   if error.kind is :signed_out and not Server.session_ended {
     <Welcome/>
   } else {
-    <h1>{error.message}</h1>
-    <a href="/">"Back to your games"</a>
+    <div class="lost">
+      <Portrait creature={:anglerfish}/>
+      <h1>{error.message}</h1>
+      <a class="button" href="/">"Back to your games"</a>
+    </div>
   }
 }

@@ -5,6 +5,7 @@ a:hover, a:has(.primary) { border-color: var(--primary) }
 .about { display: grid; overflow-wrap: anywhere }
 .crowd { --portrait-size: 1.9rem; display: flex; gap: 0.15rem }
 .badge { justify-self: end }
+.badge.primary { background: var(--primary); color: var(--primary-foreground); font-weight: 600 }
 
 @media (width < 40rem) {
   a { grid-template-columns: minmax(0, 1fr) auto }

@@ -6,7 +6,7 @@ import ../../src/account
 import ./sign_in { SignInAgain }
 
 // Goes around every screen.
-view Root(children: view()) {
+pub view Root(children: view()) {
   <title>"Snow on the Seabed"</title>
   if Server.session_ended { <SignInAgain/> }
 

@@ -11,6 +11,11 @@
 
 .code { padding: 0.75rem; border-radius: var(--radius); background: var(--background); color: var(--primary-text); font: 600 1.6rem ui-monospace, monospace; letter-spacing: 0.08em; text-align: center; user-select: all }
 
+/* Inviting people comes first, so it doesn't go below everything else. */
+@media (width < 56rem) {
+  aside { order: -1 }
+}
+
 @media (width < 44rem) {
   .creatures { grid-template-columns: repeat(4, 1fr) }
 }

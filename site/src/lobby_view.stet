@@ -25,7 +25,6 @@ pub view LobbyView(game: GameView) {
       <HostButtons game={game}/>
     } else {
       <button
-        class="ghost"
         on.click={
           await Server.lobby.leave(game.id)
           router.push("/")
@@ -58,7 +57,7 @@ view HostButtons(game: GameView) {
   }
 
   <div class="row">
-    <button class="ghost" on.click={await cancel()}>"Cancel game"</button>
+    <button on.click={await cancel()}>"Cancel game"</button>
     <button
       class="primary"
       disabled={game.players.size < min_players}

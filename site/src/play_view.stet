@@ -1,4 +1,4 @@
-// A game that has started. It has a tab for each round so far, and in the end one for the result.
+// A game that has started. It has a tab for each round, and one for the result.
 import icons { Icon }
 import widgets/tabs
 import ../../share/scores
@@ -46,6 +46,9 @@ pub view PlayView(game: GameView) {
 }
 
 view StageTabs(game: GameView, edit shown: Stage) {
+  live all = stages(game.settings.round_count)
+  live reached = @all.find(latest(game)) else 0
+
   <header>
     <h1>
       if @shown is :round(number) {
@@ -57,7 +60,8 @@ view StageTabs(game: GameView, edit shown: Stage) {
     <tabs.Tabs
       id="stages"
       aria-label="Rounds"
-      items={stages(game)}
+      items={@all}
+      disabled={List.filled_by(@all.size, i => i).filter(i => i > @reached)}
       selected={@shown}
       on.select={@shown = value}
     >
@@ -84,9 +88,9 @@ view RoundView(game: GameView, number: Int, on.next) {
   }
 }
 
-fn stages(game: GameView) -> List<Stage> {
-  var all = List.filled_by(game.rounds.size, i => Stage.round(i + 1))
-  if game.is_over { all.push(:result) }
+fn stages(round_count: Size) -> List<Stage> {
+  var all = List.filled_by(round_count, i => Stage.round(i + 1))
+  all.push(:result)
   all
 }
 

@@ -86,7 +86,7 @@ view ScoreTable(game: GameView, standings: List<Standing>) {
 // A round's column is named by its number.
 fn score_columns(round_count: Size) -> List<data_table.Column> {
   var columns: List<data_table.Column> = [
-    data_table.column("place", "#", sortable: false, width: 48),
+    data_table.column("place", "#", sortable: false),
     data_table.column("name", "Player", sortable: false),
     data_table.column("total", "Total", sortable: false),
   ]

@@ -1,4 +1,5 @@
 // How to play, with a round to try things out on. Visitors can use it too.
+import router
 import ../../share/depths { Depth }
 import ../../share/feeding { Feeding }
 import ../../share/round { Round }
@@ -18,7 +19,12 @@ view RulesScreen() at "/how-to-play" in Layout {
         "Marine snow is the food that sinks through the ocean. Eat the most of it, and you win."
       </p>
     </hgroup>
-    <a class="button" href="/">"Go and play"</a>
+    // Someone who came from a game or an invitation will want to get back to it.
+    if router.arrival is :pushed {
+      <button on.click={Nav.back()}>"Got it"</button>
+    } else {
+      <a class="button" href="/">"Go and play"</a>
+    }
   </header>
   <ol class="steps">
     <Step title="Snow falls">

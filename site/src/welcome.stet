@@ -6,7 +6,7 @@ import ./ocean { Flake }
 import ./sign_in { SignInForm }
 
 pub view Welcome() {
-  <div class="welcome">
+  <main class="welcome">
     <div class="stack">
       <h1>"Snow on the Seabed"</h1>
       <p class="pitch">
@@ -21,13 +21,13 @@ pub view Welcome() {
     </div>
     <div class="stack">
       if router.segments().first() == "join" {
-        <p class="alert primary">
+        <p class="alert">
           "You've been invited to a game. Sign in, or create an account, to join it."
         </p>
       }
       <SignInForm/>
     </div>
-  </div>
+  </main>
 }
 
 view SceneRow(creature: Creature, pieces: List<Int>) {
