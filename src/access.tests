@@ -1,8 +1,13 @@
+import calls { Seen }
 import server/access_test { Customer }
-import server/scenarios { anonymous }
+import server/request_search
+import server/scenarios { TestClient, anonymous, wait }
 import server/two_worlds
 import ./account { joined, signed_in }
-import ./helpers { started_by }
+import ./absence
+import ./helpers { finish, hosted_by, started_by, view_of }
+import ./lobby
+import ./seating
 import ./main { play }
 import ./people { invited }
 import ./moves
@@ -19,9 +24,14 @@ test "each route keeps users apart" with scenarios {
   ])
 }
 
-// The test above lets a `:shared` route send anything. This one plays a scene twice, changing only
-// a secret, and fails if any route then sends an outsider something different. Copy it for each
-// thing that your app hides, such as a private title or a bid.
+test "no request breaks a rule or makes the server panic" (seed: request_search.Seed)
+    with scenarios {
+  set_time_limit(10m)
+  request_search.run(play, seed, set_up_users)
+}
+
+// The first test lets a `:shared` route send anything. This one plays a scene twice, changing only
+// a secret, and fails if any route then sends an outsider something different.
 test "only staff can tell what a member's email address is" with scenarios {
   set_time_limit(5m)
   two_worlds.run(play, worlds => {
@@ -42,12 +52,19 @@ test "nobody can tell which depth a player has sealed, not even the host or an a
     (ann, bo, cy, di) = (joined("ann"), joined("bo"), joined("cy"), joined("di"))
     id = started_by([copy ann, copy bo, copy cy, di])
     cy.send(Server.moves.seal(id, 1, :abyss))
+    outsiders = [ann, cy, signed_in("admin"), anonymous()]
     _ = worlds.secretly_either(
       owner: bo,
-      outsiders: [ann, cy, signed_in("admin"), anonymous()],
+      outsiders: outsiders,
       () => bo.post_call(Server.moves.seal(id, 1, :sunlight)),
       () => bo.post_call(Server.moves.seal(id, 1, :abyss)),
     )
+
+    // Nor does a refusal give it away.
+    for outsider in outsiders {
+      _ = outsider.post_call(Server.moves.eat(id, 1, 0))
+      _ = outsider.post_call(Server.absence.hurry(id))
+    }
   })
 }
 
@@ -64,11 +81,41 @@ fn set_up_users(name: Str) -> Customer {
   expect signed_out.post("/_calls/sign_out", "").status() == 204
   ((clerk, _), (leaver, leaver_id)) =
     (invited("clerk-{name}", :staff), invited("left-{name}", :staff))
+  friend = joined("friend-{name}")
+  make_every_move(user, friend)
+  _ = hosted_by(user, [copy leaver])
   Customer {
-    people: [user],
-    staff: [copy admin, copy clerk],  // They may see every user's data.
+    people: [user, friend],
+    staff: [copy admin, copy clerk],  // They may see every user's account.
     staff_only: ["/_calls/people/*"],
     refused: [(signed_out, "/_calls/account/my_name"), (clerk, only_for_admins)],
     leavers: [(leaver, admin.new_call(Server.people.set_disabled(leaver_id, true)))],
   }
+}
+
+// Sends each request once, and leaves a game at each stage for the test to try others on.
+fn make_every_move(host: TestClient, friend: TestClient) {
+  gathering = hosted_by(host, [copy friend])
+  for _ in 0..2 { host.send(Server.seating.add_computer(gathering)) }
+  host.send(Server.seating.remove(gathering, Seen.of(view_of(host, gathering).players[2])))
+  friend.send(Server.lobby.leave(hosted_by(host, [copy friend])))
+
+  // Nothing here reads a game that has started, since its row differs each time that this is run.
+  both = [copy host, copy friend]
+  ended = started_by(both)
+  host.send(Server.moves.seal(ended, 1, :sunlight))
+  friend.send(Server.moves.seal(ended, 1, :sunlight))
+  finish(both, ended)
+  _ = host.send(Server.lobby.play_again(ended))
+
+  hurried = started_by(both)
+  host.send(Server.moves.seal(hurried, 1, :abyss))
+  wait(2m)
+  host.send(Server.absence.hurry(hurried))
+  friend.send(Server.absence.come_back(hurried))
+
+  feeding = started_by(both)
+  host.send(Server.moves.seal(feeding, 1, :sunlight))
+  friend.send(Server.moves.seal(feeding, 1, :abyss))
+  host.send(Server.moves.eat(feeding, 1, 0))
 }
