@@ -9,8 +9,8 @@
   --popover: light-dark(#fff, #0c2236);
   --border: light-dark(#d5e0e8, #1f3d56);
   --muted: light-dark(#eef4f8, #12304a);
-  --secondary: light-dark(#eef4f8, #17395a);
-  --accent: light-dark(#eef4f8, #1b4266);
+  --secondary: light-dark(#eef4f8, #143350);
+  --accent: light-dark(#eef4f8, #183b5c);
   --muted-foreground: light-dark(#46596a, #a9c3d6);
   --radius: 0.75rem;
   --font-heading: "Iowan Old Style", "Palatino Linotype", Palatino, Georgia, serif;

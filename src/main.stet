@@ -15,6 +15,7 @@ import server/saved_state
 import ./access
 import ./people
 import ./routes
+import ./secrecy
 import ./state { database }
 
 // A seal is only opened for its owner, once everyone has chosen, or to check a change.
