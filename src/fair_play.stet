@@ -3,7 +3,7 @@
 import ../share/creatures { Creature }
 import ../share/depths { Depth }
 import ../share/feeding { Feeding }
-import ../share/round { Round }
+import ../share/round { Round, rotated }
 import ./game { Game }
 
 // A guest can only add, change or give up their own seat, and only the host starts the game.
@@ -95,4 +95,21 @@ fn may_pick(game: Game, feeding: Feeding, user_id: Str) -> Bool {
     seat.creature == eater.creature
       and (seat.user_id is none or seat.is_away or seat.user_id == user_id)
   })
+}
+
+// Each player has a creature of their own and one place in each round. A round only begins once the
+// one before is over, with the order moved on by one.
+pub fn is_well_formed(game: Game) -> Bool {
+  creatures = game.seats.map(seat => seat.creature)
+  if Set.of(creatures).size != creatures.size { return false }
+  for i, round in game.rounds {
+    if round.order.size != creatures.size or Set.of(round.order) != Set.of(creatures) {
+      return false
+    }
+
+    previous = game.rounds.get(i - 1) else continue
+    if not previous.is_over() or round.order != rotated(previous.order) { return false }
+  }
+
+  true
 }

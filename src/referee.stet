@@ -15,9 +15,12 @@ pub fn awaited(db: State, id: Str, game: Game) -> List<Creature> {
   round = game.rounds.last() else return []
   if round.picker() is some(picker) { return [picker] }
   if round.is_over() { return [] }
+
   // Looking the seals up in a `map`, and not in the `filter`, lets secrecy.stet be proved.
   sealed = game.seats.map(seat => (seat, access.has_sealed(db, id, game, seat)))
-  sealed.filter(((seat, is_done)) => seat.is_present() and not is_done).map(((seat, _)) => seat.creature)
+  sealed
+    .filter(((seat, is_done)) => seat.is_present() and not is_done)
+    .map(((seat, _)) => seat.creature)
 }
 
 // Does everything that needs nobody, and saves the game once it's waiting for someone or is over.

@@ -6,8 +6,13 @@ import ./game_view
 import ./state { Seal, SealKey, State }
 
 // If someone else had sealed a different depth, the user would be shown just the same of any game.
-pub fn shows_no_other_seal(edit db: State, user: User, id: Text, key: SealKey, other: Depth) -> ProofOnly<Bool>
-    fails nothing {
+pub fn shows_no_other_seal(
+  edit db: State,
+  user: User,
+  id: Text,
+  key: SealKey,
+  other: Depth,
+) -> ProofOnly<Bool> fails nothing {
   claim result
 
   seal = db.seals.get(key) else return proof_only(true)

@@ -103,6 +103,18 @@ pub State is saved_state.Stored {
 
     check_games(before, after, edit tx)
   }
+
+  // A new release also tests this on the games that it starts with.
+  fn invariants(before: State, after: State, edit checks: saved_state.Checks) {
+    checks.guard_rule(
+      "each player has one turn in each round, and the posted order rotates",
+      after.games.all_new_values(
+        before.games,
+        game => fair_play.is_well_formed(game),
+        is_fine => is_fine,
+      ),
+    )
+  }
 }
 
 fn check_games(before: State, after: State, edit tx: saved_state.Tx) {

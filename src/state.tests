@@ -1,5 +1,6 @@
 // These tests break each rule in `State.rules` on purpose. The mutations never do, so nothing else
 // would notice if a rule were weakened or removed.
+import ../share/creatures { Creature }
 import ../share/round { Round }
 import ../share/settings { Settings }
 import ./game { Seat }
@@ -129,4 +130,21 @@ test "nobody is hurried before the game's patience has run out" {
   expect broken_by_change("ann", playing(), without_bo).starts_with("nobody is hurried")
   overdue = Game { ..playing(), moved_at: Moment.epoch() - 2m }
   expect broken_by_change("ann", overdue, without_bo) == ""
+}
+
+test "each player has one turn in each round, and the posted order rotates" {
+  var twins = gathering()
+  twins.seats[1].creature = :crab
+  expect broken_by_change("ann", gathering(), twins).starts_with("each player has one turn")
+
+  ended = playing([:abyss, :trench], [0, 0])
+  expect broken_by_change("ann", ended, with_next_round(ended, [:eel, :crab])) == ""
+  expect broken_by_change("ann", ended, with_next_round(ended, [:crab, :eel]))
+    .starts_with("each player")
+  expect broken_by_change("ann", playing(), with_next_round(playing(), [:eel, :crab]))
+    .starts_with("each player")
+}
+
+fn with_next_round(game: Game, order: List<Creature>) -> Game {
+  Game { ..game, rounds: game.rounds + [Round { flakes: [5, 6], order }] }
 }

@@ -19,7 +19,10 @@ pub view FeedingOcean(
   live reached = layers(feeding)
   live foreseen = layers(after_eating(feeding, selected))
 
-  <Ocean flakes={feeding.flakes} settled={if feeding.next() is none { copy feeding.row } else { none }}>
+  <Ocean
+    flakes={feeding.flakes}
+    settled={if feeding.next() is none { copy feeding.row } else { none }}
+  >
     view band(depth) {
       index = @reached.find_where(layer => layer.depth == depth) else return
       layer = @reached[index]
