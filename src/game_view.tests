@@ -1,6 +1,6 @@
 // Scenes that play a game through the page, and read back what it shows.
 import test_tabs { css, open_tab, role }
-import server/scenarios { becomes_true }
+import server/scenarios { becomes_true, wait }
 import ./account { joined, signed_in }
 import ./helpers { hosted_by, picker, play_round, started_by, view_of }
 import ./main { play }
@@ -63,6 +63,7 @@ test "a round is played out on two screens, and stays on each until its player m
     shallow.click("Twilight")
     shallow.click("Seal it")
     expect becomes_true(5s, () => deep.is_visible("ann is taking a piece"))
+    expect deep.is_visible("You're still to eat.")
     expect deep.count(css(".pieces button")) == 0 and shallow.is_disabled("Eat")
 
     // Ann takes the second flake, so the first and the third become neighbors.
@@ -80,6 +81,11 @@ test "a round is played out on two screens, and stays on each until its player m
     deep.click("Eat the {clumps[0]}")
     others = ["cy", "di", "ed"].map(name => signed_in(name))
     while picker(others, id) is some(eater) { eater.send(Server.moves.eat(id, 1, 0)) }
+    hungry = view_of(ann, id).rounds[0].feeding().divers[4].creature
+    for other in others.filter(it => view_of(it, id).me == hungry) {
+      expect other.open_tab("/games/{id}").is_visible("Nothing reached you")
+    }
+
     expect becomes_true(5s, () => shallow.is_visible("You ate {flakes[1]}"))
     expect shallow.texts(css(".divers small"))[..2] == ["ate {flakes[1]}", "ate {clumps[0]}"]
     expect shallow.texts(css(".divers small")).last() == "went hungry"
@@ -89,6 +95,14 @@ test "a round is played out on two screens, and stays on each until its player m
     expect deep.is_visible("Choose your depth") and deep.is_disabled("Seal it")
     shallow.reload()
     expect shallow.is_visible("Round 1 of 2")
+
+    // Bo has seen the first round's end by the time that he seals in the second.
+    first_order = shallow.texts(css(".posted-order li"))
+    expect deep.texts(css(".posted-order li")) == first_order[1..] + first_order[..1]
+    deep.click("Abyss")
+    deep.click("Seal it")
+    deep.reload()
+    expect deep.is_visible("Round 2 of 2")
   })
 }
 
@@ -107,6 +121,21 @@ test "the second at a depth takes the piece that they pressed, and the rest sett
     expect becomes_true(5s, () => tab.is_visible("You ate {flakes[2]}"))
     expect tab.texts(css(".seabed .flake")) == as_texts(flakes[3..])
     expect tab.texts(css(".seabed small")) == ["{flakes[3..].sum()} uneaten"]
+  })
+}
+
+test "a press on a screen that has fallen behind is refused, and says why" {
+  play(() => {
+    both = [joined("ann"), joined("bo")]
+    id = started_by(both)
+    stale = both[0].open_tab("/games/{id}")
+    stale.click("Trench")
+    stale.set_network(:late_request(5s), only: "/_calls/moves/seal")
+    stale.click("Seal it")
+    play_round(both, id, [:sunlight, :abyss])
+    expect becomes_true(10s, () => stale.screen().contains("That move was for round 1"))
+    wait(10s)
+    expect view_of(both[0], id).my_depth is none
   })
 }
 
@@ -136,10 +165,14 @@ test "the standings and the final table show what each player ate, and who won" 
     totals = [0, 1, 2].map(i => first[i] + second[i])
     expect becomes_true(5s, () => tab.is_visible("See who won"))
     tab.click("See who won")
+    most = totals.max() else 0
+    expect tab.is_visible("{most} eaten in 2 rounds")
     for row, i in [0, 1, 2].sorted_by(i => -totals[i]) {
       place = 1 + totals.count(total => total > totals[i])
       expect tab.texts(css("tbody tr:nth-child({row + 1}) > *"))
         == ["{place}", names[i], "{totals[i]}", "{first[i]}", "{second[i]}"]
+      bar = tab.attribute(css(".standings li:nth-child({row + 1}) .bar"), "style") else ""
+      expect bar.contains(" {100 * totals[i] / most}%")
       expect tab.texts(css(".standings strong"))[row] == names[i]
       expect tab.count(css(".winners > .creature-{creatures[i].name}"))
         == if place == 1 { 1 } else { 0 }
