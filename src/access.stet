@@ -35,12 +35,12 @@ pub fn game_to_move_in(db: State, user: User, id: Str) -> (Game, Seat) {
   (found, seat)
 }
 
-// The games that `user` is in, with their ids.
+// The user's games that aren't over, with their ids.
 pub fn unfinished_games(db: State, user: User) -> List<(Text, Game)> {
   db.games.all_with_key(it => it.unfinished, user.id).map(row => (row.key(), row.value()))
 }
 
-// A page of them, with the newest first.
+// A page of those that are over, with the newest first.
 pub fn finished_games(db: State, user: User, cursor: Str, count: Int) -> store.Page<(Text, Game)> {
   newest_first = db.games.all_with_key(it => it.finished, user.id).reversed()
   newest_first.page(cursor, count, (id, found) => some((copy id, copy found)))

@@ -32,7 +32,10 @@ pub view PlayView(game: GameView) {
             key={number}
             game={game}
             number={number}
-            on.next={@shown = latest(game)}
+            on.next={
+              @shown = latest(game)
+              Window.scroll_into_view("stage-tabs")
+            }
           />
           :result => <ResultView game={game} standings={@standings}/>
         }
@@ -49,7 +52,7 @@ view StageTabs(game: GameView, edit shown: Stage) {
   live all = stages(game.settings.round_count)
   live reached = @all.find(latest(game)) else 0
 
-  <header>
+  <header id="stage-tabs">
     <h1>
       if @shown is :round(number) {
         "Round {number} of {game.settings.round_count}"
