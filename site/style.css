@@ -8,6 +8,7 @@
   --card: light-dark(#fff, #0c2236);
   --popover: light-dark(#fff, #0c2236);
   --border: light-dark(#d5e0e8, #1f3d56);
+  --input: light-dark(#6b7f8f, #7396b0);
   --muted: light-dark(#eef4f8, #12304a);
   --secondary: light-dark(#eef4f8, #143350);
   --accent: light-dark(#eef4f8, #183b5c);
