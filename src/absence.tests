@@ -3,7 +3,7 @@ import test_tabs { css }
 import server/scenarios { becomes_true, kill, start, wait }
 import ../share/depths { Depth }
 import ../share/feeding { Diver }
-import ./account { joined }
+import ./account { joined, signed_in }
 import ./helpers { hosted_by, play_round, started_by, view_of }
 import ./main { play }
 import ./moves
@@ -101,7 +101,8 @@ test "nobody steps away or is hurried in the lobby" {
 test "the page offers to go on without a late player, who can then take over again" with test_tabs {
   play(() => {
     (ann, bo) = (joined("ann"), joined("bo"))
-    id = started_by([copy ann, copy bo])
+    id = started_by([copy ann, copy bo, joined("cy")])
+    signed_in("cy").send(Server.moves.seal(id, 1, :trench))
     (prompt, late) = (ann.open_tab("/games/{id}"), bo.open_tab("/games/{id}"))
     prompt.click("Sunlight")
     prompt.click("Seal it")

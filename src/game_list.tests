@@ -41,11 +41,10 @@ test "finished games show a player's place and total, ten to a page, and count t
   play(() => {
     (ann, bo) = (joined("ann"), joined("bo"))
     var badges = List<Text>()
-    for _ in 0..12 {
-      [mine, theirs] = view_of(ann, quick_game(ann, bo)).rounds[0]
-          .feeding().meals
-          .map(it => it.value)
-        else panic("both have eaten")
+    for i in 0..12 {
+      id = if i % 2 == 0 { quick_game(ann, bo) } else { quick_game(bo, ann) }
+      meals = view_of(ann, id).rounds[0].feeding().meals.map(meal => meal.value)
+      (mine, theirs) = (meals[i % 2], meals[1 - i % 2])
       badges.insert(0, if mine >= theirs { "Won with {mine}" } else { "2nd with {mine}" })
     }
 
