@@ -10,8 +10,8 @@
   --border: light-dark(#d5e0e8, #1f3d56);
   --input: light-dark(#6b7f8f, #7396b0);
   --muted: light-dark(#eef4f8, #12304a);
-  --secondary: light-dark(#eef4f8, #143350);
-  --accent: light-dark(#eef4f8, #183b5c);
+  --secondary: light-dark(#eef4f8, #12304a);
+  --accent: light-dark(#eef4f8, #13314d);
   --muted-foreground: light-dark(#46596a, #a9c3d6);
   --radius: 0.75rem;
   --font-heading: "Iowan Old Style", "Palatino Linotype", Palatino, Georgia, serif;
