@@ -26,7 +26,8 @@ The brief leaves these open. Each has the answer that the app gives today.
 ### The game
 - Nobody learns another player's depth until everyone has chosen. That includes the host and the
   computer players.
-- The depth that's revealed is the one that the player sealed, and nobody can change it.
+- The depth that's revealed is the one that the player sealed, and nobody can change it. Once a
+  round's depths are revealed, nobody can seal one for it, even if they were away until then.
 - The shallowest creature eats first. Those at the same depth eat in the posted order, which moves on
   by one each round.
 - Nobody eats out of turn, or more than one piece in a round. Nobody goes hungry while a piece is left.

@@ -72,6 +72,20 @@ test "the computer keeps a sealed depth, and plays until its player comes back" 
   })
 }
 
+test "someone who comes back after the reveal can't seal a depth for that round" {
+  play(() => {
+    (ann, bo) = (joined("ann"), joined("bo"))
+    id = started_by([copy ann, copy bo, joined("cy")])
+    bo.send(Server.absence.step_away(id, false))
+    ann.send(Server.moves.seal(id, 1, :sunlight))
+    signed_in("cy").send(Server.moves.seal(id, 1, :sunlight))
+    bo.send(Server.absence.come_back(id))
+    expect bo.send(Server.moves.seal(id, 1, :trench)) fails e
+      and e.message == "The depths have already been revealed."
+    expect view_of(bo, id).my_depth is none
+  })
+}
+
 test "the last player to step away has to agree to end the game" {
   play(() => {
     both = [joined("ann"), joined("bo")]

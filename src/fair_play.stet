@@ -52,6 +52,13 @@ fn continues(was: Round, now: Round) -> Bool {
     and now.picks[..was.picks.size] == was.picks
 }
 
+pub fn may_seal(before: Game?, round_number: Int, user_id: Str) -> Bool {
+  was = before else return false
+  round_number == was.rounds.size
+    and was.rounds.last()?.depths.is_empty() == true
+    and was.seats.any(seat => seat.user_id == user_id and not seat.is_away)
+}
+
 // Each person in a round that has just been revealed is at the depth that they sealed, and only
 // those who are away have sealed none. `sealed` takes a round's number and a user's id.
 pub fn reveals_seals(before: Game?, after: Game?, sealed: fn(Int, Str) -> Depth?) -> Bool {

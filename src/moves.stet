@@ -34,6 +34,11 @@ export mutation seal(
     fail calls.invalid("You've already sealed your depth for this round.")
   }
 
+  // Someone who was away at the reveal has no seal, and may have come back since.
+  if not game.rounds[round_number - 1].is_sealed() {
+    fail calls.invalid("The depths have already been revealed.")
+  }
+
   db.seals.insert(key, Private(user.id, Seal { depth }))
   referee.play_on(edit db, edit tx, id, game)
 }

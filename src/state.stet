@@ -90,6 +90,13 @@ pub State is saved_state.Stored {
     kept_own_seals = tx.keeps_rule("nobody seals a depth for someone else", is_own_seal)
     proved require kept_own_seals
 
+    is_in_time = seals.all_changes(before.seals, (key, _, _) => {
+      fair_play.may_seal(before.games.get(key.0), key.1, key.2)
+    })
+
+    kept_in_time = tx.keeps_rule("only a player seals a depth, and before the reveal", is_in_time)
+    proved require kept_in_time
+
     reveals_seals = games.all_changes(before.games, (id, was, now) => {
       fair_play.reveals_seals(was, now, (round_number, user_id) => {
         seals.get((id, round_number, user_id))?.read(private_rows.read_as(user_id))?.depth

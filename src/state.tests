@@ -70,6 +70,22 @@ test "nobody seals a depth for someone else" {
   expect broken_by("ann", db => db.seals.put(key, forged)).starts_with("nobody seals")
 }
 
+fn broken_by_seal(user_id: Str, game: Game, round_number: Int) -> Text {
+  broken_by(
+    user_id,
+    game,
+    db => db.seals.put(("1", round_number, user_id), sealed(user_id, :abyss)),
+  )
+}
+
+test "only a player seals a depth, and before the reveal" {
+  expect broken_by_seal("bo", playing(), 1) == ""
+  expect broken_by_seal("cy", playing(), 1).starts_with("only a player seals")
+  expect broken_by_seal("bo", playing(), 2).starts_with("only a player seals")
+  expect broken_by_seal("bo", gathering(), each(0, 1)).starts_with("only a player seals")
+  expect broken_by_seal("bo", playing([:abyss, :trench]), 1).starts_with("only a player seals")
+}
+
 fn broken_by_reveal(depths: List<Depth>) -> Text {
   broken_by("bo", db => {
     db.seals.put(("1", 1, "bo"), sealed("bo", :trench))
