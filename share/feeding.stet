@@ -79,6 +79,7 @@ pub fn Feeding.eat(edit self, position: Int) -> Bool {
   claim if result {
     @meals.size == turn + 1
       and @meals[..turn] == old @meals
+      and @meals[turn].position == position
       and @meals[turn].value == offered[position]
   }
 
