@@ -1,5 +1,6 @@
 // How a row of snow sinks past the creatures and is eaten. The server, the computer players and the
 // page all follow a round with this.
+import ./as_told
 import ./creatures { Creature }
 import ./depths { Depth }
 
@@ -31,6 +32,7 @@ pub fn feeding_order(posted: [Diver]) -> List<Diver> {
   claim is_permutation(result, posted)
   claim every i in 1..result.size { result[i - 1].depth.meters <= result[i].depth.meters }
   claim keeps_ties(result, posted, (a, b) => a.depth.meters < b.depth.meters)
+  claim result == as_told.shallowest_first(posted)
 
   posted.sorted_by(diver => diver.depth.meters)
 }
@@ -99,5 +101,7 @@ pub fn Feeding.eat(edit self, position: Int) -> Bool {
 }
 
 pub fn Feeding.eaten_by(self, creature: Creature) -> Int {
+  claim result == @meals.sum(meal => if meal.creature == creature { meal.value } else { 0 })
+
   @meals.filter(meal => meal.creature == creature).sum(meal => meal.value)
 }

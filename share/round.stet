@@ -1,6 +1,7 @@
 // A round is kept as the moves that everyone has seen, and the rest is worked out from those.
 // Sealed depths aren't here, so all of it may be shown to any player.
 import calls
+import ./as_told
 import ./creatures { Creature }
 import ./depths { Depth }
 import ./feeding { Diver, Feeding }
@@ -14,53 +15,34 @@ pub data Round {
 
 pub fn Round.is_sealed(self) -> Bool { @depths.is_empty() }
 
-// What the brief says is left of a row, once the first few divers have each taken a piece.
-spec fn row_after(flakes: [Int], divers: [Diver], picks: [Int], turns: Int) -> [Int] {
-  if not (1 <= turns <= picks.size) { return flakes }
-  offered = row_after(flakes, divers, picks, turns - 1)
-  position = picks[turns - 1]
-  if not (0 <= position < offered.size) { return offered }
-  left = offered[..position] + offered[position + 1..]
-  sinks = turns < divers.size and divers[turns].depth != divers[turns - 1].depth
-  if sinks { paired(left) } else { left }
-}
-
-spec fn paired(row: [Int]) -> [Int] {
-  range_list(0, (row.size + 1) / 2).map(i => row[2 * i] + (row.get(2 * i + 1) else 0))
-}
-
 // The feeding so far. While the depths are sealed, it has no divers.
 pub fn Round.feeding(self) -> Feeding {
-  claim result.flakes == @flakes
+  claim result.flakes == @flakes and result.divers == as_told.lineup(self)
 
   // Each creature is at its own depth.
-  spec as_posted =
-    range_list(0, @depths.size).map(i => Diver { creature: @order[i], depth: @depths[i] })
-  claim is_permutation(result.divers, as_posted)
-  claim keeps_ties(result.divers, as_posted, (a, b) => a.depth.meters < b.depth.meters)
-  claim every i in 1..result.divers.size {
-    result.divers[i - 1].depth.meters <= result.divers[i].depth.meters
-  }
+  claim is_permutation(result.divers, as_told.posted(self))
 
   // The meals are the saved picks, each from the row that the picks before it left.
-  claim result.meals.size == @picks.size
+  claim result.meals.size == @picks.size and result.row == as_told.row_at(self, @picks.size)
   claim every turn in 0..@picks.size {
     result.meals[turn].position == @picks[turn]
-      and row_after(@flakes, result.divers, @picks, turn).get(@picks[turn])
-        == result.meals[turn].value
+      and result.meals[turn].value == as_told.piece_at(self, turn)
   }
 
-  claim result.row == row_after(@flakes, result.divers, @picks, @picks.size)
+  claim every creature: Creature {
+    result.meals.sum(meal => if meal.creature == creature { meal.value } else { 0 })
+      == as_told.eaten_in(self, creature)
+  }
 
   posted = List.filled_by(@depths.size, i => Diver { creature: @order[i], depth: @depths[i] })
+  prove posted == as_told.posted(self)
   var replay = Feeding(@flakes, posted)
+  prove replay.divers == as_told.lineup(self)
   for done, position in @picks {
-    invariant replay.meals.size == done
-    invariant replay.row == row_after(@flakes, replay.divers, @picks, done)
+    invariant replay.meals.size == done and replay.row == as_told.row_at(self, done)
     invariant every turn in 0..done {
       replay.meals[turn].position == @picks[turn]
-        and row_after(@flakes, replay.divers, @picks, turn).get(@picks[turn])
-          == replay.meals[turn].value
+        and replay.meals[turn].value == as_told.piece_at(self, turn)
     }
 
     if not replay.eat(position) { panic("a pick is checked before it's saved") }
@@ -71,23 +53,20 @@ pub fn Round.feeding(self) -> Feeding {
 
 // The creature whose turn it is to take a piece.
 pub fn Round.picker(self) -> Creature? {
-  spec so_far = @feeding()
-  claim result
-    == if so_far.row.is_empty() { none } else { so_far.divers.get(@picks.size)?.creature }
+  claim result == as_told.picker(self)
 
   @feeding().next()?.creature
 }
 
 pub fn Round.is_over(self) -> Bool {
-  // Nobody goes hungry while a piece is left.
-  claim result == (@depths.size > 0 and (@picks.size == @order.size or @feeding().row.is_empty()))
+  claim result == as_told.is_played_out(self)
 
   not @is_sealed() and @picker() is none
 }
 
 pub fn Round.pick(edit self, creature: Creature, position: Int) {
-  spec before = (old self).feeding()
-  claim succeeds == (before.next()?.creature == creature and 0 <= position < before.row.size)
+  spec offered = as_told.row_at(old self, old @picks.size)
+  claim succeeds == (as_told.picker(old self) == creature and 0 <= position < offered.size)
   claim @picks == if succeeds { old @picks + [position] } else { old @picks }
   claim @flakes == old @flakes and @order == old @order and @depths == old @depths
 

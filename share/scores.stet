@@ -1,4 +1,5 @@
 // Who has eaten the most.
+import ./as_told
 import ./creatures { Creature }
 import ./round { Round }
 
@@ -9,12 +10,34 @@ pub data Standing { key creature: Creature, total: Int, place: Int }
 
 // Gives the biggest eater first.
 pub fn standings(creatures: [Creature], rounds: [Round]) -> List<Standing> {
+  claim is_permutation(result.map(it => it.creature), creatures)
+  claim every standing in result { standing.total == as_told.total(rounds, standing.creature) }
+  claim every standing in result {
+    standing.place == 1 + creatures.count(other => as_told.total(rounds, other) > standing.total)
+  }
+
+  // A creature wins exactly when nobody has eaten more.
+  claim every standing in result {
+    (standing.place == 1)
+      == (every other in creatures { as_told.total(rounds, other) <= standing.total })
+  }
+
+  claim every i in 1..result.size { result[i - 1].place <= result[i].place }
+
   feedings = rounds.map(round => round.feeding())
+  prove every i in 0..rounds.size {
+    every creature: Creature {
+      feedings[i].meals.sum(meal => if meal.creature == creature { meal.value } else { 0 })
+        == as_told.eaten_in(rounds[i], creature)
+    }
+  }
+
   scores = creatures.map(creature => Score {
     creature,
     total: feedings.sum(feeding => feeding.eaten_by(creature)),
   })
 
+  prove every score in scores { score.total == as_told.total(rounds, score.creature) }
   ranked(scores).sorted_by(standing => standing.place)
 }
 

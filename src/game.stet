@@ -1,5 +1,6 @@
 // A game as it's saved.
 import calls
+import ../share/as_told
 import ../share/creatures { Creature }
 import ../share/round { Round }
 import ../share/scores
@@ -25,11 +26,35 @@ pub data Game {
 
 pub fn Game.has_started(self) -> Bool { not @rounds.is_empty() }
 
+// The last of the rounds that the host chose has been played out.
+pub spec fn Game.is_played_out(self) -> Bool {
+  @rounds.size == @settings.round_count
+    and @rounds.last() is some(last)
+    and as_told.is_played_out(last)
+}
+
+// The game has ended, and nobody has eaten more.
+pub spec fn Game.is_won_by(self, creature: Creature) -> Bool {
+  @is_played_out()
+    and (every seat in @seats {
+      as_told.total(@rounds, seat.creature) <= as_told.total(@rounds, creature)
+    })
+}
+
 pub fn Game.is_over(self) -> Bool {
+  claim result == @is_played_out()
+
   @rounds.size == @settings.round_count and @rounds[@rounds.size - 1].is_over()
 }
 
 pub fn Game.standings(self) -> List<Standing> {
+  claim is_permutation(result.map(it => it.creature), @seats.map(seat => seat.creature))
+  claim every standing in result {
+    standing.total == as_told.total(@rounds, standing.creature)
+      and (standing.place == 1)
+        == (every seat in @seats { as_told.total(@rounds, seat.creature) <= standing.total })
+  }
+
   scores.standings(@seats.map(seat => seat.creature), @rounds)
 }
 

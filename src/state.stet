@@ -30,6 +30,24 @@ pub data GameIndexes {
 
 pub GameIndexes is store.Indexes<Text, Game> {
   fn add_keys(edit self, _id: Text, game: Game) {
+    claim every user_id: Text {
+      @unfinished.has(user_id)
+        == ((old @unfinished).has(user_id)
+          or (not game.is_played_out() and game.seats.any(it => it.user_id == user_id)))
+    }
+
+    claim every user_id: Text {
+      @finished.has(user_id)
+        == ((old @finished).has(user_id)
+          or (game.is_played_out() and game.seats.any(it => it.user_id == user_id)))
+    }
+
+    claim every user_id: Text {
+      @won.has(user_id)
+        == ((old @won).has(user_id)
+          or (any seat in game.seats { seat.user_id == user_id and game.is_won_by(seat.creature) }))
+    }
+
     @code.add_unique(game.code)
     (is_over, leaders) = (game.is_over(), game.standings().filter(it => it.place == 1))
     for seat in game.seats {
