@@ -6,6 +6,12 @@ import ../share/feeding { Feeding }
 import ../share/round { Round, rotated }
 import ./game { Game }
 
+pub fn keeps_host_and_code(before: Game?, after: Game?) -> Bool {
+  was = before else return true
+  now = after else return true
+  now.host_id == was.host_id and now.code == was.code
+}
+
 // A guest can only add, change or give up their own seat, and only the host starts the game.
 pub fn respects_host(before: Game?, after: Game?, user_id: Str) -> Bool {
   was = before else return true
@@ -16,6 +22,27 @@ pub fn respects_host(before: Game?, after: Game?, user_id: Str) -> Bool {
     and now.removed_ids == was.removed_ids
     and now.seats.filter(it => it.user_id != user_id)
       == was.seats.filter(it => it.user_id != user_id)
+}
+
+// Not even the host seats another person, or picks their creature.
+pub fn seats_are_chosen(before: Game?, after: Game?, user_id: Str) -> Bool {
+  now = after else return true
+  now.seats.all(seat => {
+    seat.user_id is none
+      or seat.user_id == user_id
+      or (before is some(was)
+        and was.seats.any(it => it.user_id == seat.user_id and it.creature == seat.creature))
+  })
+}
+
+// Those whom the host has removed are remembered, and aren't seated again.
+pub fn keeps_removed_out(before: Game?, after: Game?) -> Bool {
+  was = before else return true
+  now = after else return true
+  was.removed_ids.all(id => {
+    now.removed_ids.has(id)
+      and (was.seats.any(it => it.user_id == id) or now.seats.all(it => it.user_id != id))
+  })
 }
 
 pub fn keeps_setup(before: Game?, after: Game?) -> Bool {
@@ -102,6 +129,18 @@ fn may_pick(game: Game, feeding: Feeding, user_id: Str) -> Bool {
     seat.creature == eater.creature
       and (seat.user_id is none or seat.is_away or seat.user_id == user_id)
   })
+}
+
+// Nobody has two seats, the host has one, and nobody plays alone.
+pub fn is_well_seated(game: Game) -> Bool {
+  seats = game.seats
+  (every i in 0..seats.size {
+    every j in 0..i {
+      seats[i].user_id is none or seats[i].user_id != seats[j].user_id
+    }
+  })
+    and seats.any(seat => seat.user_id == game.host_id)
+    and (game.rounds.is_empty() or seats.size >= 2)
 }
 
 // Each player has a creature of their own and one place in each round. A round only begins once the

@@ -139,6 +139,14 @@ pub State is saved_state.Stored {
         is_fine => is_fine,
       ),
     )
+    checks.guard_rule(
+      "nobody has two seats, the host has one, and nobody plays alone",
+      after.games.all_new_values(
+        before.games,
+        game => fair_play.is_well_seated(game),
+        is_fine => is_fine,
+      ),
+    )
   }
 }
 
@@ -149,12 +157,24 @@ fn check_games(before: State, after: State, edit tx: saved_state.Tx) {
     games.all_new_values(before.games, game => game.host_id, id => id == user_id),
   )
   tx.guard_rule(
+    "a game keeps its host and its code",
+    games.all_changes(before.games, (_, was, now) => fair_play.keeps_host_and_code(was, now)),
+  )
+  tx.guard_rule(
     "only the host starts or cancels a game, or changes another's seat",
     games.all_changes(before.games, (_, was, now) => fair_play.respects_host(was, now, user_id)),
   )
   tx.guard_rule(
     "a game that has started keeps its players and settings",
     games.all_changes(before.games, (_, was, now) => fair_play.keeps_setup(was, now)),
+  )
+  tx.guard_rule(
+    "nobody is seated, or given a creature, by someone else",
+    games.all_changes(before.games, (_, was, now) => fair_play.seats_are_chosen(was, now, user_id)),
+  )
+  tx.guard_rule(
+    "someone whom the host has removed stays out",
+    games.all_changes(before.games, (_, was, now) => fair_play.keeps_removed_out(was, now)),
   )
   tx.guard_rule(
     "nobody is hurried before the game's patience has run out",

@@ -52,7 +52,7 @@ test "only staff can set someone else's name" {
 }
 
 test "nobody hosts a game in someone else's name" {
-  another = Game { ..gathering(), code: "OTHER" }
+  another = Game { ..gathering(), code: "OTHER", seats: gathering().seats[..1] }
   expect broken_by("ann", db => db.games.put("2", another)) == ""
   expect broken_by("bo", db => db.games.put("2", another)).starts_with("nobody hosts")
 }
@@ -109,6 +109,60 @@ test "only the host starts or cancels a game, or changes another's seat" {
   expect broken_by("bo", gathering(), db => db.games.remove("1")).starts_with("only the host")
 }
 
+test "a game keeps its host and its code" {
+  game = each(gathering(), playing())
+  expect broken_by_change("bo", game, Game { ..game, host_id: "bo" }).starts_with("a game keeps")
+  expect broken_by_change(each("ann", "bo"), game, Game { ..game, code: "OTHER" })
+    .starts_with("a game keeps")
+}
+
+fn with_seat(game: Game, user_id: Text?) -> Game {
+  Game { ..game, seats: game.seats + [Seat { user_id, creature: :snail }] }
+}
+
+test "a guest can't change the settings, add a computer or bar anyone" {
+  now = each(
+    Game { ..gathering(), settings: Settings { round_count: 1 } },
+    Game { ..gathering(), removed_ids: ["cy"] },
+    with_seat(gathering(), none),
+  )
+  expect broken_by_change("ann", gathering(), now) == ""
+  expect broken_by_change("bo", gathering(), now).starts_with("only the host")
+}
+
+test "nobody is seated, or given a creature, by someone else" {
+  var bo_as_snail = gathering()
+  bo_as_snail.seats[1].creature = :snail
+  expect broken_by_change("bo", gathering(), bo_as_snail) == ""
+  expect broken_by_change("ann", gathering(), bo_as_snail).starts_with("nobody is seated")
+
+  with_cy = with_seat(gathering(), "cy")
+  expect broken_by_change("cy", gathering(), with_cy) == ""
+  expect broken_by_change("ann", gathering(), with_cy).starts_with("nobody is seated")
+  expect broken_by("ann", db => db.games.put("2", Game { ..gathering(), code: "OTHER" }))
+    .starts_with("nobody is seated")
+}
+
+test "someone whom the host has removed stays out" {
+  was = Game { ..gathering(), removed_ids: ["cy"] }
+  expect broken_by_change("di", was, with_seat(was, "di")) == ""
+  expect broken_by_change("cy", was, with_seat(was, "cy")).starts_with("someone whom")
+  expect broken_by_change("ann", was, gathering()).starts_with("someone whom")
+}
+
+test "nobody has two seats, the host has one, and nobody plays alone" {
+  expect broken_by_change("bo", gathering(), with_seat(gathering(), "bo"))
+    .starts_with("nobody has two seats")
+  expect broken_by_change("ann", gathering(), Game { ..gathering(), seats: gathering().seats[1..] })
+    .starts_with("nobody has two seats")
+
+  alone = Game { ..gathering(), seats: gathering().seats[..1] }
+  expect broken_by_change("ann", alone, Game {
+    ..alone,
+    rounds: [Round { flakes: [1], order: [:crab] }],
+  }).starts_with("nobody has two seats")
+}
+
 test "a game that has started keeps its players and settings" {
   shorter = Game { ..playing(), settings: Settings { round_count: 1 } }
   emptied = Game { ..playing(), seats: [] }
@@ -151,7 +205,7 @@ test "nobody is hurried before the game's patience has run out" {
 test "each player has one turn in each round, and the posted order rotates" {
   var twins = gathering()
   twins.seats[1].creature = :crab
-  expect broken_by_change("ann", gathering(), twins).starts_with("each player has one turn")
+  expect broken_by_change("bo", gathering(), twins).starts_with("each player has one turn")
 
   ended = playing([:abyss, :trench], [0, 0])
   expect broken_by_change("ann", ended, with_next_round(ended, [:eel, :crab])) == ""
