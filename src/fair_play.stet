@@ -4,7 +4,7 @@ import ../share/creatures { Creature }
 import ../share/depths { Depth }
 import ../share/feeding { Feeding }
 import ../share/round { Round, rotated }
-import ./game { Game }
+import ./game { Game, Seat }
 
 pub fn keeps_host_and_code(before: Game?, after: Game?) -> Bool {
   was = before else return true
@@ -56,12 +56,56 @@ fn who_sits(game: Game) -> List<(Text?, Creature)> {
   game.seats.map(seat => (seat.user_id, seat.creature))
 }
 
+// The time that patience is counted from is that of the game's latest step, and nothing else
+// moves it. Sealing a depth isn't a step until it's the last.
+pub fn keeps_time(before: Game?, after: Game?, time: Moment) -> Bool {
+  now = after else return true
+  was = before else return now.moved_at == time
+  now.moved_at == if now.rounds == was.rounds { was.moved_at } else { time }
+}
+
 // People come and go as they like, but anyone else has to wait before replacing them.
 pub fn respects_patience(before: Game?, after: Game?, user_id: Str, time: Moment) -> Bool {
   was = before else return true
   now = after else return true
   if time >= was.moved_at + was.settings.patience.limit { return true }
   now.seats.all(seat => not seat.is_away or seat.user_id == user_id or was.seats.has(seat))
+}
+
+// Someone else is only sent away if the game was waiting for them, and by a player whom it wasn't
+// waiting for. `has_sealed` takes a round's number and a user's id.
+pub fn hurries_only_the_late(
+  before: Game?,
+  after: Game?,
+  user_id: Str,
+  has_sealed: fn(Int, Str) -> Bool,
+) -> Bool {
+  was = before else return true
+  now = after else return true
+  hurried =
+    now.seats.filter(seat => seat.is_away and seat.user_id != user_id and not was.seats.has(seat))
+  if hurried.is_empty() { return true }
+  hurried.all(seat => is_awaited(was, seat, has_sealed))
+    and was.seats.any(
+      seat => seat.user_id == user_id and not seat.is_away and not is_awaited(was, seat, has_sealed)
+    )
+}
+
+fn is_awaited(game: Game, seat: Seat, has_sealed: fn(Int, Str) -> Bool) -> Bool {
+  round = game.rounds.last() else return false
+  user_id = seat.user_id else return false
+  if round.is_sealed() {
+    not has_sealed(game.rounds.size, user_id)
+  } else {
+    round.picker() == seat.creature
+  }
+}
+
+pub fn returns_are_own(before: Game?, after: Game?, user_id: Str) -> Bool {
+  was = before else return true
+  now = after else return true
+  not was.has_started()
+    or was.seats.all(seat => not seat.is_away or seat.user_id == user_id or now.seats.has(seat))
 }
 
 pub fn keeps_moves(before: Game?, after: Game?) -> Bool {

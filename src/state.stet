@@ -191,4 +191,23 @@ fn check_games(before: State, after: State, edit tx: saved_state.Tx) {
     "nobody chooses someone else's piece",
     games.all_changes(before.games, (_, was, now) => fair_play.picks_are_own(was, now, user_id)),
   )
+  tx.guard_rule(
+    "only a player who is waiting hurries anyone, and only those whom the game is waiting for",
+    games.all_changes(before.games, (id, was, now) => {
+      fair_play.hurries_only_the_late(
+        was,
+        now,
+        user_id,
+        (round_number, player_id) => before.seals.has((id, round_number, player_id)),
+      )
+    }),
+  )
+  tx.guard_rule(
+    "nobody comes back for someone else",
+    games.all_changes(before.games, (_, was, now) => fair_play.returns_are_own(was, now, user_id)),
+  )
+  tx.guard_rule(
+    "patience is counted from the game's latest step",
+    games.all_changes(before.games, (_, was, now) => fair_play.keeps_time(was, now, time)),
+  )
 }

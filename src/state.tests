@@ -199,7 +199,67 @@ test "nobody is hurried before the game's patience has run out" {
   expect broken_by_change("bo", playing(), without_bo) == ""
   expect broken_by_change("ann", playing(), without_bo).starts_with("nobody is hurried")
   overdue = Game { ..playing(), moved_at: Moment.epoch() - 2m }
-  expect broken_by_change("ann", overdue, without_bo) == ""
+  expect broken_by_change("ann", overdue, sent_away(overdue, "bo")) == ""
+  nearly = Game { ..playing(), moved_at: Moment.epoch() - 2m + 1ms }
+  expect broken_by_change("ann", nearly, sent_away(nearly, "bo")).starts_with("nobody is hurried")
+}
+
+fn sent_away(game: Game, user_id: Str) -> Game {
+  Game {
+    ..game,
+    seats: game.seats.map(it => Seat { ..it, is_away: it.is_away or it.user_id == user_id }),
+  }
+}
+
+fn broken_by_hurry(user_id: Str, game: Game, late_id: Str) -> Text {
+  overdue = Game { ..game, moved_at: Moment.epoch() - 1h }
+  broken_by_change(user_id, overdue, sent_away(overdue, late_id))
+}
+
+test "only a player who is waiting hurries anyone, and only those whom the game is waiting for" {
+  // Ann has sealed, and Bo and Cy haven't.
+  first_round = Round { flakes: [1, 2, 3, 4], order: [:crab, :eel, :snail] }
+  choosing = Game { ..with_seat(gathering(), "cy"), rounds: [first_round] }
+  expect broken_by_hurry("ann", choosing, "bo") == ""
+
+  // It's Bo's turn to eat.
+  eating = Game {
+    ..choosing,
+    rounds: [Round { ..first_round, depths: [:abyss, :sunlight, :trench] }],
+  }
+
+  expect broken_by_hurry(each("ann", "cy"), eating, "bo") == ""
+
+  for broken in [
+    broken_by_hurry("bo", choosing, "ann"),
+    broken_by_hurry("cy", choosing, "bo"),
+    broken_by_hurry("stranger", choosing, "bo"),
+    broken_by_hurry("ann", sent_away(choosing, "ann"), "bo"),
+    broken_by_hurry("ann", eating, "cy"),
+    broken_by_hurry("ann", gathering(), "bo"),
+  ] {
+    expect broken.starts_with("only a player who is waiting")
+  }
+}
+
+test "nobody comes back for someone else" {
+  without_bo = sent_away(playing(), "bo")
+  expect broken_by_change("bo", without_bo, playing()) == ""
+  expect broken_by_change("ann", without_bo, playing()).starts_with("nobody comes back")
+}
+
+test "patience is counted from the game's latest step" {
+  was = Game { ..playing([:abyss, :trench]), moved_at: Moment.epoch() - 1m }
+  moved = playing([:abyss, :trench], [0])
+  expect broken_by_change("ann", was, moved) == ""
+  for now in [
+    Game { ..was, moved_at: Moment.epoch() - 1h },  // so that Ann could be hurried at once
+    Game { ..was, moved_at: Moment.epoch() },       // so that she never could
+    Game { ..moved, moved_at: was.moved_at },       // so that her time counted against Bo
+    Game { ..moved, moved_at: Moment.epoch() + 1h },
+  ] {
+    expect broken_by_change("ann", was, now).starts_with("patience is counted")
+  }
 }
 
 test "each player has one turn in each round, and the posted order rotates" {
