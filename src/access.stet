@@ -116,13 +116,34 @@ pub fn own_depth(db: State, user: User, id: Str, played: Game) -> Depth? {
   seal.read(private_rows.read_as(user.id))?.depth
 }
 
+// Everyone who is here has chosen a depth for this round.
+pub spec fn is_everyone_ready(db: State, id: Str, played: Game) -> Bool {
+  every seat in played.seats {
+    if not seat.is_away and seat.user_id is some(user_id) {
+      db.seals.row((id, played.rounds.size, user_id)) is not none
+    }
+  }
+}
+
+// What a seat's player has sealed in this round. Only claims can ask.
+pub spec fn in_seal(db: State, id: Str, played: Game, seat: Seat) -> Depth? {
+  user_id = try seat.user_id
+  db.seals.row((id, played.rounds.size, user_id))?.read(private_rows.read_as(user_id))?.depth
+}
+
 // Everyone's sealed depths, or none while anyone who is here has yet to choose.
 pub fn open_seals(db: State, id: Str, played: Game) -> Map<Creature, Depth>? {
-  claim (result is none) == (any seat in played.seats {
-    not seat.is_away
-      and seat.user_id is some(user_id)
-      and db.seals.row((id, played.rounds.size, user_id)) is none
-  })
+  claim (result is not none) == is_everyone_ready(db, id, played)
+  claim if result is some(opened) {
+    (every seat in played.seats {
+      if in_seal(db, id, played, seat) is not none { opened.has(seat.creature) }
+    })
+      and every creature, depth in opened {
+        any seat in played.seats {
+          seat.creature == creature and in_seal(db, id, played, seat) == depth
+        }
+      }
+  }
 
   if played.seats.any(seat => seat.is_present() and not has_sealed(db, id, played, seat)) {
     return none

@@ -1,4 +1,5 @@
 // How the computer plays. It's given only the round, which is what everyone can see.
+import random
 import random { Rng }
 import ../share/creatures { Creature }
 import ../share/depths { Depth }
@@ -8,9 +9,10 @@ import ../share/round { Round }
 // With so few guesses it chooses sensibly, but can't be predicted.
 const guess_count = 4
 
-// Guesses where the others will go, and takes the depth that would feed `creature` best.
-pub fn choose_depth(round: Round, creature: Creature, edit rng: Rng) -> Depth {
-  var guesses = List<List<Diver>>()
+// Guesses where the others will go, and takes the depth that would feed `creature` best. It has no
+// generator to share with its caller, so these three arguments are all that its choice depends on.
+pub fn choose_depth(round: Round, creature: Creature, seed: u64) -> Depth {
+  var rng = random.stream(seed, Int(creature)), guesses = List<List<Diver>>()
   for _ in 0..guess_count { guesses.push(guess_divers(round.order, edit rng)) }
 
   // Shuffled, so that a tie doesn't always go the same way.

@@ -1,13 +1,9 @@
-import random
-
 expect choose_piece([2, 7, 3, 7]) == 1
 expect choose_piece([4]) == 0
 
 fn depths_chosen(flakes: List<Int>, creature: Creature) -> List<Depth> {
   round = Round { flakes, order: [:crab, :eel, :snail] }
-  var rng = random.new(1), chosen = List<Depth>()
-  for _ in 0..100 { chosen.push(choose_depth(round, creature, edit rng)) }
-  chosen
+  List.filled_by(100, seed => choose_depth(round, creature, u64(seed)))
 }
 
 test "it races for one rich flake, and waits below an even row" {

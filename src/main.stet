@@ -13,7 +13,9 @@ import server/http
 import server/private_rows
 import server/saved_state
 import ./access
+import ./game_view
 import ./people
+import ./referee
 import ./routes
 import ./secrecy
 import ./state { database }
@@ -24,6 +26,10 @@ claim never uses private_rows.read_as except [
   access.open_seals,
   state.State.rules,
 ]
+
+// A player's own depth goes only to their screen, and everyone's only into the reveal.
+claim never uses access.own_depth except [game_view.show]
+claim never uses access.open_seals except [referee.reveal_depths]
 
 fn main() {
   system.private_file_modes()  // so that this machine's other users can't read what it saves

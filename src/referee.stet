@@ -34,7 +34,7 @@ pub fn play_on(edit db: State, edit tx: Tx, id: Str, take game: Game) {
 fn step(db: State, id: Str, edit game: Game, edit rng: Rng) -> Bool {
   if game.is_over() { return false }
   if game.rounds.last() is some(round) and not round.is_over() {
-    if round.is_sealed() { return reveal_depths(db, id, edit game, edit rng) }
+    if round.is_sealed() { return reveal_depths(db, id, edit game, rng.next()) }
     return eat_unasked(edit game)
   }
 
@@ -51,13 +51,40 @@ fn begin_round(edit game: Game, edit rng: Rng) {
   game.rounds.push(Round { flakes: luck.snowfall(order.size, edit rng), order })
 }
 
-// The computer makes its choices here, so it has no depth to keep secret.
-fn reveal_depths(db: State, id: Str, edit game: Game, edit rng: Rng) -> Bool {
+// The computer makes its choices here, so it has no depth to keep secret. Its seed is drawn before
+// the seals are opened, and main.stet claims that nothing else opens them.
+fn reveal_depths(db: State, id: Str, edit game: Game, seed: u64) -> Bool {
+  require not game.rounds.is_empty()
+  spec was = old game
+  spec latest = was.rounds.size - 1
+  spec shown = was.rounds[latest]
+  claim result == access.is_everyone_ready(db, id, was)
+  claim if not result { identical(game, was) }
+
+  // A creature is at the depth that its player sealed. If there's no such seal, it's where the
+  // computer puts it from what everyone can see, whatever is in the other seals.
+  claim if result {
+    game.rounds.size == was.rounds.size
+      and game.rounds[latest].depths.size == shown.order.size
+      and every i in 0..shown.order.size {
+        (creature, depth) = (shown.order[i], game.rounds[latest].depths[i])
+        if any seat in was.seats {
+          seat.creature == creature and access.in_seal(db, id, was, seat) is not none
+        } {
+          any seat in was.seats {
+            seat.creature == creature and access.in_seal(db, id, was, seat) == depth
+          }
+        } else {
+          depth == computer.choose_depth(shown, creature, seed)
+        }
+      }
+  }
+
   sealed = access.open_seals(db, id, game) else return false
   edit round = game.rounds[game.rounds.size - 1]
   var depths = List<Depth>()
   for creature in round.order {
-    depths.push(sealed.get(creature) else computer.choose_depth(round, creature, edit rng))
+    depths.push(sealed.get(creature) else computer.choose_depth(round, creature, seed))
   }
 
   round.depths = depths
