@@ -37,7 +37,7 @@ pub fn game_to_move_in(db: State, user: User, id: Str) -> (Game, Seat) {
 
 // The user's games that aren't over, with their ids.
 pub fn unfinished_games(db: State, user: User) -> List<(Text, Game)> {
-  db.games.all_with_key(it => it.unfinished, user.id).map(row => (row.key(), row.value()))
+  db.games.all_with_key(it => it.unfinished, user.id).to_list()
 }
 
 // A page of those that are over, with the newest first.

@@ -27,8 +27,11 @@ const page_size = 10
 
 // Gives those that are waiting for the user first, and otherwise the newest.
 export query unfinished(user: User, db: State) -> List<ListedGame> {
-  games =
-    access.unfinished_games(db, user).reversed().map(((id, game)) => listed(db, user, id, game))
+  newest_first = access.unfinished_games(db, user).reversed()
+  my_moves_first(newest_first.map(((id, game)) => listed(db, user, id, game)))
+}
+
+fn my_moves_first(games: [ListedGame]) -> List<ListedGame> {
   games.sorted_by(game => game.progress is not :playing(_, true))
 }
 

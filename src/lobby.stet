@@ -7,7 +7,7 @@ import ./game { Game }
 import ./luck
 import ./players
 import ./players { Player }
-import ./state { State }
+import ./state { Games, State }
 
 // Returns the new game's id.
 export mutation host(user: User, edit db: State, edit tx: Tx, settings: Settings) -> Text {
@@ -35,17 +35,17 @@ export mutation play_again(user: User, edit db: State, edit tx: Tx, id: Text) ->
 
 fn new_game(db: State, edit tx: Tx, user: User, settings: Settings) -> Game {
   access.check_room_for_game(db, user)
-  code = unused_code(db, edit tx)
+  code = unused_code(db.games, edit tx)
   var game = Game { host_id: user.id, code, settings, moved_at: tx.now }
   game.add_seat(user.id)
   game
 }
 
-fn unused_code(db: State, edit tx: Tx) -> Text {
+fn unused_code(games: Games, edit tx: Tx) -> Text {
   var rng = luck.fresh(edit tx)
   loop {
     code = luck.join_code(edit rng)
-    if db.games.find(it => it.code, code) is none { return code }
+    if games.find(it => it.code, code) is none { return code }
   }
 }
 

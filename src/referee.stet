@@ -1,6 +1,7 @@
 // Moves a game along between the players' own moves.
 import random { Rng }
 import server/backend { Tx }
+import ../share/as_told
 import ../share/creatures { Creature }
 import ../share/depths { Depth }
 import ../share/round { Round, rotated }
@@ -10,8 +11,24 @@ import ./game { Game }
 import ./luck
 import ./state { State }
 
+// Either it's this creature's turn to eat, or its player is here and has yet to seal a depth.
+pub spec fn is_waiting_for(db: State, id: Str, game: Game, creature: Creature) -> Bool {
+  round = game.rounds.last() else return false
+  if round.depths.size > 0 { return as_told.picker(round) == creature }
+  any seat in game.seats {
+    seat.creature == creature
+      and not seat.is_away
+      and seat.user_id is some(user_id)
+      and db.seals.row((id, game.rounds.size, user_id)) is none
+  }
+}
+
 // The players whom the game is waiting for.
 pub fn awaited(db: State, id: Str, game: Game) -> List<Creature> {
+  claim every creature: Creature {
+    result.has(creature) == is_waiting_for(db, id, game, creature)
+  }
+
   round = game.rounds.last() else return []
   if round.picker() is some(picker) { return [picker] }
   if round.is_over() { return [] }

@@ -1,30 +1,195 @@
-// A proof that a sealed depth stays sealed. Nothing calls it.
-import server/backend { User }
+// Proofs that a sealed depth stays sealed. Nothing calls them. Each makes a call twice, with a
+// different depth in someone else's seal, and claims that the user is told just the same.
+import calls { Seen }
+import server/backend { Tx, User }
 import server/private_rows { Private }
+import ../share/creatures { Creature }
 import ../share/depths { Depth }
+import ../share/settings { Settings }
+import ./absence
+import ./game { Game }
+import ./game_list
 import ./game_view
+import ./lobby
+import ./moves
+import ./players { Player }
+import ./referee
+import ./seating
 import ./state { Seal, SealKey, State }
 
-// If someone else had sealed a different depth, the user would be shown just the same of any game.
-pub fn shows_no_other_seal(
-  edit db: State,
-  user: User,
-  id: Text,
-  key: SealKey,
-  other: Depth,
-) -> ProofOnly<Bool> fails nothing {
-  claim result
+// Any data, any caller, any seal, and any depth that might have been in it instead.
+pub data Case { db: State, tx: Tx, user: User, key: SealKey, other: Depth }
 
-  seal = db.seals.get(key) else return proof_only(true)
-  if seal.owner == user.id { return proof_only(true) }
-  before = outcome(() => game_view.show(user, db, id))
-  db.seals.put(key, Private(seal.owner, Seal { depth: other }))
-  after = outcome(() => game_view.show(user, db, id))
-  proof_only(identical(before, after))
+pub type Verdict = ProofOnly<Bool>
+
+// The same data, but for the depth in one seal that isn't the user's.
+fn other_world(case: Case) -> State {
+  claim every id: Text, game: Game, creature: Creature {
+    referee.is_waiting_for(result, id, game, creature)
+      == referee.is_waiting_for(case.db, id, game, creature)
+  }
+
+  var other = copy case.db
+  if case.db.seals.get(case.key) is some(seal) and seal.owner != case.user.id {
+    other.seals.put(case.key, Private(seal.owner, Seal { depth: case.other }))
+  }
+
+  other
 }
 
 type Outcome<T, E> = replied(T) | refused(E)
 
-fn outcome<T, E>(query: fn() -> T fails E) -> Outcome<T, E> {
-  :replied(query() catch refusal { return :refused(refusal) })
+fn outcome<T, E>(call: fn() -> T fails E) -> Outcome<T, E> {
+  :replied(call() catch refusal { return :refused(refusal) })
+}
+
+// ## Queries
+// Add a proof for each new one that reads a game.
+
+pub fn on_screen(case: Case, id: Text) -> Verdict fails nothing {
+  claim result
+
+  answers_agree(case, db => game_view.show(case.user, db, id))
+}
+
+pub fn in_unfinished(case: Case) -> Verdict fails nothing {
+  claim result
+
+  answers_agree(case, db => game_list.unfinished(case.user, db))
+}
+
+pub fn in_history(case: Case, before: Text?) -> Verdict fails nothing {
+  claim result
+
+  answers_agree(case, db => game_list.history(case.user, db, before))
+}
+
+pub fn in_invitation(case: Case, code: Text) -> Verdict fails nothing {
+  claim result
+
+  answers_agree(case, db => lobby.invitation(case.user, db, code))
+}
+
+fn answers_agree<T, E>(case: Case, query: fn(State) -> T fails E) -> Verdict {
+  other = other_world(case)
+  (first, second) = (outcome(() => query(case.db)), outcome(() => query(other)))
+  proof_only(identical(first, second))
+}
+
+// ## Mutations
+// Add a proof for each new one that reads or changes a game.
+
+pub fn by_host(case: Case, settings: Settings) -> Verdict fails nothing {
+  claim result
+
+  changes_agree(case, (edit db, edit tx) => lobby.host(case.user, edit db, edit tx, settings))
+}
+
+pub fn by_play_again(case: Case, id: Text) -> Verdict fails nothing {
+  claim result
+
+  changes_agree(case, (edit db, edit tx) => lobby.play_again(case.user, edit db, edit tx, id))
+}
+
+pub fn by_join(case: Case, code: Text) -> Verdict fails nothing {
+  claim result
+
+  changes_agree(case, (edit db, edit _) => lobby.join(case.user, edit db, code))
+}
+
+pub fn by_leave(case: Case, id: Text) -> Verdict fails nothing {
+  claim result
+
+  changes_agree(case, (edit db, edit _) => lobby.leave(case.user, edit db, id))
+}
+
+pub fn by_cancel(case: Case, id: Text) -> Verdict fails nothing {
+  claim result
+
+  changes_agree(case, (edit db, edit _) => lobby.cancel(case.user, edit db, id))
+}
+
+pub fn by_choose_creature(case: Case, id: Text, creature: Creature) -> Verdict fails nothing {
+  claim result
+
+  changes_agree(
+    case,
+    (edit db, edit _) => seating.choose_creature(case.user, edit db, id, creature),
+  )
+}
+
+pub fn by_add_computer(case: Case, id: Text) -> Verdict fails nothing {
+  claim result
+
+  changes_agree(case, (edit db, edit _) => seating.add_computer(case.user, edit db, id))
+}
+
+pub fn by_remove(case: Case, id: Text, seen: Seen<Player>) -> Verdict fails nothing {
+  claim result
+
+  changes_agree(case, (edit db, edit _) => seating.remove(case.user, edit db, id, seen))
+}
+
+pub fn by_start(case: Case, id: Text) -> Verdict fails nothing {
+  claim result
+
+  changes_agree(case, (edit db, edit tx) => moves.start(case.user, edit db, edit tx, id))
+}
+
+pub fn by_seal(case: Case, id: Text, number: Int, depth: Depth) -> Verdict fails nothing {
+  claim result
+
+  changes_agree(
+    case,
+    (edit db, edit tx) => moves.seal(case.user, edit db, edit tx, id, number, depth),
+  )
+}
+
+pub fn by_eat(case: Case, id: Text, number: Int, position: Int) -> Verdict fails nothing {
+  claim result
+
+  changes_agree(
+    case,
+    (edit db, edit tx) => moves.eat(case.user, edit db, edit tx, id, number, position),
+  )
+}
+
+pub fn by_step_away(case: Case, id: Text, may_finish: Bool) -> Verdict fails nothing {
+  claim result
+
+  changes_agree(
+    case,
+    (edit db, edit tx) => absence.step_away(case.user, edit db, edit tx, id, may_finish),
+  )
+}
+
+pub fn by_come_back(case: Case, id: Text) -> Verdict fails nothing {
+  claim result
+
+  changes_agree(case, (edit db, edit _) => absence.come_back(case.user, edit db, id))
+}
+
+pub fn by_hurry(case: Case, id: Text) -> Verdict fails nothing {
+  claim result
+
+  changes_agree(case, (edit db, edit tx) => absence.hurry(case.user, edit db, edit tx, id))
+}
+
+fn changes_agree<T, E>(case: Case, mutation: fn(edit State, edit Tx) -> T fails E) -> Verdict {
+  (first, _) = attempt(copy case.db, copy case.tx, mutation)
+  (second, _) = attempt(other_world(case), copy case.tx, mutation)
+  proof_only(identical(first, second))
+}
+
+// What the caller is told, and the data afterwards.
+fn attempt<T, E>(
+  take db: State,
+  take tx: Tx,
+  mutation: fn(edit State, edit Tx) -> T fails E,
+) -> (Outcome<T, E>, State) {
+  var after = db, change = tx
+
+  // allow(lost-edit): the change is only imagined.
+  told = outcome(() => mutation(edit after, edit change))
+  (told, after)
 }

@@ -58,10 +58,12 @@ pub GameIndexes is store.Indexes<Text, Game> {
   }
 }
 
+pub type Games = store.Table<Text, Game, store.InMemory, GameIndexes>
+
 pub type State {
   // By user id. Show these to others, and not email addresses.
   pub names: store.Table<Text, UserName> = store.Table(),
-  pub games: store.Table<Text, Game, store.InMemory, GameIndexes> = store.Table(),  // by id
+  pub games: Games = store.Table(),  // by id
   pub seals: store.Table<SealKey, Private<Seal>> = store.Table(),
 }
 
