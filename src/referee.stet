@@ -7,6 +7,7 @@ import ../share/depths { Depth }
 import ../share/round { Round, rotated }
 import ./access
 import ./computer
+import ./fair_play
 import ./game { Game }
 import ./luck
 import ./state { State }
@@ -40,15 +41,76 @@ pub fn awaited(db: State, id: Str, game: Game) -> List<Creature> {
     .map(((seat, _)) => seat.creature)
 }
 
+// The game is over, or it's waiting for a person who is here and has a choice to make.
+pub spec fn is_at_rest(db: State, id: Str, game: Game) -> Bool {
+  round = game.rounds.last() else return false
+  if round.depths.is_empty() { return not access.is_everyone_ready(db, id, game) }
+  eater = as_told.picker(round) else return game.rounds.size == game.settings.round_count
+  as_told.row_at(round, round.picks.size).size > 1
+    and (any seat in game.seats {
+      seat.creature == eater and seat.user_id is not none and not seat.is_away
+    })
+}
+
+// How far a game has got: its rounds, and then the reveal and the picks in the latest.
+spec fn progress(game: Game) -> (Int, Int) {
+  round = game.rounds.last() else return (0, 0)
+  (game.rounds.size, round.depths.size + round.picks.size)
+}
+
+spec fn is_further(now: Game, was: Game) -> Bool {
+  (a, b) = (progress(now), progress(was))
+  a.0 > b.0 or (a.0 == b.0 and a.1 > b.1)
+}
+
+// Only the rounds and the clock may differ.
+spec fn has_same_setup(now: Game, was: Game) -> Bool {
+  identical(now.host_id, was.host_id)
+    and identical(now.code, was.code)
+    and identical(now.settings, was.settings)
+    and identical(now.seats, was.seats)
+    and identical(now.removed_ids, was.removed_ids)
+    and identical(now.rematch_code, was.rematch_code)
+}
+
 // Does everything that needs nobody, and saves the game once it's waiting for someone or is over.
 pub fn play_on(edit db: State, edit tx: Tx, id: Str, take game: Game) {
+  claim identical(db.seals, old db.seals) and identical(db.names, old db.names)
+  claim db.games.differs_only_at(old db.games, id)
+  claim db.games.row(id) is some(saved)
+    and has_same_setup(saved, game)
+    and is_at_rest(db, id, saved)
+  claim if db.games.row(id) is some(saved) {
+    if is_at_rest(old db, id, game) {
+      identical(saved, game)
+    } else {
+      is_further(saved, game) and saved.moved_at == tx.now
+    }
+  }
+
+  claim fair_play.keeps_moves(game, db.games.row(id))
+
+  spec given = game
   var rng = luck.fresh(edit tx), played = game
-  while step(db, id, edit played, edit rng) { played.moved_at = tx.now }
+  while step(db, id, edit played, edit rng) {
+    invariant has_same_setup(played, given)
+    invariant identical(played, given)
+      or (not is_at_rest(db, id, given) and is_further(played, given) and played.moved_at == tx.now)
+    invariant fair_play.keeps_moves(given, played)
+
+    played.moved_at = tx.now
+  }
+
   db.games.put(id, played)
 }
 
 // Returns false if there's nothing to do.
 fn step(db: State, id: Str, edit game: Game, edit rng: Rng) -> Bool {
+  claim result == not is_at_rest(db, id, old game)
+  claim if result { is_further(game, old game) } else { identical(game, old game) }
+  claim has_same_setup(game, old game)
+  claim fair_play.keeps_moves(old game, game)
+
   if game.is_over() { return false }
   if game.rounds.last() is some(round) and not round.is_over() {
     if round.is_sealed() { return reveal_depths(db, id, edit game, rng.next()) }
@@ -71,7 +133,7 @@ fn begin_round(edit game: Game, edit rng: Rng) {
 // The computer makes its choices here, so it has no depth to keep secret. Its seed is drawn before
 // the seals are opened, and main.stet claims that nothing else opens them.
 fn reveal_depths(db: State, id: Str, edit game: Game, seed: u64) -> Bool {
-  require not game.rounds.is_empty()
+  require game.rounds.last() is some(sealed_round) and not sealed_round.order.is_empty()
   spec was = old game
   spec latest = was.rounds.size - 1
   spec shown = was.rounds[latest]
