@@ -18,7 +18,15 @@ import ./seating
 import ./state { Seal, SealKey, State }
 
 // Any data, any caller, any seal, and any depth that might have been in it instead.
-pub data Case { db: State, tx: Tx, user: User, key: SealKey, other: Depth }
+pub data Case {
+  db: State,
+  tx: Tx,
+  user: User,
+  key: SealKey,
+  other: Depth,
+  any_id: Text,      // the game that's compared after a mutation
+  any_key: SealKey,  // and the seal
+}
 
 pub type Verdict = ProofOnly<Bool>
 
@@ -175,10 +183,24 @@ pub fn by_hurry(case: Case, id: Text) -> Verdict fails nothing {
   changes_agree(case, (edit db, edit tx) => absence.hurry(case.user, edit db, edit tx, id))
 }
 
+// Nor is the depth copied to where a later query could show it: any game is saved just the same,
+// unless this call moves it on, and so is every name and every other seal.
 fn changes_agree<T, E>(case: Case, mutation: fn(edit State, edit Tx) -> T fails E) -> Verdict {
-  (first, _) = attempt(copy case.db, copy case.tx, mutation)
-  (second, _) = attempt(other_world(case), copy case.tx, mutation)
-  proof_only(identical(first, second))
+  (first, one) = attempt(copy case.db, copy case.tx, mutation)
+  (second, other) = attempt(other_world(case), copy case.tx, mutation)
+  (id, key) = (case.any_id, case.any_key)
+  proof_only(
+    identical(first, second)
+      and identical(one.names, other.names)
+      and (key == case.key or identical(one.seals.row(key), other.seals.row(key)))
+      and (has_moved_on(case.db, one, id) or identical(one.games.row(id), other.games.row(id)))
+  )
+}
+
+spec fn has_moved_on(before: State, after: State, id: Str) -> Bool {
+  before.games.row(id) is some(was)
+    and after.games.row(id) is some(now)
+    and now.rounds != was.rounds
 }
 
 // What the caller is told, and the data afterwards.
