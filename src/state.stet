@@ -128,7 +128,8 @@ pub State is saved_state.Stored {
       reveals_seals,
     )
 
-    check_games(before, after, edit tx)
+    check_seating(before, after, edit tx)
+    check_play(before, after, edit tx)
   }
 
   // A new release also tests this on the games that it starts with.
@@ -152,32 +153,47 @@ pub State is saved_state.Stored {
   }
 }
 
-fn check_games(before: State, after: State, edit tx: saved_state.Tx) {
-  (games, user_id, time) = (after.games, copy tx.user_id, tx.now)
-  tx.guard_rule(
+fn check_seating(before: State, after: State, edit tx: saved_state.Tx) {
+  (games, user_id) = (after.games, copy tx.user_id)
+  kept_hosts = tx.keeps_rule(
     "nobody hosts a game in someone else's name",
     games.all_new_values(before.games, game => game.host_id, id => id == user_id),
   )
-  tx.guard_rule(
+  proved require kept_hosts
+
+  kept_identity = tx.keeps_rule(
     "a game keeps its host and its code",
     games.all_changes(before.games, (_, was, now) => fair_play.keeps_host_and_code(was, now)),
   )
-  tx.guard_rule(
+  proved require kept_identity
+
+  kept_lobby = tx.keeps_rule(
     "only the host starts or cancels a game, or changes another's seat",
     games.all_changes(before.games, (_, was, now) => fair_play.respects_host(was, now, user_id)),
   )
-  tx.guard_rule(
+  proved require kept_lobby
+
+  kept_setup = tx.keeps_rule(
     "a game that has started keeps its players and settings",
     games.all_changes(before.games, (_, was, now) => fair_play.keeps_setup(was, now)),
   )
-  tx.guard_rule(
+  proved require kept_setup
+
+  kept_seats = tx.keeps_rule(
     "nobody is seated, or given a creature, by someone else",
     games.all_changes(before.games, (_, was, now) => fair_play.seats_are_chosen(was, now, user_id)),
   )
-  tx.guard_rule(
+  proved require kept_seats
+
+  kept_removals = tx.keeps_rule(
     "someone whom the host has removed stays out",
     games.all_changes(before.games, (_, was, now) => fair_play.keeps_removed_out(was, now)),
   )
+  proved require kept_removals
+}
+
+fn check_play(before: State, after: State, edit tx: saved_state.Tx) {
+  (games, user_id, time) = (after.games, copy tx.user_id, tx.now)
   tx.guard_rule(
     "nobody is hurried before the game's patience has run out",
     games.all_changes(
@@ -185,14 +201,18 @@ fn check_games(before: State, after: State, edit tx: saved_state.Tx) {
       (_, was, now) => fair_play.respects_patience(was, now, user_id, time),
     ),
   )
-  tx.guard_rule(
+
+  kept_moves = tx.keeps_rule(
     "a move that has been made is never changed",
     games.all_changes(before.games, (_, was, now) => fair_play.keeps_moves(was, now)),
   )
+  proved require kept_moves
+
   tx.guard_rule(
     "nobody chooses someone else's piece",
     games.all_changes(before.games, (_, was, now) => fair_play.picks_are_own(was, now, user_id)),
   )
+
   tx.guard_rule(
     "only a player who is waiting hurries anyone, and only those whom the game is waiting for",
     games.all_changes(before.games, (id, was, now) => {
@@ -204,12 +224,15 @@ fn check_games(before: State, after: State, edit tx: saved_state.Tx) {
       )
     }),
   )
+
   tx.guard_rule(
     "nobody comes back for someone else",
     games.all_changes(before.games, (_, was, now) => fair_play.returns_are_own(was, now, user_id)),
   )
-  tx.guard_rule(
+
+  kept_clock = tx.keeps_rule(
     "patience is counted from the game's latest step",
     games.all_changes(before.games, (_, was, now) => fair_play.keeps_time(was, now, time)),
   )
+  proved require kept_clock
 }
