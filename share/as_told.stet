@@ -61,3 +61,8 @@ pub spec fn is_played_out(round: Round) -> Bool {
   round.depths.size > 0
     and (round.picks.size == round.order.size or row_at(round, round.picks.size).is_empty())
 }
+
+// Whoever was first in one round's posted order is last in the next, and the others move up.
+pub spec fn moves_on(order: [Creature], next: [Creature]) -> Bool {
+  next == if order.is_empty() { order } else { order[1..] + order[..1] }
+}

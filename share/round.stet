@@ -88,6 +88,7 @@ pub fn rotated(order: [Creature]) -> List<Creature> {
   claim result.size == order.size
   claim every i in 1..order.size { result[i - 1] == order[i] }
   claim result.last() == order.first()
+  claim as_told.moves_on(order, result)
 
   if order.is_empty() { return [] }
   var next = List<Creature>()

@@ -1,5 +1,6 @@
 // What `State.rules` asks of every change to a game, whichever mutation made it. A game is none
 // before it's hosted, and after it's canceled.
+import ../share/as_told
 import ../share/creatures { Creature }
 import ../share/depths { Depth }
 import ../share/feeding { Feeding }
@@ -175,6 +176,9 @@ fn may_pick(game: Game, feeding: Feeding, user_id: Str) -> Bool {
   })
 }
 
+// What's true of every saved game.
+pub spec fn is_sound(game: Game) -> Bool { has_fair_rounds(game) and is_well_seated(game) }
+
 // Nobody has two seats, the host has one, and nobody plays alone.
 pub fn is_well_seated(game: Game) -> Bool {
   seats = game.seats
@@ -189,17 +193,33 @@ pub fn is_well_seated(game: Game) -> Bool {
 
 // Each player has a creature of their own and one place in each round. A round only begins once the
 // one before is over, with the order moved on by one.
+pub spec fn has_fair_rounds(game: Game) -> Bool {
+  (seats, rounds) = (game.seats, game.rounds)
+  (every i in 0..seats.size {
+    every j in 0..i { seats[i].creature != seats[j].creature }
+  })
+    and (every round in rounds { has_everyone(round.order, seats) })
+    and (every i in 1..rounds.size {
+      as_told.is_played_out(rounds[i - 1])
+        and as_told.moves_on(rounds[i - 1].order, rounds[i].order)
+    })
+}
+
+fn has_everyone(order: [Creature], seats: [Seat]) -> Bool {
+  order.size == seats.size
+    and seats.all(seat => order.has(seat.creature))
+    and order.all(creature => seats.any(seat => seat.creature == creature))
+}
+
 pub fn is_well_formed(game: Game) -> Bool {
-  creatures = game.seats.map(seat => seat.creature)
-  if Set.of(creatures).size != creatures.size { return false }
-  for i, round in game.rounds {
-    if round.order.size != creatures.size or Set.of(round.order) != Set.of(creatures) {
-      return false
-    }
+  claim result == has_fair_rounds(game)
 
-    previous = game.rounds.get(i - 1) else continue
-    if not previous.is_over() or round.order != rotated(previous.order) { return false }
-  }
-
-  true
+  (seats, rounds) = (game.seats, game.rounds)
+  (every i in 0..seats.size {
+    every j in 0..i { seats[i].creature != seats[j].creature }
+  })
+    and rounds.all(round => has_everyone(round.order, seats))
+    and (every i in 1..rounds.size {
+      rounds[i - 1].is_over() and rounds[i].order == rotated(rounds[i - 1].order)
+    })
 }

@@ -6,6 +6,7 @@ import ../share/round { Round }
 import ../share/scores
 import ../share/scores { Standing }
 import ../share/settings { Settings }
+import ./fair_play
 
 // A computer player's seat has no `user_id`. The computer also plays for a person who `is_away`.
 pub data Seat { user_id: Text?, creature: Creature, is_away: Bool = false }
@@ -88,6 +89,13 @@ pub fn Game.add_seat(edit self, user_id: Text?) {
 }
 
 pub fn Game.set_away(edit self, creatures: [Creature], is_away: Bool) {
+  claim identical(self, Game { ..old self, seats: @seats }) and @seats.size == (old @seats).size
+  claim every i, seat in old @seats {
+    identical(@seats[i], if creatures.has(seat.creature) { Seat { ..seat, is_away } } else { seat })
+  }
+
+  claim if fair_play.is_sound(old self) { fair_play.is_sound(self) }
+
   for edit seat in @seats {
     if creatures.has(seat.creature) { seat.is_away = is_away }
   }

@@ -64,6 +64,8 @@ export mutation join(user: User, edit db: State, code: Text) -> Text {
 }
 
 fn take_seat(edit db: State, user: User, code: Str) -> Text {
+  claim if (old db).is_valid() { db.is_valid() }
+
   (id, found) = access.game_by_code(db, user, code)
   if found.seat_of(user.id) is not none { return id }
   access.check_room_for_game(db, user)

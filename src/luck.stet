@@ -40,6 +40,8 @@ pub fn snowfall(player_count: Size, edit rng: Rng) -> List<Int> {
 }
 
 pub fn first_order(take creatures: List<Creature>, edit rng: Rng) -> List<Creature> {
+  claim is_permutation(result, creatures)
+
   var order = creatures
   rng.shuffle(edit order)
   order

@@ -89,6 +89,9 @@ pub fn play_on(edit db: State, edit tx: Tx, id: Str, take game: Game) {
   }
 
   claim fair_play.keeps_moves(game, db.games.row(id))
+  claim if fair_play.has_fair_rounds(game) and db.games.row(id) is some(saved) {
+    fair_play.has_fair_rounds(saved)
+  }
 
   spec given = game
   var rng = luck.fresh(edit tx), played = game
@@ -97,6 +100,7 @@ pub fn play_on(edit db: State, edit tx: Tx, id: Str, take game: Game) {
     invariant identical(played, given)
       or (not is_at_rest(db, id, given) and is_further(played, given) and played.moved_at == tx.now)
     invariant fair_play.keeps_moves(given, played)
+    invariant if fair_play.has_fair_rounds(given) { fair_play.has_fair_rounds(played) }
 
     played.moved_at = tx.now
   }
@@ -110,6 +114,7 @@ fn step(db: State, id: Str, edit game: Game, edit rng: Rng) -> Bool {
   claim if result { is_further(game, old game) } else { identical(game, old game) }
   claim has_same_setup(game, old game)
   claim fair_play.keeps_moves(old game, game)
+  claim if fair_play.has_fair_rounds(old game) { fair_play.has_fair_rounds(game) }
 
   if game.is_over() { return false }
   if game.rounds.last() is some(round) and not round.is_over() {

@@ -130,28 +130,77 @@ pub State is saved_state.Stored {
 
     check_seating(before, after, edit tx)
     check_play(before, after, edit tx)
+
+    // No mutation relies on the invariants' guards to refuse it.
+    if not tx.skips_proof {
+      proved require if before.is_valid() { after.is_valid() }
+    }
   }
 
   // A new release also tests this on the games that it starts with.
   fn invariants(before: State, after: State, edit checks: saved_state.Checks) {
+    State { games, seals, .. } = after
+    checks.guard_rule(
+      "a seal is kept under its owner's id",
+      seals.all_changes(before.seals, (key, _, seal) => seal is none or seal?.owner == key.2),
+    )
+
+    // A start has an empty `before`. Its proof can follow a walk, but not the other test.
+    is_start = before.games.size() == 0
     checks.guard_rule(
       "each player has one turn in each round, and the posted order rotates",
-      after.games.all_new_values(
-        before.games,
-        game => fair_play.is_well_formed(game),
-        is_fine => is_fine,
-      ),
+      if is_start {
+        are_all_well_formed(games)
+      } else {
+        games.all_new_values(
+          before.games,
+          game => fair_play.is_well_formed(game),
+          is_fine => is_fine,
+        )
+      },
     )
     checks.guard_rule(
       "nobody has two seats, the host has one, and nobody plays alone",
-      after.games.all_new_values(
+      games.all_new_values(
         before.games,
         game => fair_play.is_well_seated(game),
         is_fine => is_fine,
       ),
     )
+    proved require if is_start and before.is_valid() and checks.have_passed() { after.is_valid() }
   }
 }
+
+fn are_all_well_formed(games: Games) -> Bool {
+  claim if result {
+    every id: Text {
+      if games.row(id) is some(game) { fair_play.has_fair_rounds(game) }
+    }
+  }
+
+  for row in games.all() {
+    if not fair_play.is_well_formed(row.value()) { return false }
+  }
+
+  true
+}
+
+// What the invariants say of all the rows. The proofs of some rules rest on it.
+pub spec fn State.is_valid(self) -> Bool { has_sound_games(@games) and has_own_seals(@seals) }
+
+spec fn has_sound_games(games: Games) -> Bool {
+  every id: Text {
+    if games.row(id) is some(game) { fair_play.is_sound(game) }
+  }
+}
+
+spec fn has_own_seals(seals: store.Table<SealKey, Private<Seal>>) -> Bool {
+  every key: SealKey {
+    if seals.row(key) is some(seal) { seal.owner == key.2 }
+  }
+}
+
+pub proof fn new_state_is_valid() { claim State {}.is_valid() }
 
 fn check_seating(before: State, after: State, edit tx: saved_state.Tx) {
   (games, user_id) = (after.games, copy tx.user_id)

@@ -275,6 +275,21 @@ test "each player has one turn in each round, and the posted order rotates" {
     .starts_with("each player")
 }
 
+test "a round has a place for each player, and for nobody else" {
+  order: List<Creature> = each([:crab], [:crab, :crab], [:crab, :snail], [:crab, :eel, :eel])
+  started = Game { ..gathering(), rounds: [Round { flakes: [1, 2, 3], order }] }
+  expect broken_by_change("ann", gathering(), started).starts_with("each player has one turn")
+}
+
+test "the first game that's saved is checked too" {
+  creature = each(Creature.crab, :eel)
+  var after = State {}, tx = saved_state.fake_tx("ann", Moment.epoch())
+  seats: List<Seat> = [gathering().seats[0], Seat { user_id: none, creature }]
+  after.games.insert("1", Game { ..gathering(), seats })
+  saved_state.run_rules(State {}, after, edit tx)
+  expect (tx.broken_rule is none) == (creature != :crab)
+}
+
 fn with_next_round(game: Game, order: List<Creature>) -> Game {
   Game { ..game, rounds: game.rounds + [Round { flakes: [5, 6], order }] }
 }
