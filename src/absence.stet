@@ -2,6 +2,7 @@
 import calls
 import server/backend { Tx, User }
 import ./access
+import ./game { Seat }
 import ./referee
 import ./state { State }
 
@@ -29,6 +30,27 @@ export mutation come_back(user: User, edit db: State, id: Text) {
 
 // Has the computer stand in for whoever has kept the game waiting for too long.
 export mutation hurry(user: User, edit db: State, edit tx: Tx, id: Text) {
+  claim succeeds
+    == (old db.games.row(id) is some(was)
+      and was.has_started()
+      and not was.is_played_out()
+      and was.seat_of(user.id) is some(mine)
+      and not mine.is_away
+      and not referee.is_waiting_for(old db, id, was, mine.creature)
+      and tx.now >= was.moved_at + was.settings.patience.limit)
+
+  // Just those whom the game was waiting for are sent away.
+  claim if succeeds and old db.games.row(id) is some(was) {
+    db.games.row(id) is some(now)
+      and now.seats.size == was.seats.size
+      and every i, seat in was.seats {
+        now.seats[i] == Seat {
+          ..seat,
+          is_away: seat.is_away or referee.is_waiting_for(old db, id, was, seat.creature),
+        }
+      }
+  }
+
   (found, seat) = access.game_to_move_in(db, user, id)
   late = referee.awaited(db, id, found)
   if late.has(seat.creature) { fail calls.invalid("The game is waiting for you.") }

@@ -83,23 +83,26 @@ pub fn hurries_only_the_late(
 ) -> Bool {
   was = before else return true
   now = after else return true
-  hurried =
-    now.seats.filter(seat => seat.is_away and seat.user_id != user_id and not was.seats.has(seat))
-  if hurried.is_empty() { return true }
-  hurried.all(seat => is_awaited(was, seat, has_sealed))
+  if not now.seats.any(seat => is_hurried(was, seat, user_id)) { return true }
+  round = was.rounds.last() else return false
+  picker = round.picker()
+  now.seats.all(
+    seat => not is_hurried(was, seat, user_id) or is_awaited(was, picker, seat, has_sealed)
+  )
     and was.seats.any(
-      seat => seat.user_id == user_id and not seat.is_away and not is_awaited(was, seat, has_sealed)
+      seat => seat.user_id == user_id
+        and not seat.is_away
+        and not is_awaited(was, picker, seat, has_sealed)
     )
 }
 
-fn is_awaited(game: Game, seat: Seat, has_sealed: fn(Int, Str) -> Bool) -> Bool {
-  round = game.rounds.last() else return false
-  user_id = seat.user_id else return false
-  if round.is_sealed() {
-    not has_sealed(game.rounds.size, user_id)
-  } else {
-    round.picker() == seat.creature
-  }
+fn is_hurried(was: Game, seat: Seat, user_id: Str) -> Bool {
+  seat.is_away and seat.user_id != user_id and not was.seats.has(seat)
+}
+
+fn is_awaited(game: Game, picker: Creature?, seat: Seat, has_sealed: fn(Int, Str) -> Bool) -> Bool {
+  if game.rounds.last()?.is_sealed() != true { return picker == seat.creature }
+  seat.user_id is some(user_id) and not has_sealed(game.rounds.size, user_id)
 }
 
 pub fn returns_are_own(before: Game?, after: Game?, user_id: Str) -> Bool {

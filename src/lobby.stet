@@ -3,7 +3,8 @@ import calls
 import server/backend { Tx, User }
 import ../share/settings { Settings }
 import ./access
-import ./game { Game }
+import ./fair_play
+import ./game { Game, Seat }
 import ./luck
 import ./players
 import ./players { Player }
@@ -25,12 +26,29 @@ export mutation play_again(user: User, edit db: State, edit tx: Tx, id: Text) ->
   if access.rematch_code(db, ended) is some(code) { return take_seat(edit db, user, code) }
 
   var game = new_game(db, edit tx, user, ended.settings)
-  game.seats[0].creature = seat.creature
-  game.seats.extend(ended.seats.filter(it => it.user_id is none))
+  seat_as_before(edit game, ended, seat)
   db.games.put(id, Game { ..ended, rematch_code: game.code })
   rematch_id = tx.new_id()
   db.games.insert(rematch_id, game)
   rematch_id
+}
+
+// The host of a rematch keeps their creature, and so does each computer player.
+fn seat_as_before(edit rematch: Game, ended: Game, host: Seat) {
+  proved require rematch.seats.size == 1 and not rematch.has_started()
+  claim identical(rematch, Game { ..old rematch, seats: rematch.seats })
+  claim rematch.seats
+    == [Seat { ..(old rematch).seats[0], creature: host.creature }]
+      + ended.seats.filter(it => it.user_id is none)
+  claim if fair_play.is_sound(old rematch)
+      and fair_play.is_sound(ended)
+      and ended.seats.has(host)
+      and host.user_id is not none {
+    fair_play.is_sound(rematch)
+  }
+
+  rematch.seats[0].creature = host.creature
+  rematch.seats.extend(ended.seats.filter(it => it.user_id is none))
 }
 
 fn new_game(db: State, edit tx: Tx, user: User, settings: Settings) -> Game {

@@ -89,8 +89,8 @@ pub fn play_on(edit db: State, edit tx: Tx, id: Str, take game: Game) {
   }
 
   claim fair_play.keeps_moves(game, db.games.row(id))
-  claim if fair_play.has_fair_rounds(game) and db.games.row(id) is some(saved) {
-    fair_play.has_fair_rounds(saved)
+  claim if fair_play.is_sound(game) and (game.has_started() or game.seats.size >= 2) {
+    db.games.row(id) is some(saved) and fair_play.is_sound(saved)
   }
 
   spec given = game

@@ -130,6 +130,7 @@ pub State is saved_state.Stored {
 
     check_seating(before, after, edit tx)
     check_play(before, after, edit tx)
+    check_absences(before, after, edit tx)
 
     // No mutation relies on the invariants' guards to refuse it.
     if not tx.skips_proof {
@@ -242,15 +243,7 @@ fn check_seating(before: State, after: State, edit tx: saved_state.Tx) {
 }
 
 fn check_play(before: State, after: State, edit tx: saved_state.Tx) {
-  (games, user_id, time) = (after.games, copy tx.user_id, tx.now)
-  tx.guard_rule(
-    "nobody is hurried before the game's patience has run out",
-    games.all_changes(
-      before.games,
-      (_, was, now) => fair_play.respects_patience(was, now, user_id, time),
-    ),
-  )
-
+  (games, user_id) = (after.games, copy tx.user_id)
   kept_moves = tx.keeps_rule(
     "a move that has been made is never changed",
     games.all_changes(before.games, (_, was, now) => fair_play.keeps_moves(was, now)),
@@ -261,23 +254,39 @@ fn check_play(before: State, after: State, edit tx: saved_state.Tx) {
     "nobody chooses someone else's piece",
     games.all_changes(before.games, (_, was, now) => fair_play.picks_are_own(was, now, user_id)),
   )
+}
+
+fn check_absences(before: State, after: State, edit tx: saved_state.Tx) {
+  (games, user_id, time) = (after.games, copy tx.user_id, tx.now)
+  is_patient = games.all_changes(
+    before.games,
+    (_, was, now) => fair_play.respects_patience(was, now, user_id, time),
+  )
+  tx.guard_rule("nobody is hurried before the game's patience has run out", is_patient)
+
+  hurries_the_late = games.all_changes(before.games, (id, was, now) => {
+    fair_play.hurries_only_the_late(
+      was,
+      now,
+      user_id,
+      (round_number, player_id) => before.seals.has((id, round_number, player_id)),
+    )
+  })
 
   tx.guard_rule(
     "only a player who is waiting hurries anyone, and only those whom the game is waiting for",
-    games.all_changes(before.games, (id, was, now) => {
-      fair_play.hurries_only_the_late(
-        was,
-        now,
-        user_id,
-        (round_number, player_id) => before.seals.has((id, round_number, player_id)),
-      )
-    }),
+    hurries_the_late,
   )
 
-  tx.guard_rule(
-    "nobody comes back for someone else",
-    games.all_changes(before.games, (_, was, now) => fair_play.returns_are_own(was, now, user_id)),
-  )
+  returns_are_own =
+    games.all_changes(before.games, (_, was, now) => fair_play.returns_are_own(was, now, user_id))
+  tx.guard_rule("nobody comes back for someone else", returns_are_own)
+
+  if not tx.skips_proof {
+    proved require if before.is_valid() { is_patient }
+    proved require if before.is_valid() { hurries_the_late }
+    proved require if before.is_valid() { returns_are_own }
+  }
 
   kept_clock = tx.keeps_rule(
     "patience is counted from the game's latest step",
