@@ -125,10 +125,10 @@ pub spec fn is_everyone_ready(db: State, id: Str, played: Game) -> Bool {
   }
 }
 
-// What a seat's player has sealed in this round. Only claims can ask.
-pub spec fn in_seal(db: State, id: Str, played: Game, seat: Seat) -> Depth? {
+// What a seat's player has sealed in a round. Only claims can ask.
+pub spec fn in_seal(db: State, id: Str, round_number: Size, seat: Seat) -> Depth? {
   user_id = try seat.user_id
-  db.seals.row((id, played.rounds.size, user_id))?.read(private_rows.read_as(user_id))?.depth
+  db.seals.row((id, round_number, user_id))?.read(private_rows.read_as(user_id))?.depth
 }
 
 // Everyone's sealed depths, or none while anyone who is here has yet to choose.
@@ -136,11 +136,11 @@ pub fn open_seals(db: State, id: Str, played: Game) -> Map<Creature, Depth>? {
   claim (result is not none) == is_everyone_ready(db, id, played)
   claim if result is some(opened) {
     (every seat in played.seats {
-      if in_seal(db, id, played, seat) is not none { opened.has(seat.creature) }
+      if in_seal(db, id, played.rounds.size, seat) is not none { opened.has(seat.creature) }
     })
       and every creature, depth in opened {
         any seat in played.seats {
-          seat.creature == creature and in_seal(db, id, played, seat) == depth
+          seat.creature == creature and in_seal(db, id, played.rounds.size, seat) == depth
         }
       }
   }

@@ -138,18 +138,19 @@ pub fn may_seal(before: Game?, round_number: Int, user_id: Str) -> Bool {
 // those who are away have sealed none. `sealed` takes a round's number and a user's id.
 pub fn reveals_seals(before: Game?, after: Game?, sealed: fn(Int, Str) -> Depth?) -> Bool {
   now = after else return true
-  for i, round in now.rounds {
-    was_revealed = before?.rounds.get(i)?.is_sealed() == false
-    if round.is_sealed() or was_revealed { continue }
-    for seat in now.seats {
-      user_id = seat.user_id else continue
-      place = round.order.find(seat.creature) else return false
-      depth = sealed(i + 1, user_id)
-      if depth != round.depths[place] and not (depth is none and seat.is_away) { return false }
-    }
+  every i in 0..now.rounds.size {
+    now.rounds[i].is_sealed()
+      or before?.rounds.get(i)?.is_sealed() == false
+      or now.seats.all(
+        seat => seat.user_id is not some(user_id)
+          or is_at(now.rounds[i], seat, sealed(i + 1, user_id))
+      )
   }
+}
 
-  true
+pub fn is_at(round: Round, seat: Seat, sealed: Depth?) -> Bool {
+  place = round.order.find(seat.creature) else return false
+  if sealed is none { seat.is_away } else { round.depths.get(place) == sealed }
 }
 
 // Wherever a person who is here had a choice of pieces, it was that person who made it.

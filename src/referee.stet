@@ -73,6 +73,18 @@ spec fn has_same_setup(now: Game, was: Game) -> Bool {
     and identical(now.rematch_code, was.rematch_code)
 }
 
+// In each round that has been revealed since, every person is at the depth that they sealed.
+spec fn reveals_as_sealed(db: State, id: Str, was: Game, now: Game) -> Bool {
+  every i in 0..now.rounds.size {
+    if not now.rounds[i].is_sealed() and was.rounds.get(i)?.is_sealed() != false {
+      every seat in now.seats {
+        seat.user_id is none
+          or fair_play.is_at(now.rounds[i], seat, access.in_seal(db, id, i + 1, seat))
+      }
+    }
+  }
+}
+
 // Does everything that needs nobody, and saves the game once it's waiting for someone or is over.
 pub fn play_on(edit db: State, edit tx: Tx, id: Str, take game: Game) {
   claim identical(db.seals, old db.seals) and identical(db.names, old db.names)
@@ -93,6 +105,10 @@ pub fn play_on(edit db: State, edit tx: Tx, id: Str, take game: Game) {
     db.games.row(id) is some(saved) and fair_play.is_sound(saved)
   }
 
+  claim if state.has_own_seals(db.seals) and fair_play.has_fair_rounds(game) {
+    db.games.row(id) is some(saved) and reveals_as_sealed(db, id, game, saved)
+  }
+
   spec given = game
   var rng = luck.fresh(edit tx), played = game
   while step(db, id, edit played, edit rng) {
@@ -101,6 +117,9 @@ pub fn play_on(edit db: State, edit tx: Tx, id: Str, take game: Game) {
       or (not is_at_rest(db, id, given) and is_further(played, given) and played.moved_at == tx.now)
     invariant fair_play.keeps_moves(given, played)
     invariant if fair_play.has_fair_rounds(given) { fair_play.has_fair_rounds(played) }
+    invariant if state.has_own_seals(db.seals) and fair_play.has_fair_rounds(given) {
+      reveals_as_sealed(db, id, given, played)
+    }
 
     played.moved_at = tx.now
   }
@@ -115,6 +134,9 @@ fn step(db: State, id: Str, edit game: Game, edit rng: Rng) -> Bool {
   claim has_same_setup(game, old game)
   claim fair_play.keeps_moves(old game, game)
   claim if fair_play.has_fair_rounds(old game) { fair_play.has_fair_rounds(game) }
+  claim if state.has_own_seals(db.seals) and fair_play.has_fair_rounds(old game) {
+    reveals_as_sealed(db, id, old game, game)
+  }
 
   if game.is_over() { return false }
   if game.rounds.last() is some(round) and not round.is_over() {
@@ -153,10 +175,10 @@ fn reveal_depths(db: State, id: Str, edit game: Game, seed: u64) -> Bool {
       and every i in 0..shown.order.size {
         (creature, depth) = (shown.order[i], game.rounds[latest].depths[i])
         if any seat in was.seats {
-          seat.creature == creature and access.in_seal(db, id, was, seat) is not none
+          seat.creature == creature and access.in_seal(db, id, was.rounds.size, seat) is not none
         } {
           any seat in was.seats {
-            seat.creature == creature and access.in_seal(db, id, was, seat) == depth
+            seat.creature == creature and access.in_seal(db, id, was.rounds.size, seat) == depth
           }
         } else {
           depth == computer.choose_depth(shown, creature, seed)

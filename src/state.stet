@@ -127,6 +127,9 @@ pub State is saved_state.Stored {
       "depths are revealed as they were sealed, once everyone has chosen",
       reveals_seals,
     )
+    if not tx.skips_proof {
+      proved require if before.is_valid() { reveals_seals }
+    }
 
     check_seating(before, after, edit tx)
     check_play(before, after, edit tx)
@@ -195,7 +198,7 @@ spec fn has_sound_games(games: Games) -> Bool {
   }
 }
 
-spec fn has_own_seals(seals: store.Table<SealKey, Private<Seal>>) -> Bool {
+pub spec fn has_own_seals(seals: store.Table<SealKey, Private<Seal>>) -> Bool {
   every key: SealKey {
     if seals.row(key) is some(seal) { seal.owner == key.2 }
   }
