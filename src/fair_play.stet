@@ -3,7 +3,6 @@
 import ../share/as_told
 import ../share/creatures { Creature }
 import ../share/depths { Depth }
-import ../share/feeding { Feeding }
 import ../share/round { Round, rotated }
 import ./game { Game, Seat }
 
@@ -155,29 +154,56 @@ pub fn is_at(round: Round, seat: Seat, sealed: Depth?) -> Bool {
 
 // Wherever a person who is here had a choice of pieces, it was that person who made it.
 pub fn picks_are_own(before: Game?, after: Game?, user_id: Str) -> Bool {
+  claim result == (after is not some(now) or has_own_picks(before, now, user_id))
+
   now = after else return true
   for i, round in now.rounds {
     earlier_count = before?.rounds.get(i)?.picks.size else 0
-    if round.picks.size <= earlier_count { continue }
-    var feeding = feeding_after(round, earlier_count)
-    for position in round.picks[earlier_count..] {
-      if not may_pick(now, feeding, user_id) or not feeding.eat(position) { return false }
+    for turn in earlier_count..round.picks.size {
+      if not may_pick(now.seats, before_turn(round, turn), round.picks[turn], user_id) {
+        return false
+      }
     }
   }
 
   true
 }
 
-fn feeding_after(round: Round, pick_count: Int) -> Feeding {
-  Round { ..round, picks: round.picks[..pick_count] }.feeding()
+// The same rule for proofs. With no `user_id`, it says that no person's piece was chosen at all.
+pub spec fn has_own_picks(before: Game?, now: Game, user_id: Text?) -> Bool {
+  every i, round in now.rounds {
+    every turn in (before?.rounds.get(i)?.picks.size else 0)..round.picks.size {
+      is_own_pick(now.seats, before_turn(round, turn), round.picks[turn], user_id)
+    }
+  }
 }
 
-fn may_pick(game: Game, feeding: Feeding, user_id: Str) -> Bool {
+pub fn before_turn(round: Round, turn: Size) -> Round {
+  require turn <= round.picks.size
+
+  Round { ..round, picks: round.picks[..turn] }
+}
+
+fn may_pick(seats: [Seat], so_far: Round, position: Int, user_id: Str) -> Bool {
+  claim result == is_own_pick(seats, so_far, position, user_id)
+
+  feeding = so_far.feeding()
   eater = feeding.next() else return false
-  feeding.row.size == 1 or game.seats.any(seat => {
-    seat.creature == eater.creature
-      and (seat.user_id is none or seat.is_away or seat.user_id == user_id)
-  })
+  0 <= position < feeding.row.size
+    and (feeding.row.size == 1 or seats.any(seat => {
+      seat.creature == eater.creature
+        and (seat.user_id is none or seat.is_away or seat.user_id == user_id)
+    }))
+}
+
+pub spec fn is_own_pick(seats: [Seat], so_far: Round, position: Int, user_id: Text?) -> Bool {
+  eater = as_told.picker(so_far) else return false
+  offered = as_told.row_at(so_far, so_far.picks.size)
+  0 <= position < offered.size
+    and (offered.size == 1
+      or (any seat in seats {
+        seat.creature == eater and (seat.user_id is none or seat.is_away or seat.user_id == user_id)
+      }))
 }
 
 // What's true of every saved game.

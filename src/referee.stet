@@ -109,6 +109,10 @@ pub fn play_on(edit db: State, edit tx: Tx, id: Str, take game: Game) {
     db.games.row(id) is some(saved) and reveals_as_sealed(db, id, game, saved)
   }
 
+  claim if fair_play.has_fair_rounds(game) {
+    db.games.row(id) is some(saved) and fair_play.has_own_picks(game, saved, none)
+  }
+
   spec given = game
   var rng = luck.fresh(edit tx), played = game
   while step(db, id, edit played, edit rng) {
@@ -117,6 +121,7 @@ pub fn play_on(edit db: State, edit tx: Tx, id: Str, take game: Game) {
       or (not is_at_rest(db, id, given) and is_further(played, given) and played.moved_at == tx.now)
     invariant fair_play.keeps_moves(given, played)
     invariant if fair_play.has_fair_rounds(given) { fair_play.has_fair_rounds(played) }
+    invariant if fair_play.has_fair_rounds(given) { fair_play.has_own_picks(given, played, none) }
     invariant if state.has_own_seals(db.seals) and fair_play.has_fair_rounds(given) {
       reveals_as_sealed(db, id, given, played)
     }
@@ -134,6 +139,7 @@ fn step(db: State, id: Str, edit game: Game, edit rng: Rng) -> Bool {
   claim has_same_setup(game, old game)
   claim fair_play.keeps_moves(old game, game)
   claim if fair_play.has_fair_rounds(old game) { fair_play.has_fair_rounds(game) }
+  claim if fair_play.has_fair_rounds(old game) { fair_play.has_own_picks(old game, game, none) }
   claim if state.has_own_seals(db.seals) and fair_play.has_fair_rounds(old game) {
     reveals_as_sealed(db, id, old game, game)
   }

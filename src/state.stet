@@ -253,10 +253,12 @@ fn check_play(before: State, after: State, edit tx: saved_state.Tx) {
   )
   proved require kept_moves
 
-  tx.guard_rule(
-    "nobody chooses someone else's piece",
-    games.all_changes(before.games, (_, was, now) => fair_play.picks_are_own(was, now, user_id)),
-  )
+  picks_are_own =
+    games.all_changes(before.games, (_, was, now) => fair_play.picks_are_own(was, now, user_id))
+  tx.guard_rule("nobody chooses someone else's piece", picks_are_own)
+  if not tx.skips_proof {
+    proved require if before.is_valid() { picks_are_own }
+  }
 }
 
 fn check_absences(before: State, after: State, edit tx: saved_state.Tx) {
