@@ -11,6 +11,10 @@ import ./state { State }
 
 const max_unfinished_games = 30
 
+pub spec fn is_in(played: Game, user: User) -> Bool {
+  played.seats.any(it => it.user_id == user.id)
+}
+
 // The game, and the user's seat in it. Anyone else is told what they'd be if it didn't exist.
 pub fn game(db: State, user: User, id: Str) -> (Game, Seat) {
   claim succeeds == (db.games.row(id) is some(row) and row.seats.any(it => it.user_id == user.id))
@@ -37,11 +41,27 @@ pub fn game_to_move_in(db: State, user: User, id: Str) -> (Game, Seat) {
 
 // The user's games that aren't over, with their ids.
 pub fn unfinished_games(db: State, user: User) -> List<(Text, Game)> {
+  claim every item in result {
+    db.games.row(item.0) == item.1 and is_in(item.1, user) and not item.1.is_played_out()
+  }
+
+  claim every id: Text {
+    if db.games.row(id) is some(found) and is_in(found, user) and not found.is_played_out() {
+      result.any(it => it.0 == id)
+    }
+  }
+
   db.games.all_with_key(it => it.unfinished, user.id).to_list()
 }
 
 // A page of those that are over, with the newest first.
 pub fn finished_games(db: State, user: User, cursor: Str, count: Int) -> store.Page<(Text, Game)> {
+  claim if succeeds {
+    every item in result.items {
+      db.games.row(item.0) == item.1 and is_in(item.1, user) and item.1.is_played_out()
+    }
+  }
+
   newest_first = db.games.all_with_key(it => it.finished, user.id).reversed()
   newest_first.page(cursor, count, (id, found) => some((copy id, copy found)))
 }
@@ -79,6 +99,13 @@ pub fn hosted_lobby(db: State, user: User, id: Str) -> Game {
 // A game that the user is in or may join, and its id. The code may be in any case, and have spaces
 // or hyphens.
 pub fn game_by_code(db: State, user: User, typed: Str) -> (Text, Game) {
+  claim if succeeds {
+    (id, found) = result
+    db.games.row(id) == found
+      and found.code == typed.upper_ascii().replace("-", "").replace(" ", "")
+      and (is_in(found, user) or (found.rounds.is_empty() and not found.removed_ids.has(user.id)))
+  }
+
   code = typed.upper_ascii().replace("-", "").replace(" ", "")
   (id, found) = db.games.find(it => it.code, code)
     else fail calls.not_found("No game has that code. Check it with the host.")

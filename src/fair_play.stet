@@ -209,6 +209,15 @@ pub spec fn is_own_pick(seats: [Seat], so_far: Round, position: Int, user_id: Te
 // What's true of every saved game.
 pub spec fn is_sound(game: Game) -> Bool { has_fair_rounds(game) and is_well_seated(game) }
 
+// No game ends early or goes on for too long: it's over just when as many rounds as the host chose
+// have been played out.
+pub proof fn ends_after_its_rounds(game: Game) {
+  require has_fair_rounds(game)
+  claim game.is_played_out()
+    == (game.rounds.size == game.settings.round_count
+      and (every round in game.rounds { as_told.is_played_out(round) }))
+}
+
 // Nobody has two seats, the host has one, and nobody plays alone.
 pub fn is_well_seated(game: Game) -> Bool {
   seats = game.seats

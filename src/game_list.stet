@@ -1,5 +1,6 @@
 // The lists of a player's games.
 import server/backend { User }
+import ../share/as_told
 import ./access
 import ./game { Game }
 import ./players
@@ -27,6 +28,12 @@ const page_size = 10
 
 // Gives those that are waiting for the user first, and otherwise the newest.
 export query unfinished(user: User, db: State) -> List<ListedGame> {
+  claim if succeeds {
+    every item in result {
+      db.games.row(item.id) is some(saved) and access.is_in(saved, user)
+    }
+  }
+
   newest_first = access.unfinished_games(db, user).reversed()
   my_moves_first(newest_first.map(((id, game)) => listed(db, user, id, game)))
 }
@@ -37,6 +44,12 @@ fn my_moves_first(games: [ListedGame]) -> List<ListedGame> {
 
 // Gives the newest first.
 export query history(user: User, db: State, before: Text?) -> History {
+  claim if succeeds {
+    every item in result.games {
+      db.games.row(item.id) is some(saved) and access.is_in(saved, user)
+    }
+  }
+
   (played, won) = access.record(db, user)
   page = access.finished_games(db, user, before else "", page_size)
   History {
@@ -58,6 +71,12 @@ fn listed(db: State, user: User, id: Text, game: Game) -> ListedGame {
 }
 
 fn progress(db: State, user: User, id: Str, game: Game) -> Progress {
+  claim (result is :finished(_, _)) == game.is_played_out()
+  claim if result is :finished(place, eaten) and game.seat_of(user.id) is some(seat) {
+    eaten == as_told.total(game.rounds, seat.creature)
+      and (place == 1) == game.is_won_by(seat.creature)
+  }
+
   if not game.has_started() { return :gathering }
   me = game.seat_of(user.id)?.creature else panic("only the user's own games are listed")
   if not game.is_over() {

@@ -26,6 +26,15 @@ pub data GameView {
 }
 
 export query show(user: User, db: State, id: Text) -> GameView {
+  claim succeeds == (db.games.row(id) is some(saved) and access.is_in(saved, user))
+
+  // The page works the standings out from these.
+  claim if succeeds and db.games.row(id) is some(saved) {
+    result.rounds == saved.rounds
+      and result.players.map(it => it.creature) == saved.seats.map(it => it.creature)
+      and result.is_over == saved.is_played_out()
+  }
+
   (game, seat) = access.game(db, user, id)
   GameView {
     id,

@@ -31,6 +31,9 @@ const max_spare_flakes = 3
 
 // A flake for each player, and maybe a few more. The shorter the row, the riskier it is to wait.
 pub fn snowfall(player_count: Size, edit rng: Rng) -> List<Int> {
+  claim player_count <= result.size <= player_count + 3
+  claim every flake in result { 1 <= flake <= 9 }
+
   var flakes = List<Int>()
   for _ in 0..player_count + rng.below(max_spare_flakes + 1) {
     flakes.push(flake_values[rng.below(flake_values.size)])

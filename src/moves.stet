@@ -3,14 +3,26 @@
 import calls
 import server/backend { Tx, User }
 import server/private_rows { Private }
+import ../share/as_told
 import ../share/depths { Depth }
+import ../share/round { Round }
 import ../share/settings { min_players }
 import ./access
+import ./fair_play
 import ./game { Game }
 import ./referee
 import ./state { Seal, State }
 
 export mutation start(user: User, edit db: State, edit tx: Tx, id: Text) {
+  spec was = old db.games.row(id)
+  claim succeeds
+    == (was is some(lobby)
+      and lobby.host_id == user.id
+      and lobby.seat_of(user.id) is not none
+      and lobby.rounds.is_empty()
+      and lobby.seats.size >= 2)
+  claim if succeeds { db.games.row(id)?.has_started() == true }
+
   game = access.hosted_lobby(db, user, id)
   if game.seats.size < min_players {
     fail calls.invalid("Invite a friend or add a computer player first.")
@@ -27,6 +39,14 @@ export mutation seal(
   round_number: Int,
   depth: Depth,
 ) {
+  spec sealed_at = (id, round_number, user.id)
+  claim succeeds
+    == (round_to_move_in(old db, user, id, round_number) is some(round)
+      and round.depths.is_empty()
+      and (old db).seals.row(sealed_at) is none)
+  claim if succeeds { db.seals.row(sealed_at) == Private(user.id, Seal { depth }) }
+  claim db.seals.differs_only_at(old db.seals, sealed_at)
+
   (game, _) = access.game_to_move_in(db, user, id)
   check_in_round(game, round_number)
   key = (copy id, round_number, copy user.id)
@@ -52,12 +72,40 @@ export mutation eat(
   round_number: Int,
   position: Int,
 ) {
+  spec was = round_to_move_in(old db, user, id, round_number)
+  spec mine = (old db).games.row(id)?.seat_of(user.id)?.creature
+  claim succeeds
+    == (was is some(round)
+      and as_told.picker(round) == mine
+      and 0 <= position < as_told.row_at(round, round.picks.size).size)
+
+  // The piece that was asked for is the next pick, in the round that it was meant for.
+  claim if succeeds and was is some(round) {
+    db.games.row(id)?.rounds.get(round_number - 1)?.picks.get(round.picks.size) == position
+  }
+
+  claim if (old db).is_valid() { db.is_valid() }
+
   (found, seat) = access.game_to_move_in(db, user, id)
   check_in_round(found, round_number)
+  spec was_sound = fair_play.is_sound(found)
+  prove if db.is_valid() { was_sound }
   var game = found
   game.rounds[round_number - 1].pick(seat.creature, position)
   game.moved_at = tx.now
+  prove game.has_started() and if was_sound { fair_play.is_sound(game) }
   referee.play_on(edit db, edit tx, id, game)
+}
+
+// The round with this number, if it's the one being played and the user is there to play it.
+spec fn round_to_move_in(db: State, user: User, id: Str, round_number: Int) -> Round? {
+  game = try db.games.row(id)
+  is_here = game.seat_of(user.id)?.is_away == false
+  if is_here and round_number == game.rounds.size and not game.is_played_out() {
+    game.rounds.last()
+  } else {
+    none
+  }
 }
 
 fn check_in_round(game: Game, round_number: Int) {

@@ -102,7 +102,7 @@ pub fn play_on(edit db: State, edit tx: Tx, id: Str, take game: Game) {
 
   claim fair_play.keeps_moves(game, db.games.row(id))
   claim if fair_play.is_sound(game) and (game.has_started() or game.seats.size >= 2) {
-    db.games.row(id) is some(saved) and fair_play.is_sound(saved)
+    if (old db).is_valid() { db.is_valid() }
   }
 
   claim if state.has_own_seals(db.seals) and fair_play.has_fair_rounds(game) {
@@ -205,6 +205,14 @@ fn reveal_depths(db: State, id: Str, edit game: Game, seed: u64) -> Bool {
 
 // Takes a piece for the computer, or for someone who has only one to choose from.
 fn eat_unasked(edit game: Game) -> Bool {
+  // It takes the biggest piece.
+  claim if result and (old game).rounds.last() is some(was) {
+    offered = as_told.row_at(was, was.picks.size)
+    game.rounds.last()?.picks.last() is some(position)
+      and offered.get(position) is some(taken)
+      and offered.all(piece => piece <= taken)
+  }
+
   latest = game.rounds.size - 1
   feeding = game.rounds[latest].feeding()
   eater = feeding.next() else return false

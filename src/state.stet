@@ -48,6 +48,10 @@ pub GameIndexes is store.Indexes<Text, Game> {
           or (any seat in game.seats { seat.user_id == user_id and game.is_won_by(seat.creature) }))
     }
 
+    claim every code: Text {
+      @code.has(code) == ((old @code).has(code) or code == game.code)
+    }
+
     @code.add_unique(game.code)
     (is_over, leaders) = (game.is_over(), game.standings().filter(it => it.place == 1))
     for seat in game.seats {
