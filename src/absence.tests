@@ -54,6 +54,35 @@ test "each turn has its own time, so two presses at once hurry only one player" 
   })
 }
 
+test "when a late player moves just as they're hurried, exactly one of the two counts" {
+  late_goes_first = each(true, false)
+  play(() => {
+    (ann, bo) = (joined("ann"), joined("bo"))
+    id = started_by([copy ann, copy bo])
+    ann.send(Server.moves.seal(id, 1, :sunlight))
+    bo.send(Server.moves.seal(id, 1, :sunlight))
+    is_anns_turn = view_of(ann, id).awaited == [:jellyfish]
+    (late, waiting) = if is_anns_turn { (ann, bo) } else { (bo, ann) }
+    wait(2m)
+    replies = tasks.map_index(2, i => {
+      if (i == 0) == late_goes_first {
+        late.post_call(Server.moves.eat(id, 1, 1))
+      } else {
+        waiting.post_call(Server.absence.hurry(id))
+      }
+    })
+
+    expect replies.map(reply => reply.status()).sorted() == [200, 400]
+    has_eaten = replies[if late_goes_first { 0 } else { 1 }].status() == 200
+    game = view_of(late, id)
+    expect game.players.filter(it => it.is_away).map(it => it.creature)
+      == if has_eaten { [] } else { [game.me] }
+    flakes = game.rounds[0].flakes
+    expect game.rounds[0].feeding().eaten_by(game.me)
+      == if has_eaten { flakes[1] } else { flakes.max() else 0 }
+  })
+}
+
 test "the computer keeps a sealed depth, and plays until its player comes back" {
   play(() => {
     (ann, bo) = (joined("ann"), joined("bo"))

@@ -14,6 +14,7 @@ import server/private_rows
 import server/saved_state
 import ./access
 import ./game_view
+import ./moves
 import ./people
 import ./referee
 import ./routes
@@ -26,6 +27,9 @@ claim never uses private_rows.read_as except [
   access.open_seals,
   state.State.rules,
 ]
+
+// Nor can a guess be sealed and compared with it.
+claim never uses private_rows.Private.new except [moves.seal]
 
 // A player's own depth goes only to their screen, and everyone's only into the reveal.
 claim never uses access.own_depth except [game_view.show]

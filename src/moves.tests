@@ -137,6 +137,27 @@ test "a move from the round before doesn't count in this one" {
   })
 }
 
+test "a move whose reply was lost counts once, even if it's sent again in the next round" {
+  play(() => {
+    (ann, bo) = (joined("ann"), joined("bo"))
+    id = started_by([copy ann, copy bo])
+    (sealing, eating) =
+      (ann.with_header("idempotency-key", "k1"), ann.with_header("idempotency-key", "k2"))
+    sealing.send(Server.moves.seal(id, 1, :sunlight))
+    bo.send(Server.moves.seal(id, 1, :trench))
+    eating.send(Server.moves.eat(id, 1, 1))
+    if view_of(bo, id).rounds.size == 1 { bo.send(Server.moves.eat(id, 1, 0)) }
+    game = view_of(ann, id)
+    expect game.rounds.size == 2 and game.my_depth is none
+
+    kill()
+    start([])
+    sealing.send(Server.moves.seal(id, 1, :sunlight))
+    eating.send(Server.moves.eat(id, 1, 1))
+    expect view_of(ann, id) == game
+  })
+}
+
 test "someone can play a whole game against seven computers, and is only asked when there's a choice" {
   play(() => {
     ann = joined("ann")
