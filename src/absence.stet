@@ -9,6 +9,8 @@ import ./state { State }
 // If nobody else is here, the computer plays the game to its end at once. That can't be undone, so
 // the player has to have agreed that it `may_finish`.
 export mutation step_away(user: User, edit db: State, edit tx: Tx, id: Text, may_finish: Bool) {
+  claim if succeeds and (old db).is_valid() { sets_own_seat(old db, db, user, id, true) }
+
   (found, seat) = access.game(db, user, id)
   found.check_under_way()
   var game = found
@@ -21,11 +23,28 @@ export mutation step_away(user: User, edit db: State, edit tx: Tx, id: Text, may
 }
 
 export mutation come_back(user: User, edit db: State, id: Text) {
+  claim succeeds
+    == (old db.games.row(id) is some(was)
+      and access.is_in(was, user)
+      and was.has_started()
+      and not was.is_played_out())
+  claim if succeeds and (old db).is_valid() { sets_own_seat(old db, db, user, id, false) }
+
   (found, seat) = access.game(db, user, id)
   found.check_under_way()
   var game = found
   game.set_away([seat.creature], false)
   db.games.put(id, game)
+}
+
+// The user is now away, or here, and every other seat is as it was.
+spec fn sets_own_seat(before: State, after: State, user: User, id: Str, is_away: Bool) -> Bool {
+  was = before.games.row(id) else return false
+  now = after.games.row(id) else return false
+  now.seats.size == was.seats.size
+    and (every i, seat in was.seats {
+      now.seats[i] == if seat.user_id == user.id { Seat { ..seat, is_away } } else { seat }
+    })
 }
 
 // Has the computer stand in for whoever has kept the game waiting for too long.

@@ -85,15 +85,20 @@ export mutation eat(
   }
 
   claim if (old db).is_valid() { db.is_valid() }
+  claim if succeeds and (old db).is_valid() and db.games.row(id) is some(now) {
+    fair_play.has_own_picks((old db).games.row(id), now, user.id)
+  }
 
   (found, seat) = access.game_to_move_in(db, user, id)
   check_in_round(found, round_number)
   spec was_sound = fair_play.is_sound(found)
   prove if db.is_valid() { was_sound }
+  spec before = found
   var game = found
   game.rounds[round_number - 1].pick(seat.creature, position)
   game.moved_at = tx.now
   prove game.has_started() and if was_sound { fair_play.is_sound(game) }
+  prove fair_play.has_own_picks(before, game, user.id)
   referee.play_on(edit db, edit tx, id, game)
 }
 

@@ -12,18 +12,6 @@ import ./game { Game }
 import ./luck
 import ./state { State }
 
-// Either it's this creature's turn to eat, or its player is here and has yet to seal a depth.
-pub spec fn is_waiting_for(db: State, id: Str, game: Game, creature: Creature) -> Bool {
-  round = game.rounds.last() else return false
-  if round.depths.size > 0 { return as_told.picker(round) == creature }
-  any seat in game.seats {
-    seat.creature == creature
-      and not seat.is_away
-      and seat.user_id is some(user_id)
-      and db.seals.row((id, game.rounds.size, user_id)) is none
-  }
-}
-
 // The players whom the game is waiting for.
 pub fn awaited(db: State, id: Str, game: Game) -> List<Creature> {
   claim every creature: Creature {
@@ -41,57 +29,15 @@ pub fn awaited(db: State, id: Str, game: Game) -> List<Creature> {
     .map(((seat, _)) => seat.creature)
 }
 
-// The game is over, or it's waiting for a person who is here and has a choice to make.
-pub spec fn is_at_rest(db: State, id: Str, game: Game) -> Bool {
-  round = game.rounds.last() else return false
-  if round.depths.is_empty() { return not access.is_everyone_ready(db, id, game) }
-  eater = as_told.picker(round) else return game.rounds.size == game.settings.round_count
-  as_told.row_at(round, round.picks.size).size > 1
-    and (any seat in game.seats {
-      seat.creature == eater and seat.user_id is not none and not seat.is_away
-    })
-}
-
-// How far a game has got: its rounds, and then the reveal and the picks in the latest.
-spec fn progress(game: Game) -> (Int, Int) {
-  round = game.rounds.last() else return (0, 0)
-  (game.rounds.size, round.depths.size + round.picks.size)
-}
-
-spec fn is_further(now: Game, was: Game) -> Bool {
-  (a, b) = (progress(now), progress(was))
-  a.0 > b.0 or (a.0 == b.0 and a.1 > b.1)
-}
-
-// Only the rounds and the clock may differ.
-spec fn has_same_setup(now: Game, was: Game) -> Bool {
-  identical(now.host_id, was.host_id)
-    and identical(now.code, was.code)
-    and identical(now.settings, was.settings)
-    and identical(now.seats, was.seats)
-    and identical(now.removed_ids, was.removed_ids)
-    and identical(now.rematch_code, was.rematch_code)
-}
-
-// In each round that has been revealed since, every person is at the depth that they sealed.
-spec fn reveals_as_sealed(db: State, id: Str, was: Game, now: Game) -> Bool {
-  every i in 0..now.rounds.size {
-    if not now.rounds[i].is_sealed() and was.rounds.get(i)?.is_sealed() != false {
-      every seat in now.seats {
-        seat.user_id is none
-          or fair_play.is_at(now.rounds[i], seat, access.in_seal(db, id, i + 1, seat))
-      }
-    }
-  }
-}
-
 // Does everything that needs nobody, and saves the game once it's waiting for someone or is over.
 pub fn play_on(edit db: State, edit tx: Tx, id: Str, take game: Game) {
   claim identical(db.seals, old db.seals) and identical(db.names, old db.names)
   claim db.games.differs_only_at(old db.games, id)
   claim db.games.row(id) is some(saved)
-    and has_same_setup(saved, game)
+    and plays_fair(db, id, game, saved)
     and is_at_rest(db, id, saved)
+
+  // The clock starts afresh if the game moves on, and otherwise nothing changes.
   claim if db.games.row(id) is some(saved) {
     if is_at_rest(old db, id, game) {
       identical(saved, game)
@@ -100,31 +46,18 @@ pub fn play_on(edit db: State, edit tx: Tx, id: Str, take game: Game) {
     }
   }
 
-  claim fair_play.keeps_moves(game, db.games.row(id))
-  claim if fair_play.is_sound(game) and (game.has_started() or game.seats.size >= 2) {
-    if (old db).is_valid() { db.is_valid() }
-  }
-
-  claim if state.has_own_seals(db.seals) and fair_play.has_fair_rounds(game) {
-    db.games.row(id) is some(saved) and reveals_as_sealed(db, id, game, saved)
-  }
-
-  claim if fair_play.has_fair_rounds(game) {
-    db.games.row(id) is some(saved) and fair_play.has_own_picks(game, saved, none)
+  claim if (old db).is_valid()
+      and fair_play.is_sound(game)
+      and (game.has_started() or game.seats.size >= 2) {
+    db.is_valid()
   }
 
   spec given = game
   var rng = luck.fresh(edit tx), played = game
   while step(db, id, edit played, edit rng) {
-    invariant has_same_setup(played, given)
+    invariant plays_fair(db, id, given, played)
     invariant identical(played, given)
       or (not is_at_rest(db, id, given) and is_further(played, given) and played.moved_at == tx.now)
-    invariant fair_play.keeps_moves(given, played)
-    invariant if fair_play.has_fair_rounds(given) { fair_play.has_fair_rounds(played) }
-    invariant if fair_play.has_fair_rounds(given) { fair_play.has_own_picks(given, played, none) }
-    invariant if state.has_own_seals(db.seals) and fair_play.has_fair_rounds(given) {
-      reveals_as_sealed(db, id, given, played)
-    }
 
     played.moved_at = tx.now
   }
@@ -136,13 +69,7 @@ pub fn play_on(edit db: State, edit tx: Tx, id: Str, take game: Game) {
 fn step(db: State, id: Str, edit game: Game, edit rng: Rng) -> Bool {
   claim result == not is_at_rest(db, id, old game)
   claim if result { is_further(game, old game) } else { identical(game, old game) }
-  claim has_same_setup(game, old game)
-  claim fair_play.keeps_moves(old game, game)
-  claim if fair_play.has_fair_rounds(old game) { fair_play.has_fair_rounds(game) }
-  claim if fair_play.has_fair_rounds(old game) { fair_play.has_own_picks(old game, game, none) }
-  claim if state.has_own_seals(db.seals) and fair_play.has_fair_rounds(old game) {
-    reveals_as_sealed(db, id, old game, game)
-  }
+  claim plays_fair(db, id, old game, game)
 
   if game.is_over() { return false }
   if game.rounds.last() is some(round) and not round.is_over() {
@@ -155,6 +82,10 @@ fn step(db: State, id: Str, edit game: Game, edit rng: Rng) -> Bool {
 }
 
 fn begin_round(edit game: Game, edit rng: Rng) {
+  claim game.rounds.last() is some(round)
+    and round.order.size <= round.flakes.size <= round.order.size + 3
+    and round.flakes.all(flake => 1 <= flake <= 9)
+
   order = match game.rounds.last() {
     some(previous) => rotated(previous.order)
     none => luck.first_order(game.seats.map(seat => seat.creature), edit rng)
@@ -180,15 +111,13 @@ fn reveal_depths(db: State, id: Str, edit game: Game, seed: u64) -> Bool {
       and game.rounds[latest].depths.size == shown.order.size
       and every i in 0..shown.order.size {
         (creature, depth) = (shown.order[i], game.rounds[latest].depths[i])
-        if any seat in was.seats {
-          seat.creature == creature and access.in_seal(db, id, was.rounds.size, seat) is not none
-        } {
-          any seat in was.seats {
-            seat.creature == creature and access.in_seal(db, id, was.rounds.size, seat) == depth
-          }
-        } else {
-          depth == computer.choose_depth(shown, creature, seed)
-        }
+        number = was.rounds.size
+        (any seat in was.seats {
+          seat.creature == creature and access.in_seal(db, id, number, seat) == depth
+        })
+          or ((every seat in was.seats {
+            seat.creature != creature or access.in_seal(db, id, number, seat) is none
+          }) and depth == computer.choose_depth(shown, creature, seed))
       }
   }
 
@@ -219,4 +148,73 @@ fn eat_unasked(edit game: Game) -> Bool {
   if feeding.row.size > 1 and game.is_present(eater.creature) { return false }
   game.rounds[latest].picks.push(computer.choose_piece(feeding.row))
   true
+}
+
+// ## The words that the claims use
+
+// Either it's this creature's turn to eat, or its player is here and has yet to seal a depth.
+pub spec fn is_waiting_for(db: State, id: Str, game: Game, creature: Creature) -> Bool {
+  round = game.rounds.last() else return false
+  if round.depths.size > 0 { return as_told.picker(round) == creature }
+  any seat in game.seats {
+    seat.creature == creature
+      and not seat.is_away
+      and seat.user_id is some(user_id)
+      and db.seals.row((id, game.rounds.size, user_id)) is none
+  }
+}
+
+// The game is over, or it's waiting for a person who is here and has a choice to make.
+pub spec fn is_at_rest(db: State, id: Str, game: Game) -> Bool {
+  round = game.rounds.last() else return false
+  if round.depths.is_empty() { return not access.is_everyone_ready(db, id, game) }
+  eater = as_told.picker(round) else return game.rounds.size == game.settings.round_count
+  as_told.row_at(round, round.picks.size).size > 1
+    and (any seat in game.seats {
+      seat.creature == eater and seat.user_id is not none and not seat.is_away
+    })
+}
+
+// How far a game has got: its rounds, and then the reveal and the picks in the latest.
+spec fn progress(game: Game) -> (Int, Int) {
+  round = game.rounds.last() else return (0, 0)
+  (game.rounds.size, round.depths.size + round.picks.size)
+}
+
+spec fn is_further(now: Game, was: Game) -> Bool {
+  (a, b) = (progress(now), progress(was))
+  a.0 > b.0 or (a.0 == b.0 and a.1 > b.1)
+}
+
+// What lets `State.rules` be proved of every mutation that calls the referee.
+spec fn plays_fair(db: State, id: Str, was: Game, now: Game) -> Bool {
+  has_same_setup(now, was)
+    and fair_play.keeps_moves(was, now)
+    and if fair_play.has_fair_rounds(was) {
+      fair_play.has_fair_rounds(now)
+        and fair_play.has_own_picks(was, now, none)
+        and if state.has_own_seals(db.seals) { reveals_as_sealed(db, id, was, now) }
+    }
+}
+
+// Only the rounds and the clock may differ.
+spec fn has_same_setup(now: Game, was: Game) -> Bool {
+  identical(now.host_id, was.host_id)
+    and identical(now.code, was.code)
+    and identical(now.settings, was.settings)
+    and identical(now.seats, was.seats)
+    and identical(now.removed_ids, was.removed_ids)
+    and identical(now.rematch_code, was.rematch_code)
+}
+
+// In each round that has been revealed since, every person is at the depth that they sealed.
+spec fn reveals_as_sealed(db: State, id: Str, was: Game, now: Game) -> Bool {
+  every i in 0..now.rounds.size {
+    if not now.rounds[i].is_sealed() and was.rounds.get(i)?.is_sealed() != false {
+      every seat in now.seats {
+        seat.user_id is none
+          or fair_play.is_at(now.rounds[i], seat, access.in_seal(db, id, i + 1, seat))
+      }
+    }
+  }
 }

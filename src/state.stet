@@ -98,10 +98,11 @@ pub State is saved_state.Stored {
     State { names, games, seals } = after
 
     only_own_name = names.all_changes(before.names, (member_id, _, _) => member_id == tx.user_id)
-    tx.guard_rule(
+    kept_names = tx.keeps_rule(
       "only staff can set someone else's name",
       only_own_name or tx.role >= Role.staff.rank(),
     )
+    proved require kept_names
 
     seals_stay = seals.all_old_rows(before.seals, _ => false)
     kept_seals = tx.keeps_rule("a sealed depth is never changed or withdrawn", seals_stay)
@@ -148,6 +149,8 @@ pub State is saved_state.Stored {
   // A new release also tests this on the games that it starts with.
   fn invariants(before: State, after: State, edit checks: saved_state.Checks) {
     State { games, seals, .. } = after
+
+    // `rules` already refuses a change that would break this, so it's for the rows at a start.
     checks.guard_rule(
       "a seal is kept under its owner's id",
       seals.all_changes(before.seals, (key, _, seal) => seal is none or seal?.owner == key.2),
