@@ -7,3 +7,6 @@ pub table Depth | label: Str | meters: Int {
   abyss         | "Abyss"    | 4_000
   trench        | "Trench"   | 6_000
 }
+
+// The feeding order and its claims both go by `meters`, so only this would notice a slip in it.
+claim every a: Depth, b: Depth { (a.meters < b.meters) == (Int(a) < Int(b)) }

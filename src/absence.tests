@@ -3,8 +3,10 @@ import test_tabs { css }
 import server/scenarios { becomes_true, kill, start, wait }
 import ../share/depths { Depth }
 import ../share/feeding { Diver }
+import ../share/settings { Patience, Settings }
 import ./account { joined, signed_in }
 import ./helpers { hosted_by, play_round, started_by, view_of }
+import ./lobby
 import ./main { play }
 import ./moves
 
@@ -31,6 +33,23 @@ test "a late player can be hurried once the patience has run out, and not before
     expect game.rounds[0].feeding().divers.has(Diver { creature: :crab, depth: :abyss })
     expect ann.send(Server.moves.seal(id, 1, :trench)) fails e
       and e.message.contains("playing for you")
+  })
+}
+
+test "each patience that a host can choose lasts as long as it says" {
+  (patience, limit) = each((Patience.brisk, 2m), (Patience.relaxed, 15m), (Patience.daily, 24h))
+  play(() => {
+    (ann, bo) = (joined("ann"), joined("bo"))
+    id = ann.send(Server.lobby.host(Settings { round_count: 1, patience }))
+    _ = bo.send(Server.lobby.join(view_of(ann, id).code))
+    wait(1h)  // Time in the lobby doesn't count.
+    ann.send(Server.moves.start(id))
+    ann.send(Server.moves.seal(id, 1, :abyss))
+    wait(limit - 2s)
+    expect ann.send(Server.absence.hurry(id)) fails e and e.message.contains("still have time")
+    wait(2s)
+    ann.send(Server.absence.hurry(id))
+    expect view_of(bo, id).players.map(it => it.is_away) == [false, true]
   })
 }
 
