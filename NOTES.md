@@ -11,6 +11,8 @@ The brief leaves these open. Each has the answer that the app gives today.
 - **May a depth be changed once it's sealed?** No.
 - **What if somebody stops playing?** Nothing happens by itself. Once the game's patience has run
   out, a player who is waiting may have the computer stand in for them until they come back.
+- **Does someone who comes back get time of their own?** No. Patience runs from the start of the
+  round or the turn, so if it has already run out, they can be hurried again at once.
 
 ## Rules that must always hold
 ### Who may see and do what
@@ -20,7 +22,8 @@ The brief leaves these open. Each has the answer that the app gives today.
 - **A player** sees the games that they're in, and no others. They choose only their own creature,
   their own depth and their own piece.
 - **The host** chooses the number of rounds, adds computer players, removes players and starts the
-  game, or cancels it before it starts. Once it has started, the host is a player like any other.
+  game, or cancels it before it starts. Once it has started, the host is a player like any other. A
+  game's host and its code never change.
 - **Staff and admins** look after accounts. They see no more of a game than anyone else.
 
 ### The game
@@ -38,7 +41,8 @@ The brief leaves these open. Each has the answer that the app gives today.
   another.
 - Once a game has started, its players and its settings stay as they are.
 - A game ends after the number of rounds that the host chose, and the biggest eater wins.
-- Nobody is hurried before the game's patience has run out.
+- Nobody is hurried before the game's patience has run out, or unless the game is waiting for them.
+  Only a player who is waiting can hurry them, and only they can take their seat back.
 
 ## Other rules
 - A game has 2 to 8 players, each a different creature, and 1 to 12 rounds. There are five depths.

@@ -11,20 +11,33 @@ Friends join by a link or a code, and play live or over days. Computer players c
 SPEC.md is the brief, and NOTES.md has the rules and what was decided where the brief is silent.
 
 ## What's proved, and what's tested
-**Proved**
-- No food is created or lost in a round. Pieces clump in pairs from the left, an odd one stays alone, and they clump just when the next creature is at another depth.
-- The shallowest creature eats first, those at one depth keep the posted order, and each turn takes one piece. A pick is accepted exactly when it's that creature's turn and the piece is there. Replaying a round from its saved moves, which all of this is applied to, is only tested.
-- A creature is ranked first exactly when nobody has a higher total. Adding up the totals is only tested.
-- No mutation changes or withdraws a sealed depth, or seals one for someone else.
-- What the server sends for a game's screen doesn't depend on what's in anyone else's seal, and the function that opens the seals for a reveal does so exactly when everyone who is here has chosen. That no other reply gives a depth away is only tested.
+**Proved about a round and its scores,** against share/as_told.stet, which works them out from the saved moves as the brief tells it:
+- Each creature is at its own depth. The shallowest eats first, those at one depth keep the posted order, and each turn takes the piece that was saved for it. Nobody goes hungry while a piece is left.
+- No food is created or lost. Pieces clump in pairs from the left, an odd one stays alone, and they clump just when the next creature is at another depth.
+- A creature's total is all that it has eaten, and it's ranked first exactly when nobody has eaten more. A game is over exactly when the host's number of rounds have been played out, and is filed as won by just those who are first. Counting a player's wins from that is only tested.
+- A row has a flake for each player and up to three more, each worth 1 to 9. The computer takes the biggest piece.
 
-**Checked on every save,** so that a change which broke one of these would be refused:
-- Depths are revealed as they were sealed, and nobody chooses another's piece.
-- A move is never changed, and a game that has started keeps its players and settings.
-- Each player has one place in each round's posted order, which rotates.
-- Only the host starts or cancels a game, or removes someone. Nobody is hurried early.
+**Proved about every mutation,** including any that's added later, and also checked on every save:
+- Only a player seals their own depth, and only before the reveal. It's never changed or withdrawn. Depths are revealed as they were sealed, and not until everyone who is here has chosen.
+- A move is never changed, and nobody chooses a piece for another person who is here.
+- Each player has one seat, a creature of their own, and one place in each round's posted order, which rotates. A round only begins once the last is played out.
+- A game keeps its host and its code, and once it has started, its players and settings. Only the host starts or cancels it, adds a computer or removes someone, who then stays out. Nobody is seated or given a creature by someone else.
+- Patience is counted from the game's latest step, and nobody is hurried before it has run out. Only a player who is here and waiting hurries anyone, and only those whom the game is waiting for. Nobody comes back for someone else.
 
-**Only tested:** who may see and join a game, when a game ends, the snowfall, the computer's play, rematches, accounts, and everything that the page shows. The tests include several people acting at once, screens that are out of date, lost replies, restarts and strangers.
+Some of those proofs rest on the saved games being well formed, which a new release checks when it starts.
+
+**Proved about today's calls**
+- Starting, sealing, eating, hurrying and coming back are accepted exactly when the rules allow them. The depth or the piece that's saved is the one that was asked for, in the round that it was meant for. The referee stops only when the game is over, or a person who is here has a choice to make. That the lobby's calls and stepping away are accepted is only tested.
+- A game's screen is sent to exactly its players, whatever their role, with the rounds as they were saved. A player's lists have only their own games. A code finds only the game that has it, and a newcomer only gets that game before it starts, and unless they've been removed. That every way to join goes by the code is only tested.
+
+**Proved about sealed depths**
+- What's in someone else's seal makes no difference to any game's screen, either list of games, an invitation, or the reply or refusal of any mutation about games. Nor does it to what such a mutation saves, apart from a game that it moves on, as a reveal does. src/secrecy.stet lists the calls, so a new one isn't covered until it's added there. The proofs say nothing of timing, of panics, or of the calls about accounts, which are only tested.
+- The computer's depth depends only on what everyone can see of the round, and on a random seed. That the seed owes nothing to the seals is only tested.
+- The compiler checks that a seal is only opened for its owner's screen, for the reveal, or to check a save.
+
+All of these are about calls that return, and take Stet's store on trust. Replaying a round panics on a pick that isn't there, and nothing is saved then.
+
+**Only tested:** how long each patience is, the limit of 30 games, the order and paging of the lists, the odds of the snowfall and of the first posted order, how well the computer chooses a depth, rematches, accounts, and everything that the page shows. Whole games are played against a plain model of NOTES.md, in src/play_model.tests. The tests also include several people acting at once, screens that are out of date, lost replies, restarts and strangers.
 
 Whoever can read the server's data folder can read the sealed depths.
 
@@ -32,6 +45,7 @@ Whoever can read the server's data folder can read the sealed depths.
 - share/ has the game's rules, which the server and the page both use. Start at feeding.stet.
 - src/ is the server. state.stet and fair_play.stet say what's saved and how it may change, access.stet says who may see and do what, and referee.stet moves a game along.
 - site/ is the page, which starts in site/src/app.stet. It uses Stet's look, dialogs, toasts, tabs, relative times and data table. Players are drawn as their creatures, so it doesn't use `avatar`.
+- proofs/ keeps the proofs that took a long search. Commit what `stet prove` puts there.
 - saved/ records the layout of the stored types. Run `stet accept` after changing one.
 
 ## Putting it online
