@@ -42,7 +42,7 @@ The brief leaves these open. Each has the answer that the app gives today.
 - Once a game has started, its players and its settings stay as they are.
 - A game ends after the number of rounds that the host chose, and the biggest eater wins.
 - Nobody is hurried before the game's patience has run out, or unless the game is waiting for them.
-  Only a player who is waiting can hurry them, and only they can take their seat back.
+  Only a player who is waiting can hurry anyone, and nobody comes back for someone else.
 
 ## Other rules
 - A game has 2 to 8 players, each a different creature, and 1 to 12 rounds. There are five depths.
