@@ -193,3 +193,22 @@ test "only the last player to step away is asked about ending the game" with tes
     expect tab.is_visible("See who won") and not tab.is_visible("Take over again")
   })
 }
+
+test "going on without one player doesn't send away another, who has just come back"
+    with test_tabs {
+  play(() => {
+    (ann, bo, cy) = (joined("ann"), joined("bo"), joined("cy"))
+    id = started_by([copy ann, copy bo, copy cy])
+    cy.send(Server.absence.step_away(id, false))
+    ann.send(Server.moves.seal(id, 1, :trench))
+    tab = ann.open_tab("/games/{id}")
+    wait(3m)
+    expect tab.is_visible("Waiting for bo")
+    tab.set_network(:late_request(1s), only: "/_calls/absence/hurry")
+    tab.click("Go on without them")
+    cy.send(Server.absence.come_back(id))
+    bo.send(Server.moves.seal(id, 1, :sunlight))
+    wait(5s)
+    expect not view_of(cy, id).players[2].is_away
+  })
+}
