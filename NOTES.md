@@ -43,6 +43,8 @@ The brief leaves these open. Each has the answer that the app gives today.
 - A game ends after the number of rounds that the host chose, and the biggest eater wins.
 - Nobody is hurried before the game's patience has run out, or unless the game is waiting for them.
   Only a player who is waiting can hurry anyone, and nobody comes back for someone else.
+- Starting, removing and hurrying only apply to the people whom the screen named. If it has fallen
+  behind and someone else would be affected, the press is refused.
 
 ## Other rules
 - A game has 2 to 8 players, each a different creature, and 1 to 12 rounds. There are five depths.

@@ -27,7 +27,7 @@ SPEC.md is the brief, and NOTES.md has the rules and what was decided where the 
 Some of those proofs rest on the saved games being well formed, which a new release checks when it starts.
 
 **Proved about today's calls**
-- Starting, sealing, eating, hurrying and coming back are accepted exactly when the rules allow them. The depth or the piece that's saved is the one that was asked for, in the round that it was meant for. The referee stops only when the game is over, or a person who is here has a choice to make. That the lobby's calls and stepping away are accepted is only tested.
+- Starting, sealing, eating, hurrying and coming back are accepted exactly when the rules allow them. The depth or the piece that's saved is the one that was asked for, in the round that it was meant for. A game only starts with the players that the call named, and nobody is hurried unless it named them. The referee stops only when the game is over, or a person who is here has a choice to make. That the lobby's calls and stepping away are accepted is only tested.
 - A game's screen is sent to exactly its players, whatever their role, with the rounds as they were saved. A player's lists have only their own games. A code finds only the game that has it, and a newcomer only gets that game before it starts, and unless they've been removed. That every way to join goes by the code is only tested.
 
 **Proved about sealed depths**

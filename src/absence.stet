@@ -1,6 +1,7 @@
 // The computer stands in for a player who is away, so that nobody can hold a game up for good.
 import calls
 import server/backend { Tx, User }
+import ../share/creatures { Creature }
 import ./access
 import ./game { Seat }
 import ./referee
@@ -47,12 +48,24 @@ spec fn sets_own_seat(before: State, after: State, user: User, id: Str, is_away:
     })
 }
 
-// Has the computer stand in for whoever has kept the game waiting for too long.
-export mutation hurry(user: User, edit db: State, edit tx: Tx, id: Text) {
+// Has the computer stand in for whoever has kept the game waiting for too long. The user's screen
+// may be out of date, so they say which round they mean, and whom it `named` as late.
+export mutation hurry(
+  user: User,
+  edit db: State,
+  edit tx: Tx,
+  id: Text,
+  round_number: Int,
+  named: List<Creature>,
+) {
   claim succeeds
     == (old db.games.row(id) is some(was)
       and was.has_started()
       and not was.is_played_out()
+      and round_number == was.rounds.size
+      and (every creature: Creature {
+        if referee.is_waiting_for(old db, id, was, creature) { named.has(creature) }
+      })
       and was.seat_of(user.id) is some(mine)
       and not mine.is_away
       and not referee.is_waiting_for(old db, id, was, mine.creature)
@@ -71,8 +84,13 @@ export mutation hurry(user: User, edit db: State, edit tx: Tx, id: Text) {
   }
 
   (found, seat) = access.game_to_move_in(db, user, id)
+  found.check_in_round(round_number)
   late = referee.awaited(db, id, found)
   if late.has(seat.creature) { fail calls.invalid("The game is waiting for you.") }
+  if not late.all(creature => named.has(creature)) {
+    fail calls.invalid("The game is now waiting for someone else, so nobody was hurried.")
+  }
+
   if tx.now < found.patient_until() {
     fail calls.invalid("They still have time. Each move may take {found.settings.patience.label}.")
   }

@@ -5,7 +5,7 @@ import ../share/depths { Depth }
 import ../share/feeding { Diver }
 import ../share/settings { Patience, Settings }
 import ./account { joined, signed_in }
-import ./helpers { hosted_by, play_round, started_by, view_of }
+import ./helpers { hosted_by, play_round, start_game, started_by, view_of }
 import ./lobby
 import ./main { play }
 import ./moves
@@ -19,15 +19,17 @@ test "a late player can be hurried once the patience has run out, and not before
     bo.send(Server.moves.seal(id, 1, :sunlight))
     cy.send(Server.moves.seal(id, 1, :abyss))
     wait(115s)
-    expect bo.send(Server.absence.hurry(id)) fails e
+    expect bo.send(Server.absence.hurry(id, 1, [:jellyfish])) fails e
       and e.message == "They still have time. Each move may take 2 minutes."
 
     kill()
     start([])
     wait(5s)
-    expect ann.send(Server.absence.hurry(id)) fails e and e.message.contains("waiting for you")
-    expect joined("di").send(Server.absence.hurry(id)) fails e and e.kind is :not_found
-    bo.send(Server.absence.hurry(id))
+    expect ann.send(Server.absence.hurry(id, 1, [:jellyfish])) fails e
+      and e.message.contains("waiting for you")
+    expect joined("di").send(Server.absence.hurry(id, 1, [:jellyfish])) fails e
+      and e.kind is :not_found
+    bo.send(Server.absence.hurry(id, 1, [:jellyfish]))
     game = view_of(ann, id)
     expect game.players.map(it => it.is_away) == [true, false, false]
     expect game.rounds[0].feeding().divers.has(Diver { creature: :crab, depth: :abyss })
@@ -43,12 +45,13 @@ test "each patience that a host can choose lasts as long as it says" {
     id = ann.send(Server.lobby.host(Settings { round_count: 1, patience }))
     _ = bo.send(Server.lobby.join(view_of(ann, id).code))
     wait(1h)  // Time in the lobby doesn't count.
-    ann.send(Server.moves.start(id))
+    start_game(ann, id)
     ann.send(Server.moves.seal(id, 1, :abyss))
     wait(limit - 2s)
-    expect ann.send(Server.absence.hurry(id)) fails e and e.message.contains("still have time")
+    expect ann.send(Server.absence.hurry(id, 1, [:anglerfish])) fails e
+      and e.message.contains("still have time")
     wait(2s)
-    ann.send(Server.absence.hurry(id))
+    ann.send(Server.absence.hurry(id, 1, [:anglerfish]))
     expect view_of(bo, id).players.map(it => it.is_away) == [false, true]
   })
 }
@@ -62,10 +65,12 @@ test "each turn has its own time, so two presses at once hurry only one player" 
       everyone[i].send(Server.moves.seal(id, 1, depth))
     }
 
-    expect everyone[2].send(Server.absence.hurry(id)) fails e
+    expect everyone[2].send(Server.absence.hurry(id, 1, [:jellyfish])) fails e
       and e.message.contains("still have time")
     wait(2m)
-    _ = tasks.map_index(2, i => everyone[2 + i].post_call(Server.absence.hurry(id)))
+    _ = tasks.map_index(2, i => everyone[2 + i].post_call(Server.absence.hurry(id, 1, [
+      :jellyfish, :anglerfish,
+    ])))
     game = view_of(everyone[0], id)
     expect game.players.map(it => it.is_away) == [true, false, false, false]
     expect game.rounds[0].feeding().meals.map(it => it.value)
@@ -82,12 +87,13 @@ test "when a late player moves just as they're hurried, exactly one of the two c
     bo.send(Server.moves.seal(id, 1, :sunlight))
     is_anns_turn = view_of(ann, id).awaited == [:jellyfish]
     (late, waiting) = if is_anns_turn { (ann, bo) } else { (bo, ann) }
+    late_creature = view_of(late, id).me
     wait(2m)
     replies = tasks.map_index(2, i => {
       if (i == 0) == late_goes_first {
         late.post_call(Server.moves.eat(id, 1, 1))
       } else {
-        waiting.post_call(Server.absence.hurry(id))
+        waiting.post_call(Server.absence.hurry(id, 1, [late_creature]))
       }
     })
 
@@ -99,6 +105,19 @@ test "when a late player moves just as they're hurried, exactly one of the two c
     flakes = game.rounds[0].flakes
     expect game.rounds[0].feeding().eaten_by(game.me)
       == if has_eaten { flakes[1] } else { flakes.max() else 0 }
+  })
+}
+
+test "a hurry that was meant for one round doesn't count in the next" {
+  play(() => {
+    both = [joined("ann"), joined("bo")]
+    id = started_by(both)
+    play_round(both, id, [:sunlight, :abyss])
+    both[0].send(Server.moves.seal(id, 2, :sunlight))
+    wait(2m)
+    expect both[0].send(Server.absence.hurry(id, 1, [:anglerfish])) fails e
+      and e.message == "That move was for round 1, but this is round 2."
+    expect not view_of(both[1], id).players[1].is_away
   })
 }
 
@@ -114,7 +133,8 @@ test "the computer keeps a sealed depth, and plays until its player comes back" 
     expect game.rounds.size == 2 and game.awaited == [:jellyfish]
 
     wait(1h)
-    expect bo.send(Server.absence.hurry(id)) fails e and e.message.contains("playing for you")
+    expect bo.send(Server.absence.hurry(id, 2, [:jellyfish])) fails e
+      and e.message.contains("playing for you")
     bo.send(Server.absence.come_back(id))
     expect view_of(ann, id).awaited == [:jellyfish, :anglerfish]
   })
@@ -152,7 +172,7 @@ test "nobody steps away or is hurried in the lobby" {
     ann = joined("ann")
     id = hosted_by(ann, [joined("bo")])
     wait(1h)
-    for call in [Server.absence.hurry(id), Server.absence.step_away(id, true)] {
+    for call in [Server.absence.hurry(id, 0, []), Server.absence.step_away(id, true)] {
       expect ann.send(call) fails e and e.message == "The game hasn't started yet."
     }
   })
@@ -210,5 +230,6 @@ test "going on without one player doesn't send away another, who has just come b
     bo.send(Server.moves.seal(id, 1, :sunlight))
     wait(5s)
     expect not view_of(cy, id).players[2].is_away
+    expect tab.screen().contains("now waiting for someone else, so nobody was hurried")
   })
 }

@@ -63,7 +63,7 @@ test "nobody can tell which depth a player has sealed, not even the host or an a
     // Nor does a refusal give it away.
     for outsider in outsiders {
       _ = outsider.post_call(Server.moves.eat(id, 1, 0))
-      _ = outsider.post_call(Server.absence.hurry(id))
+      _ = outsider.post_call(Server.absence.hurry(id, 1, [:octopus]))
     }
   })
 }
@@ -111,7 +111,7 @@ fn make_every_move(host: TestClient, friend: TestClient) {
   hurried = started_by(both)
   host.send(Server.moves.seal(hurried, 1, :abyss))
   wait(2m)
-  host.send(Server.absence.hurry(hurried))
+  host.send(Server.absence.hurry(hurried, 1, [:anglerfish]))
   friend.send(Server.absence.come_back(hurried))
 
   feeding = started_by(both)

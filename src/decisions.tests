@@ -59,6 +59,7 @@ test "a game only starts with the players whom its host was shown" {
     })
 
     expect after.rounds.size == if names(before) == shown { 1 } else { 0 }
+    expect tab.screen().contains("Someone has just joined or left.") == after.rounds.is_empty()
   })
 }
 

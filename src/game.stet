@@ -64,6 +64,12 @@ pub fn Game.check_under_way(self) {
   if not @has_started() { fail calls.invalid("The game hasn't started yet.") }
 }
 
+pub fn Game.check_in_round(self, round_number: Int) {
+  if round_number != @rounds.size {
+    fail calls.invalid("That move was for round {round_number}, but this is round {@rounds.size}.")
+  }
+}
+
 pub fn Game.patient_until(self) -> Moment { @moved_at + @settings.patience.limit }
 
 pub fn Game.seat_of(self, user_id: Str) -> Seat? {

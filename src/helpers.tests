@@ -1,4 +1,5 @@
 // Steps that many scenes take.
+import calls { Seen }
 import server/scenarios { TestClient }
 import ../share/depths { Depth }
 import ../share/settings { RoundCount, Settings }
@@ -16,10 +17,15 @@ pub fn hosted_by(host: TestClient, guests: [TestClient] = [], round_count: Round
   id
 }
 
+// Presses Start on a screen that's up to date.
+pub fn start_game(player: TestClient, id: Str) {
+  player.send(Server.moves.start(id, Seen.of(view_of(player, id).players.map(it => it.name))))
+}
+
 // Starts a game that the first of the players hosts, and returns its id.
 pub fn started_by(players: [TestClient], round_count: RoundCount = 2) -> Text {
   id = hosted_by(players[0], players[1..], round_count)
-  players[0].send(Server.moves.start(id))
+  start_game(players[0], id)
   id
 }
 

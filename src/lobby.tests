@@ -3,11 +3,10 @@ import test_tabs { css, open_tab }
 import server/scenarios { anonymous, becomes_true, kill, start }
 import ./account { join_by_form, joined }
 import ./game_list
-import ./helpers { finish, hosted_by, started_by, view_of }
+import ./helpers { finish, hosted_by, start_game, started_by, view_of }
 import ./main { play }
 import ../share/creatures
 import ./seating
-import ./moves
 
 with scenarios
 
@@ -161,7 +160,7 @@ test "a rematch keeps the settings and the computers, and the others choose to j
     (ann, bo) = (joined("ann"), joined("bo"))
     id = hosted_by(ann, [copy bo], round_count: 3)
     ann.send(Server.seating.add_computer(id))
-    ann.send(Server.moves.start(id))
+    start_game(ann, id)
     finish([copy ann, copy bo], id)
     (keen, other) = (bo.open_tab("/games/{id}"), ann.open_tab("/games/{id}"))
     keen.click("Play again")

@@ -1,6 +1,7 @@
 // The moves that players make. Each names its round, so that one from a screen that's out of date
 // can't count in the next.
 import calls
+import calls { Seen }
 import server/backend { Tx, User }
 import server/private_rows { Private }
 import ../share/as_told
@@ -9,21 +10,27 @@ import ../share/round { Round }
 import ../share/settings { min_players }
 import ./access
 import ./fair_play
-import ./game { Game }
+import ./players
 import ./referee
 import ./state { Seal, State }
 
-export mutation start(user: User, edit db: State, edit tx: Tx, id: Text) {
+// People come and go until now, so this checks the names that the host saw, in seating order.
+export mutation start(user: User, edit db: State, edit tx: Tx, id: Text, seen: Seen<List<Text>>) {
   spec was = old db.games.row(id)
   claim succeeds
     == (was is some(lobby)
       and lobby.host_id == user.id
       and lobby.seat_of(user.id) is not none
       and lobby.rounds.is_empty()
-      and lobby.seats.size >= 2)
+      and lobby.seats.size >= 2
+      and seen.value == players.names(old db, lobby))
   claim if succeeds { db.games.row(id)?.has_started() == true }
 
   game = access.hosted_lobby(db, user, id)
+  seen.check_unchanged(
+    players.names(db, game),
+    "Someone has just joined or left. Check who is here, and start again.",
+  )
   if game.seats.size < min_players {
     fail calls.invalid("Invite a friend or add a computer player first.")
   }
@@ -48,7 +55,7 @@ export mutation seal(
   claim db.seals.differs_only_at(old db.seals, sealed_at)
 
   (game, _) = access.game_to_move_in(db, user, id)
-  check_in_round(game, round_number)
+  game.check_in_round(round_number)
   key = (copy id, round_number, copy user.id)
   if db.seals.has(key) {
     fail calls.invalid("You've already sealed your depth for this round.")
@@ -90,7 +97,7 @@ export mutation eat(
   }
 
   (found, seat) = access.game_to_move_in(db, user, id)
-  check_in_round(found, round_number)
+  found.check_in_round(round_number)
   spec was_sound = fair_play.is_sound(found)
   prove if db.is_valid() { was_sound }
   spec before = found
@@ -110,13 +117,5 @@ spec fn round_to_move_in(db: State, user: User, id: Str, round_number: Int) -> R
     game.rounds.last()
   } else {
     none
-  }
-}
-
-fn check_in_round(game: Game, round_number: Int) {
-  if round_number != game.rounds.size {
-    fail calls.invalid(
-      "That move was for round {round_number}, but this is round {game.rounds.size}."
-    )
   }
 }

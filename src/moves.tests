@@ -1,7 +1,7 @@
 import tasks
 import server/scenarios { kill, start }
 import ./account { joined, signed_in }
-import ./helpers { hosted_by, play_round, started_by, view_of }
+import ./helpers { hosted_by, play_round, start_game, started_by, view_of }
 import ./lobby
 import ./main { play }
 import ./seating
@@ -11,10 +11,9 @@ with scenarios
 test "only the host starts a game, and not alone" {
   play(() => {
     (ann, bo) = (joined("ann"), joined("bo"))
-    expect ann.send(Server.moves.start(hosted_by(ann))) fails e
-      and e.message.contains("Invite a friend")
+    expect start_game(ann, hosted_by(ann)) fails e and e.message.contains("Invite a friend")
     id = hosted_by(ann, [copy bo])
-    expect bo.send(Server.moves.start(id)) fails e and e.kind is :forbidden
+    expect start_game(bo, id) fails e and e.kind is :forbidden
     expect bo.send(Server.moves.seal(id, 0, :abyss)) fails e
       and e.message.contains("hasn't started")
   })
@@ -26,7 +25,7 @@ test "once a game has started, its players can't be changed" {
     id = started_by([copy ann, copy bo])
     game = view_of(ann, id)
     replies = [
-      ann.post_call(Server.moves.start(id)),
+      ann.post_call(Server.moves.start(id, calls.Seen.of(game.players.map(it => it.name)))),
       ann.post_call(Server.lobby.cancel(id)),
       ann.post_call(Server.seating.add_computer(id)),
       ann.post_call(Server.seating.remove(id, calls.Seen.of(game.players[1]))),
@@ -163,7 +162,7 @@ test "someone can play a whole game against seven computers, and is only asked w
     ann = joined("ann")
     id = hosted_by(ann, round_count: 12)
     for _ in 0..7 { ann.send(Server.seating.add_computer(id)) }
-    ann.send(Server.moves.start(id))
+    start_game(ann, id)
     for number in 1..=12 {
       ann.send(Server.moves.seal(id, number, Depth.all[number % 5]))
       feeding = view_of(ann, id).rounds[number - 1].feeding()

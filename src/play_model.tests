@@ -9,7 +9,7 @@ import ../share/scores
 import ./absence
 import ./account { joined }
 import ./game_list
-import ./helpers { hosted_by, view_of }
+import ./helpers { hosted_by, start_game, view_of }
 import ./main { play }
 import ./moves
 import ./seating
@@ -113,7 +113,7 @@ fn send(player: TestClient, id: Str, round_number: Int, move: Move) -> Reply {
     :eat(position) => Server.moves.eat(id, round_number, position)
     :step_away(may_finish) => Server.absence.step_away(id, may_finish)
     :come_back => Server.absence.come_back(id)
-    :hurry => Server.absence.hurry(id)
+    :hurry => Server.absence.hurry(id, round_number, seated)
   })
 }
 
@@ -156,7 +156,7 @@ test "a whole game goes as the notes say, whatever its players try" (actions: [A
     everyone = [joined("ann"), joined("bo"), joined("cy")]
     id = hosted_by(everyone[0], everyone[1..], round_count)
     everyone[0].send(Server.seating.add_computer(id))
-    everyone[0].send(Server.moves.start(id))
+    start_game(everyone[0], id)
     first = copy view_of(everyone[0], id).rounds[0]
     var model = Model { order: first.order.map(it => Int(it)), row: first.flakes }
     for action in actions {

@@ -25,3 +25,5 @@ pub fn in_seat(db: State, game: Game, seat: Seat) -> Player {
 pub fn in_game(db: State, game: Game) -> List<Player> {
   game.seats.map(seat => in_seat(db, game, seat))
 }
+
+pub fn names(db: State, game: Game) -> List<Text> { in_game(db, game).map(player => player.name) }

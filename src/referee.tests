@@ -6,7 +6,7 @@ import ./absence
 import ./account { joined }
 import ./game { Seat }
 import ./game_view { GameView }
-import ./helpers { hosted_by, view_of }
+import ./helpers { hosted_by, start_game, view_of }
 import ./main { play }
 import ./moves
 import ./seating
@@ -23,7 +23,7 @@ fn make(player: TestClient, game: GameView, move: Move) -> Reply {
     :come_back => Server.absence.come_back(game.id)
     :hurry_after_a_wait => {
       wait(2m)
-      Server.absence.hurry(game.id)
+      Server.absence.hurry(game.id, game.rounds.size, game.awaited)
     }
   })
 }
@@ -36,7 +36,7 @@ test "whatever three players try, the game is over or is waiting for someone who
     everyone = [joined("ann"), joined("bo"), joined("cy")]
     id = hosted_by(everyone[0], everyone[1..], round_count: 4)
     everyone[0].send(Server.seating.add_computer(id))
-    everyone[0].send(Server.moves.start(id))
+    start_game(everyone[0], id)
     for (who, move) in tries {
       before = view_of(everyone[who], id)
       status = make(everyone[who], before, move).status()

@@ -138,10 +138,10 @@ pub fn by_remove(case: Case, id: Text, seen: Seen<Player>) -> Verdict fails noth
   changes_agree(case, (edit db, edit _) => seating.remove(case.user, edit db, id, seen))
 }
 
-pub fn by_start(case: Case, id: Text) -> Verdict fails nothing {
+pub fn by_start(case: Case, id: Text, seen: Seen<List<Text>>) -> Verdict fails nothing {
   claim result
 
-  changes_agree(case, (edit db, edit tx) => moves.start(case.user, edit db, edit tx, id))
+  changes_agree(case, (edit db, edit tx) => moves.start(case.user, edit db, edit tx, id, seen))
 }
 
 pub fn by_seal(case: Case, id: Text, number: Int, depth: Depth) -> Verdict fails nothing {
@@ -177,10 +177,13 @@ pub fn by_come_back(case: Case, id: Text) -> Verdict fails nothing {
   changes_agree(case, (edit db, edit _) => absence.come_back(case.user, edit db, id))
 }
 
-pub fn by_hurry(case: Case, id: Text) -> Verdict fails nothing {
+pub fn by_hurry(case: Case, id: Text, number: Int, named: List<Creature>) -> Verdict fails nothing {
   claim result
 
-  changes_agree(case, (edit db, edit tx) => absence.hurry(case.user, edit db, edit tx, id))
+  changes_agree(
+    case,
+    (edit db, edit tx) => absence.hurry(case.user, edit db, edit tx, id, number, named),
+  )
 }
 
 // Nor is the depth copied to where a later query could show it: any game is saved just the same,

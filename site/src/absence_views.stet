@@ -56,6 +56,8 @@ pub view HurryButton(game: GameView) {
   }
 
   if @is_due and not am_away(game) {
-    <button on.click={await Server.absence.hurry(game.id)}>"Go on without them"</button>
+    <button on.click={await Server.absence.hurry(game.id, game.rounds.size, game.awaited)}>
+      "Go on without them"
+    </button>
   }
 }

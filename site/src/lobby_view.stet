@@ -56,13 +56,14 @@ view HostButtons(game: GameView) {
     }
   }
 
+  fn start() {
+    // allow(unchecked-edit): the host is watching people arrive, so a new name is no surprise.
+    await Server.moves.start(game.id, calls.Seen.of(game.players.map(it => it.name)))
+  }
+
   <div class="row">
     <button on.click={await cancel()}>"Cancel game"</button>
-    <button
-      class="primary"
-      disabled={game.players.size < min_players}
-      on.click={await Server.moves.start(game.id)}
-    >
+    <button class="primary" disabled={game.players.size < min_players} on.click={await start()}>
       "Start the game"
     </button>
   </div>
