@@ -1,3 +1,4 @@
+import calls { Seen }
 import tasks
 import test_tabs { css, open_tab }
 import server/scenarios { anonymous, becomes_true, kill, start }
@@ -103,6 +104,20 @@ test "a rematch that has been canceled is no longer offered, and another can be 
     both[0].send(Server.lobby.cancel(both[0].send(Server.lobby.play_again(id))))
     expect view_of(both[1], id).rematch_code is none
     expect view_of(both[1], both[1].send(Server.lobby.play_again(id))).is_host
+  })
+}
+
+test "someone who was removed from a rematch can host their own, and the first is still offered" {
+  play(() => {
+    everyone = [joined("ann"), joined("bo"), joined("cy")]
+    [ann, bo, cy] = everyone
+    id = started_by(everyone)
+    finish(everyone, id)
+    anns = ann.send(Server.lobby.play_again(id))
+    _ = bo.send(Server.lobby.play_again(id))
+    ann.send(Server.seating.remove(anns, Seen.of(view_of(ann, anns).players[1])))
+    expect view_of(bo, bo.send(Server.lobby.play_again(id))).is_host
+    expect cy.send(Server.lobby.play_again(id)) == anns
   })
 }
 
