@@ -186,3 +186,45 @@ test "a rematch keeps the settings and the computers, and the others choose to j
     expect other.texts(css(".seats strong")) == ["bo", "Pinch", "ann"]
   })
 }
+
+// What has become of the rematch that Ann hosted, as far as Bo is concerned.
+type Rematch = waiting | bo_joined | bo_left | bo_removed
+type Afterwards = still_open | filled | started | canceled
+
+test "whatever has become of a rematch, a finished game's button leads to a seat in a new one"
+    with test_tabs {
+  (rematch, afterwards) = (Rematch.all[each(0..4)], Afterwards.all[each(0..4)])
+  play(() => {
+    (ann, bo) = (joined("ann"), joined("bo"))
+    id = started_by([copy ann, copy bo])
+    finish([copy ann, copy bo], id)
+    anns = ann.send(Server.lobby.play_again(id))
+    if rematch is not :waiting { _ = bo.send(Server.lobby.play_again(id)) }
+    if rematch is :bo_left { bo.send(Server.lobby.leave(anns)) }
+    if rematch is :bo_removed {
+      ann.send(Server.seating.remove(anns, Seen.of(view_of(ann, anns).players[1])))
+    }
+
+    size = if afterwards is :filled { 8 } else { 3 }
+    while view_of(ann, anns).players.size < size { ann.send(Server.seating.add_computer(anns)) }
+    if afterwards is :started { start_game(ann, anns) }
+    if afterwards is :canceled { ann.send(Server.lobby.cancel(anns)) }
+
+    has_place = match afterwards {
+      :still_open => rematch is not :bo_removed
+      :filled => rematch is :bo_joined
+      :started | :canceled => false
+    }
+
+    tab = bo.open_tab("/games/{id}")
+    tab.click(css(".again button"))
+    expect tab.texts(css(".seats strong")).has("bo")
+    expect tab.is_visible(if has_place { "ann's game" } else { "bo's game" })
+
+    // If Bo has hosted one, that is offered in place of Ann's, unless hers still has room.
+    new_id = Text(tab.address().strip_prefix("/games/") else "")
+    is_anns_offered = has_place or afterwards is :still_open
+    offered = if is_anns_offered { view_of(ann, anns) } else { view_of(bo, new_id) }
+    expect view_of(ann, id).rematch_code == offered.code
+  })
+}
