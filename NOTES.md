@@ -61,5 +61,7 @@ The brief leaves these open. Each has the answer that the app gives today.
 - Someone whom the host has removed can't join that game again.
 - Any player of a finished game may host a rematch, with the same settings and computer players. The
   others are offered it, and nobody is seated without asking.
+- One rematch is offered at a time. Someone who can't get into it, because it's full or they were
+  removed, may host another. That's offered in its place only if the first is full.
 - A player's name has up to 30 characters, and needn't be unique. Their creature tells them apart.
 - Nobody is in more than 30 unfinished games at once.

@@ -119,10 +119,21 @@ pub fn game_by_code(db: State, user: User, typed: Str) -> (Text, Game) {
   (id, found)
 }
 
-// The players of a game that has ended may join its rematch, while that's gathering.
-pub fn rematch_code(db: State, ended: Game) -> Text? {
+// A player of a game that has ended is offered its rematch, if there's a place in it for them.
+pub fn rematch_code(db: State, user: User, ended: Game) -> Text? {
+  rematch = try gathering_rematch(db, ended)
+  may_join = not rematch.is_full() and not rematch.removed_ids.has(user.id)
+  if may_join or rematch.seat_of(user.id) is not none { copy rematch.code } else { none }
+}
+
+// Someone who was removed from a rematch can't draw the others away from it with their own.
+pub fn may_offer_rematch(db: State, ended: Game) -> Bool {
+  gathering_rematch(db, ended)?.is_full() else true
+}
+
+fn gathering_rematch(db: State, ended: Game) -> Game? {
   (_, rematch) = try db.games.find(it => it.code, try ended.rematch_code)
-  if rematch.has_started() { none } else { copy rematch.code }
+  if rematch.has_started() { none } else { rematch }
 }
 
 fn check_not_started(found: Game) {

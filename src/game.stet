@@ -87,6 +87,8 @@ pub fn Game.is_taken(self, creature: Creature) -> Bool {
   @seats.any(seat => seat.creature == creature)
 }
 
+pub fn Game.is_full(self) -> Bool { Creature.all.all(creature => @is_taken(creature)) }
+
 // Seats a person, or else a computer player, as the first creature that's free.
 pub fn Game.add_seat(edit self, user_id: Text?) {
   creature = Creature.all.first_where(it => not @is_taken(it))

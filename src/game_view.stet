@@ -48,6 +48,6 @@ export query show(user: User, db: State, id: Text) -> GameView {
     my_depth: access.own_depth(db, user, id, game),
     awaited: referee.awaited(db, id, game),
     patient_until: game.patient_until(),
-    rematch_code: access.rematch_code(db, game),
+    rematch_code: access.rematch_code(db, user, game),
   }
 }

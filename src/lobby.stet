@@ -19,15 +19,18 @@ export mutation host(user: User, edit db: State, edit tx: Tx, settings: Settings
 }
 
 // Hosts a game with the same settings and computer players, which the others are then offered. If
-// one of them got there first, this joins theirs. Returns its id.
+// one of them got there first and has a place for the user, this joins theirs. Returns its id.
 export mutation play_again(user: User, edit db: State, edit tx: Tx, id: Text) -> Text {
   (ended, seat) = access.game(db, user, id)
   if not ended.is_over() { fail calls.invalid("That game isn't over yet.") }
-  if access.rematch_code(db, ended) is some(code) { return take_seat(edit db, user, code) }
+  if access.rematch_code(db, user, ended) is some(code) { return take_seat(edit db, user, code) }
 
   var game = new_game(db, edit tx, user, ended.settings)
   seat_as_before(edit game, ended, seat)
-  db.games.put(id, Game { ..ended, rematch_code: game.code })
+  if access.may_offer_rematch(db, ended) {
+    db.games.put(id, Game { ..ended, rematch_code: game.code })
+  }
+
   rematch_id = tx.new_id()
   db.games.insert(rematch_id, game)
   rematch_id
