@@ -139,6 +139,21 @@ test "a press on a screen that has fallen behind is refused, and says why" {
   })
 }
 
+// ## A tab in the background
+
+test "a player who is waiting in another tab is told by the title when it's their move" {
+  play(() => {
+    (ann, bo) = (joined("ann"), joined("bo"))
+    id = started_by([copy ann, copy bo])
+    ann.send(Server.moves.seal(id, 1, :sunlight))
+    tab = ann.open_tab("/games/{id}")
+    tab.hide()
+    wait(1m)
+    bo.send(Server.moves.seal(id, 1, :abyss))
+    expect becomes_true(20s, () => tab.title() == "Your move · ann's game")
+  })
+}
+
 // ## Scores
 
 // Returns what each player ate in a round where all were at one depth and took the leftmost piece.
