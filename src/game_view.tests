@@ -2,7 +2,7 @@
 import test_tabs { css, open_tab, role }
 import server/scenarios { becomes_true, wait }
 import ./account { joined, signed_in }
-import ./helpers { hosted_by, picker, play_round, started_by, view_of }
+import ./helpers { hosted_by, picker, play_round, start_game, started_by, view_of }
 import ./main { play }
 import ./moves
 
@@ -151,6 +151,31 @@ test "a player who is waiting in another tab is told by the title when it's thei
     wait(1m)
     bo.send(Server.moves.seal(id, 1, :abyss))
     expect becomes_true(20s, () => tab.title() == "Your move · ann's game")
+  })
+}
+
+test "a hidden tab's title says whose move it is at every step, from the lobby to the result" {
+  (watcher, depth) = (each(0..3), each(Depth.sunlight, :trench))
+  play(() => {
+    everyone = [joined("ann"), joined("bo"), joined("cy")]
+    id = hosted_by(everyone[0], everyone[1..])
+    tab = everyone[watcher].open_tab("/games/{id}")
+    tab.hide()
+    start_game(everyone[0], id)
+    loop {
+      wait(20s)
+      game = view_of(everyone[watcher], id)
+      expect tab.title().starts_with("Your move") == game.awaited.has(game.me)
+      next = everyone.find_where(it => game.awaited.has(view_of(it, id).me)) else break
+      number = game.rounds.size
+      everyone[next].send(
+        if game.rounds[number - 1].is_sealed() {
+          Server.moves.seal(id, number, if next == watcher { depth } else { :midnight })
+        } else {
+          Server.moves.eat(id, number, 0)
+        }
+      )
+    }
   })
 }
 
