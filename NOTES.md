@@ -63,5 +63,7 @@ The brief leaves these open. Each has the answer that the app gives today.
   others are offered it, and nobody is seated without asking.
 - One rematch is offered at a time. Someone who can't get into it, because it's full or they were
   removed, may host another. That's offered in its place only if the first is full.
+- A game's tab says "Your move" in its title. In the background it looks every 15 seconds, though a
+  browser may slow that to once a minute, and a phone may stop it.
 - A player's name has up to 30 characters, and needn't be unique. Their creature tells them apart.
 - Nobody is in more than 30 unfinished games at once.

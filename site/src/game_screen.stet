@@ -1,4 +1,5 @@
 // One game, from its lobby to its result.
+import tab
 import ../../src/game_view
 import ./layout { PlayerLayout }
 import ./lobby_view { LobbyView }
@@ -6,6 +7,16 @@ import ./play_view { PlayView }
 
 view GameScreen(id: Text) at "/games/{id}" in PlayerLayout {
   live game = await Server.game_view.show(id)
+
+  // Following changes rests while the tab is hidden, which is when "Your move" in the title matters.
+  task keep_title_fresh {
+    run while not tab.visible and not @game.is_over
+
+    loop {
+      await sleep(15s)
+      Server.refresh()
+    }
+  }
 
   if @game.rounds.is_empty() { <LobbyView game={@game}/> } else { <PlayView game={@game}/> }
 }
