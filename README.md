@@ -5,7 +5,7 @@ A drafting game for 2 to 8 players, as a web app written in Stet. Each round, a 
 Friends join by a link or a code, and play live or over days. Computer players can fill seats, and stand in for anyone who is away. There's a round to practice on at /how-to-play.
 
     stet run --watch    # serves it at http://127.0.0.1:8081, and prints the code to create an account with
-    stet test           # runs the tests, which need Node 22.15 or later
+    stet test           # runs the tests, which need Node 22.15 or later, and Chromium
     stet prove          # proves the claims
 
 SPEC.md is the brief, and NOTES.md has the rules and what was decided where the brief is silent.
