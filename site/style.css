@@ -32,6 +32,9 @@ main > form.card { max-width: 28rem }
   .top-bar:has(.own-name) .brand span { display: none }
 }
 
+/* A heading may have a name in it, which needn't have a space to break at. */
+h1 { overflow-wrap: anywhere }
+
 .sign-in { width: 100%; max-width: 24rem; margin-inline: auto }
 .signed-out { visibility: hidden }
 .sign-in-again { width: 26rem; border: 0; background: none; box-shadow: none }
