@@ -8,7 +8,7 @@ import ./play_view { PlayView }
 view GameScreen(id: Text) at "/games/{id}" in PlayerLayout {
   live game = await Server.game_view.show(id)
 
-  // Following changes rests while the tab is hidden, which is when "Your move" in the title matters.
+  // Following changes rests in a hidden tab, which is where "Your move" in the title matters.
   task keep_title_fresh {
     run while not tab.visible and not @game.is_over
 
