@@ -31,7 +31,7 @@ Some of those proofs rest on the saved games being well formed, which a new rele
 - A game's screen is sent to exactly its players, whatever their role, with the rounds as they were saved. A player's lists have only their own games. A code finds only the game that has it, and a newcomer only gets that game before it starts, and unless they've been removed. That every way to join goes by the code is only tested.
 
 **Proved about sealed depths**
-- What's in someone else's seal makes no difference to any game's screen, either list of games, an invitation, or the reply or refusal of any mutation about games. Nor does it to what such a mutation saves, apart from a game that it moves on, as a reveal does. src/secrecy.stet lists the calls, so a new one isn't covered until it's added there. The proofs say nothing of timing, of panics, or of the calls about accounts, which are only tested.
+- What's in someone else's seal makes no difference to any game's screen, either list of games, an invitation, or the reply or refusal of any mutation about games. Nor does it to what such a mutation saves, apart from a game that it moves on, as a reveal does. Sealing saves the depth only in its seal, with the same exception. src/secrecy.stet lists the calls, so a new one isn't covered until it's added there. The proofs say nothing of timing, of panics, or of the calls about accounts, which are only tested.
 - The computer's depth depends only on what everyone can see of the round, and on a random seed. That the seed owes nothing to the seals is only tested.
 - The compiler checks that a seal is only opened for its owner's screen, for the reveal, or to check a save.
 

@@ -186,18 +186,37 @@ pub fn by_hurry(case: Case, id: Text, number: Int, named: List<Creature>) -> Ver
   )
 }
 
-// Nor is the depth copied to where a later query could show it: any game is saved just the same,
-// unless this call moves it on, and so is every name and every other seal.
+// The other proofs start once a depth is in its seal. This one says that it goes nowhere else on
+// its way there, whichever of two depths the user chooses.
+pub fn while_sealing(case: Case, id: Text, number: Int, depth: Depth) -> Verdict fails nothing {
+  claim result
+
+  (first, one) = attempt(
+    copy case.db,
+    copy case.tx,
+    (edit db, edit tx) => moves.seal(case.user, edit db, edit tx, id, number, depth),
+  )
+  (second, other) = attempt(
+    copy case.db,
+    copy case.tx,
+    (edit db, edit tx) => moves.seal(case.user, edit db, edit tx, id, number, case.other),
+  )
+  proof_only(identical(first, second) and saves_agree(case, one, other, (id, number, case.user.id)))
+}
+
 fn changes_agree<T, E>(case: Case, mutation: fn(edit State, edit Tx) -> T fails E) -> Verdict {
   (first, one) = attempt(copy case.db, copy case.tx, mutation)
   (second, other) = attempt(other_world(case), copy case.tx, mutation)
+  proof_only(identical(first, second) and saves_agree(case, one, other, case.key))
+}
+
+// The depth in the `secret` seal isn't copied to where a later query could show it: any game is
+// saved just the same, unless this call moves it on, and so is every name and every other seal.
+spec fn saves_agree(case: Case, one: State, other: State, secret: SealKey) -> Bool {
   (id, key) = (case.any_id, case.any_key)
-  proof_only(
-    identical(first, second)
-      and identical(one.names, other.names)
-      and (key == case.key or identical(one.seals.row(key), other.seals.row(key)))
-      and (has_moved_on(case.db, one, id) or identical(one.games.row(id), other.games.row(id)))
-  )
+  identical(one.names, other.names)
+    and (key == secret or identical(one.seals.row(key), other.seals.row(key)))
+    and (has_moved_on(case.db, one, id) or identical(one.games.row(id), other.games.row(id)))
 }
 
 spec fn has_moved_on(before: State, after: State, id: Str) -> Bool {
