@@ -35,6 +35,18 @@ pub fn seats_are_chosen(before: Game?, after: Game?, user_id: Str) -> Bool {
   })
 }
 
+// Anyone who loses their seat, and didn't give it up themselves, is recorded as removed.
+pub fn records_removals(before: Game?, after: Game?, user_id: Str) -> Bool {
+  was = before else return true
+  now = after else return true
+  was.seats.all(seat => {
+    seat.user_id is not some(id)
+      or id == user_id
+      or now.removed_ids.has(id)
+      or now.seats.any(it => it.user_id == id)
+  })
+}
+
 // Those whom the host has removed are remembered, and aren't seated again.
 pub fn keeps_removed_out(before: Game?, after: Game?) -> Bool {
   was = before else return true

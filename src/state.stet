@@ -245,6 +245,12 @@ fn check_seating(before: State, after: State, edit tx: saved_state.Tx) {
   )
   proved require kept_seats
 
+  kept_record = tx.keeps_rule(
+    "someone who is unseated by another is recorded as removed",
+    games.all_changes(before.games, (_, was, now) => fair_play.records_removals(was, now, user_id)),
+  )
+  proved require kept_record
+
   kept_removals = tx.keeps_rule(
     "someone whom the host has removed stays out",
     games.all_changes(before.games, (_, was, now) => fair_play.keeps_removed_out(was, now)),

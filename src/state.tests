@@ -103,7 +103,8 @@ test "depths are revealed as they were sealed, once everyone has chosen" {
 test "only the host starts or cancels a game, or changes another's seat" {
   var without_bo = gathering()
   _ = without_bo.seats.pop()
-  expect broken_by_change(each("ann", "bo"), gathering(), without_bo) == ""
+  expect broken_by_change("bo", gathering(), without_bo) == ""
+  expect broken_by_change("ann", gathering(), Game { ..without_bo, removed_ids: ["bo"] }) == ""
   expect broken_by_change("cy", gathering(), without_bo).starts_with("only the host")
   expect broken_by_change("bo", gathering(), playing()).starts_with("only the host")
   expect broken_by("bo", gathering(), db => db.games.remove("1")).starts_with("only the host")
@@ -141,6 +142,11 @@ test "nobody is seated, or given a creature, by someone else" {
   expect broken_by_change("ann", gathering(), with_cy).starts_with("nobody is seated")
   expect broken_by("ann", db => db.games.put("2", Game { ..gathering(), code: "OTHER" }))
     .starts_with("nobody is seated")
+}
+
+test "someone who is unseated by another is recorded as removed" {
+  now = Game { ..gathering(), seats: gathering().seats[..1], removed_ids: each([], ["cy"]) }
+  expect broken_by_change("ann", gathering(), now).starts_with("someone who is unseated")
 }
 
 test "someone whom the host has removed stays out" {
