@@ -12,7 +12,16 @@ The brief leaves these open. Each has the answer that the app gives today.
 - **What if somebody stops playing?** Nothing happens by itself. Once the game's patience has run
   out, a player who is waiting may have the computer stand in for them until they come back.
 - **Does someone who comes back get time of their own?** No. Patience runs from the start of the
-  round or the turn, so if it has already run out, they can be hurried again at once.
+  round or the turn, so if it has already run out, they can be hurried again at once, even by the
+  player who used it up. They could be given a fresh limit instead, though only once a round, or
+  two players could stall a game for good by taking turns to step away.
+- **Should the host be able to shut out a guest who dodges?** They can't. A removal is called off if
+  the guest changes creature before it's confirmed, and one who leaves first may join again. The
+  host can cancel and host afresh. They could be given a way to change the code or lock the lobby.
+- **Should one account be limited further?** It isn't. Finished games are kept for good, and a script
+  can add about 10,000 of the largest a day, or 40 MB, before Stet's limit on writes stops it. Wrong
+  codes aren't limited either, though there are 850 billion codes. Either could have a quota.
+- **May whoever runs the server play?** Yes, on trust. Sealed depths are plain text in its data folder.
 
 ## Rules that must always hold
 ### Who may see and do what
@@ -66,4 +75,5 @@ The brief leaves these open. Each has the answer that the app gives today.
 - A game's tab says "Your move" in its title. In the background it looks every 15 seconds, though a
   browser may slow that to once a minute, and a phone may stop it.
 - A player's name has up to 30 characters, and needn't be unique. Their creature tells them apart.
+- Finished games are listed by when they were hosted, newest first, and not by when they ended.
 - Nobody is in more than 30 unfinished games at once.

@@ -15,7 +15,7 @@ SPEC.md is the brief, and NOTES.md has the rules and what was decided where the 
 - Each creature is at its own depth. The shallowest eats first, those at one depth keep the posted order, and each turn takes the piece that was saved for it. Nobody goes hungry while a piece is left.
 - No food is created or lost. Pieces clump in pairs from the left, an odd one stays alone, and they clump just when the next creature is at another depth.
 - A creature's total is all that it has eaten, and it's ranked first exactly when nobody has eaten more. A game is over exactly when the host's number of rounds have been played out, and is filed as won by just those who are first. Counting a player's wins from that is only tested.
-- A row has a flake for each player and up to three more, each worth 1 to 9. The computer takes the biggest piece.
+- A row that the referee draws has a flake for each player and up to three more, each worth 1 to 9. The computer takes the biggest piece.
 
 **Proved about every mutation,** including any that's added later, and also checked on every save:
 - Only a player seals their own depth, and only before the reveal. It's never changed or withdrawn. Depths are revealed as they were sealed, and not until everyone who is here has chosen.
@@ -27,17 +27,17 @@ SPEC.md is the brief, and NOTES.md has the rules and what was decided where the 
 Some of those proofs rest on the saved games being well formed, which a new release checks when it starts.
 
 **Proved about today's calls**
-- Starting, sealing, eating, hurrying and coming back are accepted exactly when the rules allow them. The depth or the piece that's saved is the one that was asked for, in the round that it was meant for. A game only starts with the players that the call named, and nobody is hurried unless it named them. The referee stops only when the game is over, or a person who is here has a choice to make. That the lobby's calls and stepping away are accepted is only tested.
+- Starting, sealing, eating, hurrying and coming back are accepted exactly when the rules allow them. The depth or the piece that's saved is the one that was asked for, in the round that it was meant for. A game only starts with the players that the call named, and nobody is hurried unless it named them. That the page names those whom it showed is only tested. The referee stops only when the game is over, or a person who is here has a choice to make. That the lobby's calls and stepping away are accepted is only tested.
 - A game's screen is sent to exactly its players, whatever their role, with the rounds as they were saved. A player's lists have only their own games. A code finds only the game that has it, and a newcomer only gets that game before it starts, and unless they've been removed. That every way to join goes by the code is only tested.
 
 **Proved about sealed depths**
-- What's in someone else's seal makes no difference to any game's screen, either list of games, an invitation, or the reply or refusal of any mutation about games. Nor does it to what such a mutation saves, apart from a game that it moves on, as a reveal does. Sealing saves the depth only in its seal, with the same exception. src/secrecy.stet lists the calls, so a new one isn't covered until it's added there. The proofs say nothing of timing, of panics, or of the calls about accounts, which are only tested.
+- What's in someone else's seal makes no difference to any game's screen, either list of games, an invitation, or the reply or refusal of any mutation about games. Nor does it to what such a mutation saves, apart from a game that it moves on, as a reveal does. Sealing saves the depth only in its seal, with the same exception. src/secrecy.stet lists the calls, so a new one isn't covered until it's added there. The proofs say nothing of timing, panics or the server's log, and the calls about accounts are only tested.
 - The computer's depth depends only on what everyone can see of the round, and on a random seed. That the seed owes nothing to the seals is only tested.
 - The compiler checks that a seal is only opened for its owner's screen, for the reveal, or to check a save.
 
 All of these are about calls that return, and take Stet's store on trust. Replaying a round panics on a pick that isn't there, and nothing is saved then.
 
-**Only tested:** how long each patience is, the limit of 30 games, the order and paging of the lists, the odds of the snowfall and of the first posted order, how well the computer chooses a depth, rematches, accounts, and everything that the page shows. Whole games are played against a plain model of NOTES.md, in src/play_model.tests. The tests also include several people acting at once, screens that are out of date, lost replies, restarts and strangers.
+**Only tested:** how long each patience is, the limit of 30 games, the order and paging of the lists, the odds of the snowfall and of the first posted order, how well the computer chooses a depth, rematches, the warning before the last player steps away, accounts, and everything that the page shows. Whole games are played against a plain model of NOTES.md, in src/play_model.tests. The tests also include several people acting at once, screens that are out of date, hidden or narrow, lost replies, restarts and strangers.
 
 Whoever can read the server's data folder can read the sealed depths.
 
