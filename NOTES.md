@@ -1,27 +1,7 @@
 # Notes
 
 ## Open questions
-The brief leaves these open. Each has the answer that the app gives today.
-
-- **How often do pieces clump?** Once between each occupied depth and the next occupied one, however
-  many empty depths lie between. Nothing clumps above the shallowest creature.
-- **What becomes of the pieces that nobody eats?** They settle on the seabed, and aren't carried into
-  the next round.
-- **Who wins a tie?** Everyone who has the highest total shares the win.
-- **May a depth be changed once it's sealed?** No.
-- **What if somebody stops playing?** Nothing happens by itself. Once the game's patience has run
-  out, a player who is waiting may have the computer stand in for them until they come back.
-- **Does someone who comes back get time of their own?** No. Patience runs from the start of the
-  round or the turn, so if it has already run out, they can be hurried again at once, even by the
-  player who used it up. They could be given a fresh limit instead, though only once a round, or
-  two players could stall a game for good by taking turns to step away.
-- **Should the host be able to shut out a guest who dodges?** They can't. A removal is called off if
-  the guest changes creature before it's confirmed, and one who leaves first may join again. The
-  host can cancel and host afresh. They could be given a way to change the code or lock the lobby.
-- **Should one account be limited further?** It isn't. Finished games are kept for good, and a script
-  can add about 10,000 of the largest a day, or 40 MB, before Stet's limit on writes stops it. Wrong
-  codes aren't limited either, though there are 850 billion codes. Either could have a quota.
-- **May whoever runs the server play?** Yes, on trust. Sealed depths are plain text in its data folder.
+None. The owner's answers to the earlier ones are at the end.
 
 ## Rules that must always hold
 ### Who may see and do what
@@ -50,8 +30,12 @@ The brief leaves these open. Each has the answer that the app gives today.
   another.
 - Once a game has started, its players and its settings stay as they are.
 - A game ends after the number of rounds that the host chose, and the biggest eater wins.
-- Nobody is hurried before the game's patience has run out, or unless the game is waiting for them.
-  Only a player who is waiting can hurry anyone, and nobody comes back for someone else.
+- Nobody is hurried before they've had the game's whole patience: from the start of the round or of
+  their turn to eat, and, for a depth, also from their first return in that round.
+- However often players step away and come back, each gains time at most once in a round, so nobody
+  can stall a game for good.
+- Nobody is hurried unless the game is waiting for them. Only a player who is waiting can hurry
+  anyone, and nobody comes back for someone else.
 - Starting, removing and hurrying only apply to the people whom the screen named. If it has fallen
   behind and someone else would be affected, the press is refused.
 
@@ -65,6 +49,16 @@ The brief leaves these open. Each has the answer that the app gives today.
   start of each round, and from the start of each turn to eat.
 - A player may step away and come back at will. The computer keeps a depth that they've already
   sealed. Someone who is away can't move, or hurry anyone.
+- The first time in a round that a player comes back with a depth still to choose, they get the whole
+  patience, counted from their return, no matter why or for how long they were away. A later return
+  in that round adds no time, and takes none away. Asking to come back when already here changes
+  nothing, and doesn't use it up.
+- That time is theirs alone. It keeps running if they step away again, but only holds the others up
+  while the game is waiting for their depth. A return during the feeding lengthens nobody's turn.
+- A hurry is refused, and sends nobody away, until everyone whom the game is waiting for is out of
+  time. "Go on without them" comes and goes with that, on a screen that's already open.
+- A game that was saved before returns were recorded carries on as if nobody had yet come back in its
+  current round.
 - If the last player who is here steps away, they're warned, and the computer finishes the game.
 - The computer guesses at the others' depths to choose its own, and always takes the biggest piece.
 - Someone whom the host has removed can't join that game again.
@@ -77,3 +71,19 @@ The brief leaves these open. Each has the answer that the app gives today.
 - A player's name has up to 30 characters, and needn't be unique. Their creature tells them apart.
 - Finished games are listed by when they were hosted, newest first, and not by when they ended.
 - Nobody is in more than 30 unfinished games at once.
+
+### Decided by the owner
+The brief left these open.
+
+- Pieces clump once between each occupied depth and the next occupied one, however many empty depths
+  lie between. Nothing clumps above the shallowest creature.
+- The pieces that nobody eats settle on the seabed, and aren't carried into the next round.
+- Everyone who has the highest total shares the win.
+- A depth can't be changed once it's sealed.
+- If somebody stops playing, nothing happens by itself. Once they're out of time, a player who is
+  waiting may have the computer stand in for them until they come back.
+- The host can't shut out a guest who dodges removal.
+- Finished games and wrong codes have no quota of their own.
+- Whoever runs the server may play, on trust.
+
+The last three are accepted limits, which README.md describes.
