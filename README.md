@@ -10,6 +10,12 @@ Friends join by a link or a code, and play live or over days. Computer players c
 
 SPEC.md is the brief, and NOTES.md has the rules and what was decided where the brief is silent.
 
+## Limits
+It's a game among friends, so its owner accepts these:
+- **A guest can dodge removal.** It's called off if they change creature before the host confirms it, and one who leaves first may join again. The host's remedy is to cancel the game and host afresh.
+- **Finished games and wrong codes have no quota of their own.** Finished games are kept for good, and a script with one account can add about 10,000 a day, or 40 MB, before Stet's limit on writes stops it. Anyone who is signed in may keep guessing codes, of which there are 850 billion.
+- **Whoever runs the server can read sealed depths, and plays on trust.** They're plain text in its data folder, so anyone else who can read that can see them too.
+
 ## What's proved, and what's tested
 **Proved about a round and its scores,** against share/as_told.stet, which works them out from the saved moves as the brief tells it:
 - Each creature is at its own depth. The shallowest eats first, those at one depth keep the posted order, and each turn takes the piece that was saved for it. Nobody goes hungry while a piece is left.
@@ -38,8 +44,6 @@ Some of those proofs rest on the saved games being well formed, which a new rele
 All of these are about calls that return, and take Stet's store on trust. Replaying a round panics on a pick that isn't there, and nothing is saved then.
 
 **Only tested:** how long each patience is, the limit of 30 games, the order and paging of the lists, the odds of the snowfall and of the first posted order, how well the computer chooses a depth, rematches, the warning before the last player steps away, accounts, and everything that the page shows. Whole games are played against a plain model of NOTES.md, in src/play_model.tests. The tests also include several people acting at once, screens that are out of date, hidden or narrow, lost replies, restarts and strangers.
-
-Whoever can read the server's data folder can read the sealed depths.
 
 ## Where things are
 - share/ has the game's rules, which the server and the page both use. Start at feeding.stet.
