@@ -3,7 +3,7 @@ import calls
 import server/backend { Tx, User }
 import ../share/creatures { Creature }
 import ./access
-import ./game { Seat }
+import ./game { Return, Seat }
 import ./referee
 import ./state { State }
 
@@ -23,7 +23,9 @@ export mutation step_away(user: User, edit db: State, edit tx: Tx, id: Text, may
   referee.play_on(edit db, edit tx, id, game)
 }
 
-export mutation come_back(user: User, edit db: State, id: Text) {
+// Someone who has a depth to choose gets the whole patience for it, but only once in a round, or
+// they could stall the game by stepping away and coming back.
+export mutation come_back(user: User, edit db: State, edit tx: Tx, id: Text) {
   claim succeeds
     == (old db.games.row(id) is some(was)
       and access.is_in(was, user)
@@ -35,6 +37,11 @@ export mutation come_back(user: User, edit db: State, id: Text) {
   found.check_under_way()
   var game = found
   game.set_away([seat.creature], false)
+  has_to_choose = found.is_choosing() and not access.has_sealed(db, id, found, seat)
+  if seat.is_away and has_to_choose and found.returned_at(seat.creature) is none {
+    game.returns[seat.creature] = Return { round_number: found.rounds.size, at: tx.now }
+  }
+
   db.games.put(id, game)
 }
 
@@ -69,7 +76,14 @@ export mutation hurry(
       and was.seat_of(user.id) is some(mine)
       and not mine.is_away
       and not referee.is_waiting_for(old db, id, was, mine.creature)
-      and tx.now >= was.moved_at + was.settings.patience.limit)
+      and tx.now >= was.moved_at + was.settings.patience.limit
+      and (every creature, back in was.returns {
+        if was.rounds[round_number - 1].is_sealed()
+            and back.round_number == round_number
+            and referee.is_waiting_for(old db, id, was, creature) {
+          tx.now >= back.at + was.settings.patience.limit
+        }
+      }))
 
   // Just those whom the game was waiting for are sent away.
   claim if succeeds and old db.games.row(id) is some(was) {
@@ -91,7 +105,7 @@ export mutation hurry(
     fail calls.invalid("The game is now waiting for someone else, so nobody was hurried.")
   }
 
-  if tx.now < found.patient_until() {
+  if tx.now < found.patient_until(late) {
     fail calls.invalid("They still have time. Each move may take {found.settings.patience.label}.")
   }
 

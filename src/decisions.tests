@@ -99,7 +99,8 @@ test "going on without someone only sends away those who were named" {
     })
 
     late = before.players.filter(it => before.awaited.has(it.creature)).map(it => it.name)
-    if late.all(name => name == "bo" or name == "cy") {
+    is_just_back = acts[0].1 is :step_away and acts[1] == (acts[0].0, :come_back)
+    if late.all(name => name == "bo" or name == "cy") and not is_just_back {
       expect away(after) == (away(before) + late).sorted()
     } else {
       expect after == before

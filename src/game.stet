@@ -14,6 +14,9 @@ pub data Seat { user_id: Text?, creature: Creature, is_away: Bool = false }
 // Whether a person is making this seat's moves.
 pub fn Seat.is_present(self) -> Bool { @user_id is not none and not @is_away }
 
+// A player came back with a depth still to choose, for the first time in that round.
+pub data Return { round_number: Int, at: Moment }
+
 pub data Game {
   host_id: Text,
   code: Text,  // what friends join by
@@ -23,6 +26,7 @@ pub data Game {
   rounds: List<Round> = [],      // The last is the one that's being played.
   moved_at: Moment,              // when the current wait began
   rematch_code: Text? = none,
+  returns: Map<Creature, Return> = Map(),  // each player's latest, which may be of an earlier round
 } where rounds.size <= settings.round_count
 
 pub fn Game.has_started(self) -> Bool { not @rounds.is_empty() }
@@ -70,7 +74,26 @@ pub fn Game.check_in_round(self, round_number: Int) {
   }
 }
 
-pub fn Game.patient_until(self) -> Moment { @moved_at + @settings.patience.limit }
+// The round's depths have yet to be revealed.
+pub fn Game.is_choosing(self) -> Bool { @rounds.last()?.is_sealed() == true }
+
+// When this creature's player first came back to choose a depth in this round, if they have.
+pub fn Game.returned_at(self, creature: Creature) -> Moment? {
+  latest = try @returns.get(creature)
+  if latest.round_number == @rounds.size { latest.at } else { none }
+}
+
+// When all of those whom the game is waiting for will be out of time.
+pub fn Game.patient_until(self, awaited: [Creature]) -> Moment {
+  var since = @moved_at
+  if @is_choosing() {
+    for creature in awaited {
+      if @returned_at(creature) is some(at) { since = max(since, at) }
+    }
+  }
+
+  since + @settings.patience.limit
+}
 
 pub fn Game.seat_of(self, user_id: Str) -> Seat? {
   claim if result is some(seat) { @seats.has(seat) and seat.user_id == user_id }

@@ -21,7 +21,7 @@ pub data GameView {
   rounds: List<Round>,
   my_depth: Depth?,         // in the latest round
   awaited: List<Creature>,  // those whose move it is
-  patient_until: Moment,
+  patient_until: Moment,    // when they will all be out of time
   rematch_code: Text?,
 }
 
@@ -36,6 +36,7 @@ export query show(user: User, db: State, id: Text) -> GameView {
   }
 
   (game, seat) = access.game(db, user, id)
+  awaited = referee.awaited(db, id, game)
   GameView {
     id,
     code: game.code,
@@ -46,8 +47,8 @@ export query show(user: User, db: State, id: Text) -> GameView {
     is_over: game.is_over(),
     rounds: game.rounds,
     my_depth: access.own_depth(db, user, id, game),
-    awaited: referee.awaited(db, id, game),
-    patient_until: game.patient_until(),
+    awaited,
+    patient_until: game.patient_until(awaited),
     rematch_code: access.rematch_code(db, user, game),
   }
 }

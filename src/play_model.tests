@@ -37,6 +37,7 @@ type Model {
   is_here: [Bool; 4] = [true, true, true, false],
   totals: [Int; 4] = [0; 4],
   dawdles: Int = 0,
+  dawdles_since_return: [Int?; 4] = [none; 4],  // for those who came back to choose in this round
   is_over: Bool = false,
 }
 
@@ -44,6 +45,24 @@ fn Model.awaited(self) -> List<Int> {
   if @is_over { return [] }
   if @queue is some(queue) { return [queue[0].0] }
   [0, 1, 2].filter(who => @is_here[who] and @sealed[who] is none)
+}
+
+fn Model.is_out_of_time(self, who: Int) -> Bool {
+  is_just_back = @queue is none and @dawdles_since_return[who] is some(count) and count < 2
+  @dawdles >= 2 and not is_just_back
+}
+
+fn Model.come_back(edit self, who: Person) {
+  if @is_here[who] { return }
+  @is_here[who] = true
+  if @queue is none and @sealed[who] is none and @dawdles_since_return[who] is none {
+    @dawdles_since_return[who] = 0
+  }
+}
+
+fn Model.dawdle(edit self) {
+  @dawdles += 1
+  for edit count in @dawdles_since_return { count = count.map(it => it + 1) }
 }
 
 // Returns whether the move is allowed.
@@ -56,8 +75,8 @@ fn Model.make(edit self, who: Person, move: Move) -> Bool {
       @eat(position)
     :step_away(may_finish) if may_finish or [0, 1, 2].any(it => it != who and @is_here[it]) =>
       @is_here[who] = false
-    :come_back => @is_here[who] = true
-    :hurry if @is_here[who] and not late.has(who) and @dawdles >= 2 => {
+    :come_back => @come_back(who)
+    :hurry if @is_here[who] and not late.has(who) and late.all(it => @is_out_of_time(it)) => {
       for other in late { @is_here[other] = false }
     }
     else => return false
@@ -104,6 +123,7 @@ fn Model.end_round(edit self, drawn: [Round]) {
   @round_number += 1
   @order = @order[1..] + @order[..1]
   @sealed = [none; 4]
+  @dawdles_since_return = [none; 4]
   @queue = none
 }
 
@@ -167,7 +187,7 @@ test "a whole game goes as the notes say, whatever its players try" (actions: [A
         }
         :dawdle => {
           wait(70s)
-          model.dawdles += 1
+          model.dawdle()
         }
         :restart => {
           kill()

@@ -205,6 +205,7 @@ spec fn has_same_setup(now: Game, was: Game) -> Bool {
     and identical(now.seats, was.seats)
     and identical(now.removed_ids, was.removed_ids)
     and identical(now.rematch_code, was.rematch_code)
+    and identical(now.returns, was.returns)
 }
 
 // In each round that has been revealed since, every person is at the depth that they sealed.

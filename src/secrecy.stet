@@ -174,7 +174,7 @@ pub fn by_step_away(case: Case, id: Text, may_finish: Bool) -> Verdict fails not
 pub fn by_come_back(case: Case, id: Text) -> Verdict fails nothing {
   claim result
 
-  changes_agree(case, (edit db, edit _) => absence.come_back(case.user, edit db, id))
+  changes_agree(case, (edit db, edit tx) => absence.come_back(case.user, edit db, edit tx, id))
 }
 
 pub fn by_hurry(case: Case, id: Text, number: Int, named: List<Creature>) -> Verdict fails nothing {

@@ -43,7 +43,7 @@ pub view StepAway(game: GameView) {
   </div>
 }
 
-// This appears once the game's patience has run out. The server checks that by its own clock.
+// This shows while everyone who is awaited is out of time. The server checks that by its own clock.
 pub view HurryButton(game: GameView) {
   var is_due = false
 

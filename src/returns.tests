@@ -1,0 +1,190 @@
+// A player who comes back gets time to choose a depth. The patience is 2 minutes, and a comment
+// such as 3:00 is the time since the round began. Ann keeps one screen open throughout.
+import test_tabs { BrowserTab }
+import server/scenarios { TestClient, becomes_true, kill, start, wait }
+import ./absence
+import ./account { joined }
+import ./helpers { started_by, view_of }
+import ./main { play }
+import ./moves
+
+with scenarios, test_tabs
+
+const button = "Go on without them"
+
+// A game, as the player who is kept waiting sees it.
+type Waiter { player: TestClient, id: Text, tab: BrowserTab }
+
+fn Waiter.new(player: TestClient, id: Str) -> Waiter {
+  Waiter { player, id, tab: player.open_tab("/games/{id}") }
+}
+
+fn Waiter.away(self) -> List<Text> {
+  view_of(@player, @id).players.filter(it => it.is_away).map(it => it.name)
+}
+
+fn Waiter.expect_refused(self) {
+  expect not @tab.is_visible(button)
+  game = view_of(@player, @id)
+  expect @player.send(Server.absence.hurry(@id, game.rounds.size, game.awaited)) fails e
+    and e.message == "They still have time. Each move may take 2 minutes."
+  expect view_of(@player, @id) == game
+}
+
+// Presses the button, and returns the names of those who are then away.
+fn Waiter.hurry(self) -> List<Text> {
+  expect becomes_true(500ms, () => @tab.is_visible(button))
+  @tab.click(button)
+  @away()
+}
+
+// Expects the time to run out just as this wait ends.
+fn Waiter.hurry_after(self, time: Duration) -> List<Text> {
+  wait(time - 2s)
+  @expect_refused()
+  wait(2s)
+  @hurry()
+}
+
+fn step_away(player: TestClient, id: Str) { player.send(Server.absence.step_away(id, false)) }
+
+fn come_back(player: TestClient, id: Str) { player.send(Server.absence.come_back(id)) }
+
+fn restart() {
+  kill()
+  start([])
+}
+
+test "someone who comes back has the whole patience, in each round and across a restart" {
+  restarts = each(false, true)
+  play(() => {
+    (ann, bo) = (joined("ann"), joined("bo"))
+    id = started_by([copy ann, copy bo])
+    waiter = Waiter(ann, id)
+    step_away(bo, id)
+    for number in 1..=2 {
+      wait(3m)
+      come_back(bo, id)
+      ann.send(Server.moves.seal(id, number, :sunlight))
+      wait(1s)  // 3:01
+      expect waiter.tab.is_visible("Waiting for bo")
+      waiter.expect_refused()
+      wait(59s)  // 4:00
+      if restarts { restart() }
+      expect waiter.hurry_after(1m) == ["bo"]  // 5:00
+
+      if number == 1 {
+        if view_of(ann, id).rounds.size == 1 { ann.send(Server.moves.eat(id, 1, 0)) }
+        wait(100ms)
+        waiter.tab.click("On to round 2")
+      }
+    }
+  })
+}
+
+test "a return holds up every hurry, but only until that player has sealed or is away again" {
+  bo_seals = each(true, false)
+  play(() => {
+    (ann, bo, cy) = (joined("ann"), joined("bo"), joined("cy"))
+    id = started_by([copy ann, copy bo, copy cy])
+    waiter = Waiter(ann, id)
+    step_away(bo, id)
+    wait(10s)
+    ann.send(Server.moves.seal(id, 1, :trench))
+    wait(110s)  // 2:00
+    expect becomes_true(500ms, () => waiter.tab.is_visible(button))
+    wait(1m)  // 3:00
+    come_back(bo, id)
+    expect becomes_true(500ms, () => not waiter.tab.is_visible(button))
+    wait(10s)  // 3:10
+    expect waiter.tab.is_visible("Waiting for bo and cy")
+    waiter.expect_refused()
+    wait(20s)  // 3:30
+    if bo_seals { bo.send(Server.moves.seal(id, 1, :abyss)) } else { step_away(bo, id) }
+    expect waiter.hurry() == if bo_seals { ["cy"] } else { ["bo", "cy"] }
+  })
+}
+
+test "a second return in a round adds no time, and takes none away" {
+  restarts = each(false, true)
+  play(() => {
+    (ann, bo) = (joined("ann"), joined("bo"))
+    id = started_by([copy ann, copy bo])
+    waiter = Waiter(ann, id)
+    step_away(bo, id)
+    wait(1m)
+    come_back(bo, id)
+    wait(30s)  // 1:30
+    step_away(bo, id)
+    wait(30s)  // 2:00
+    if restarts { restart() }
+    wait(30s)  // 2:30
+    come_back(bo, id)
+    wait(10s)  // 2:40
+    ann.send(Server.moves.seal(id, 1, :trench))
+    expect waiter.hurry_after(20s) == ["bo"]  // 3:00
+  })
+}
+
+test "a hurry waits for the last of those who came back, whichever seat is theirs" {
+  (first, second) = each((1, 2), (2, 1))
+  play(() => {
+    everyone = [joined("ann"), joined("bo"), joined("cy")]
+    id = started_by(everyone)
+    waiter = Waiter(everyone[0], id)
+    for player in everyone[1..] { step_away(player, id) }
+    wait(1m)
+    come_back(everyone[first], id)
+    wait(90s)  // 2:30
+    come_back(everyone[second], id)
+    wait(10s)  // 2:40
+    everyone[0].send(Server.moves.seal(id, 1, :trench))
+    expect waiter.hurry_after(110s) == ["bo", "cy"]  // 4:30
+  })
+}
+
+test "asking to come back when already here gains no time" {
+  play(() => {
+    (ann, bo) = (joined("ann"), joined("bo"))
+    id = started_by([copy ann, copy bo])
+    waiter = Waiter(ann, id)
+    wait(110s)
+    come_back(bo, id)
+    wait(5s)  // 1:55
+    ann.send(Server.moves.seal(id, 1, :trench))
+    expect waiter.hurry_after(5s) == ["bo"]  // 2:00
+  })
+}
+
+test "asking to come back when already here doesn't use the time up" {
+  play(() => {
+    (ann, bo) = (joined("ann"), joined("bo"))
+    id = started_by([copy ann, copy bo])
+    waiter = Waiter(ann, id)
+    wait(10s)
+    come_back(bo, id)
+    wait(10s)  // 0:20
+    step_away(bo, id)
+    wait(40s)  // 1:00
+    come_back(bo, id)
+    ann.send(Server.moves.seal(id, 1, :trench))
+    expect waiter.hurry_after(2m) == ["bo"]  // 3:00
+  })
+}
+
+test "a return during the feeding lengthens nobody's turn" {
+  play(() => {
+    (ann, bo, cy) = (joined("ann"), joined("bo"), joined("cy"))
+    id = started_by([copy ann, copy bo, copy cy])
+    waiter = Waiter(ann, id)
+    step_away(bo, id)
+    wait(10s)
+    ann.send(Server.moves.seal(id, 1, :trench))
+    wait(10s)  // 0:20
+    cy.send(Server.moves.seal(id, 1, :sunlight))
+    expect view_of(ann, id).awaited == [:crab]
+    wait(100s)  // 2:00
+    come_back(bo, id)
+    expect waiter.hurry_after(20s) == ["cy"]  // 2:20
+  })
+}
