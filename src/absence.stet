@@ -3,6 +3,7 @@ import calls
 import server/backend { Tx, User }
 import ../share/creatures { Creature }
 import ./access
+import ./fair_play
 import ./game { Return, Seat }
 import ./referee
 import ./state { State }
@@ -77,11 +78,9 @@ export mutation hurry(
       and not mine.is_away
       and not referee.is_waiting_for(old db, id, was, mine.creature)
       and tx.now >= was.moved_at + was.settings.patience.limit
-      and (every creature, back in was.returns {
-        if was.rounds[round_number - 1].is_sealed()
-            and back.round_number == round_number
-            and referee.is_waiting_for(old db, id, was, creature) {
-          tx.now >= back.at + was.settings.patience.limit
+      and (every creature: Creature {
+        if referee.is_waiting_for(old db, id, was, creature) {
+          not was.is_just_back(creature, tx.now)
         }
       }))
 
@@ -95,6 +94,13 @@ export mutation hurry(
           is_away: seat.is_away or referee.is_waiting_for(old db, id, was, seat.creature),
         }
       }
+  }
+
+  // The game then goes on by the seals, and nobody who is still here has a piece chosen for them.
+  claim if succeeds and (old db).is_valid() and old db.games.row(id) is some(was) {
+    db.games.row(id) is some(now)
+      and referee.reveals_as_sealed(db, id, was, now)
+      and fair_play.has_own_picks(was, now, none)
   }
 
   (found, seat) = access.game_to_move_in(db, user, id)

@@ -18,7 +18,9 @@ pub spec fn is_in(played: Game, user: User) -> Bool {
 // The game, and the user's seat in it. Anyone else is told what they'd be if it didn't exist.
 pub fn game(db: State, user: User, id: Str) -> (Game, Seat) {
   claim succeeds == (db.games.row(id) is some(row) and row.seats.any(it => it.user_id == user.id))
-  claim if succeeds { db.games.row(id) == result.0 and result.1.user_id == user.id }
+  claim if succeeds {
+    identical(db.games.row(id), some(result.0)) and result.1.user_id == user.id
+  }
 
   if db.games.get(id) is some(found) and found.seat_of(user.id) is some(seat) {
     return (found, seat)

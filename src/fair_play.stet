@@ -4,7 +4,7 @@ import ../share/as_told
 import ../share/creatures { Creature }
 import ../share/depths { Depth }
 import ../share/round { Round, rotated }
-import ./game { Game, Seat }
+import ./game { Game, Return, Seat }
 
 pub fn keeps_host_and_code(before: Game?, after: Game?) -> Bool {
   was = before else return true
@@ -80,8 +80,50 @@ pub fn keeps_time(before: Game?, after: Game?, time: Moment) -> Bool {
 pub fn respects_patience(before: Game?, after: Game?, user_id: Str, time: Moment) -> Bool {
   was = before else return true
   now = after else return true
-  if time >= was.moved_at + was.settings.patience.limit { return true }
-  now.seats.all(seat => not seat.is_away or seat.user_id == user_id or was.seats.has(seat))
+  now.seats.all(seat => not is_hurried(was, seat, user_id) or has_had_time(was, seat, time))
+}
+
+// The whole patience has passed since the game's latest step and, for a depth, since this player's
+// first return in the round.
+fn has_had_time(game: Game, seat: Seat, time: Moment) -> Bool {
+  limit = game.settings.patience.limit
+  if time < game.moved_at + limit { return false }
+  back = game.returns.get(seat.creature) else return true
+  game.rounds.last()?.is_sealed() != true
+    or back.round_number != game.rounds.size
+    or time >= back.at + limit
+}
+
+// A player's first return in a round, with a depth still to choose, is saved with its true time.
+// Nothing else adds, moves or removes one.
+pub fn records_returns(
+  before: Game?,
+  after: Game?,
+  time: Moment,
+  has_sealed: fn(Int, Str) -> Bool,
+) -> Bool {
+  now = after else return true
+  was = before else return now.returns.is_empty()
+  number = was.rounds.size
+  Creature.all.all(creature => {
+    earlier = was.returns.get(creature)
+    is_first = earlier?.round_number != number and is_back_to_choose(was, now, creature, has_sealed)
+    now.returns.get(creature)
+      == if is_first { some(Return { round_number: number, at: time }) } else { earlier }
+  })
+}
+
+fn is_back_to_choose(
+  was: Game,
+  now: Game,
+  creature: Creature,
+  has_sealed: fn(Int, Str) -> Bool,
+) -> Bool {
+  was.rounds.last()?.is_sealed() == true
+    and now.seats.any(seat => seat.creature == creature and not seat.is_away)
+    and was.seats.any(seat => {
+      seat.creature == creature and seat.is_away and is_awaited(was, none, seat, has_sealed)
+    })
 }
 
 // Someone else is only sent away if the game was waiting for them, and by a player whom it wasn't

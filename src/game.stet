@@ -83,8 +83,22 @@ pub fn Game.returned_at(self, creature: Creature) -> Moment? {
   if latest.round_number == @rounds.size { latest.at } else { none }
 }
 
+// This creature's player came back to choose a depth in this round, and has some of that time left.
+pub spec fn Game.is_just_back(self, creature: Creature, time: Moment) -> Bool {
+  back = @returns.get(creature) else return false
+  @rounds.last()?.depths.is_empty() == true
+    and back.round_number == @rounds.size
+    and time < back.at + @settings.patience.limit
+}
+
 // When all of those whom the game is waiting for will be out of time.
 pub fn Game.patient_until(self, awaited: [Creature]) -> Moment {
+  spec limit = @settings.patience.limit
+  claim every time: Moment {
+    (time >= result)
+      == (time >= @moved_at + limit and awaited.all(it => not @is_just_back(it, time)))
+  }
+
   var since = @moved_at
   if @is_choosing() {
     for creature in awaited {

@@ -53,6 +53,9 @@ export mutation seal(
       and (old db).seals.row(sealed_at) is none)
   claim if succeeds { db.seals.row(sealed_at) == Private(user.id, Seal { depth }) }
   claim db.seals.differs_only_at(old db.seals, sealed_at)
+  claim if succeeds and (old db).is_valid() and old db.games.row(id) is some(was) {
+    db.games.row(id) is some(now) and referee.reveals_as_sealed(db, id, was, now)
+  }
 
   (game, _) = access.game_to_move_in(db, user, id)
   game.check_in_round(round_number)

@@ -209,7 +209,7 @@ spec fn has_same_setup(now: Game, was: Game) -> Bool {
 }
 
 // In each round that has been revealed since, every person is at the depth that they sealed.
-spec fn reveals_as_sealed(db: State, id: Str, was: Game, now: Game) -> Bool {
+pub spec fn reveals_as_sealed(db: State, id: Str, was: Game, now: Game) -> Bool {
   every i in 0..now.rounds.size {
     if not now.rounds[i].is_sealed() and was.rounds.get(i)?.is_sealed() != false {
       every seat in now.seats {

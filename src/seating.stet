@@ -14,7 +14,10 @@ export mutation choose_creature(user: User, edit db: State, id: Text, creature: 
     fail calls.invalid("Someone else has just taken the {creature.name}.")
   }
 
+  spec others = game.seats.filter(it => it.user_id != user.id)
   for edit seat in game.seats {
+    invariant game.seats.filter(it => it.user_id != user.id) == others
+
     if seat.user_id == user.id { seat.creature = creature }
   }
 

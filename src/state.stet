@@ -300,10 +300,25 @@ fn check_absences(before: State, after: State, edit tx: saved_state.Tx) {
     games.all_changes(before.games, (_, was, now) => fair_play.returns_are_own(was, now, user_id))
   tx.guard_rule("nobody comes back for someone else", returns_are_own)
 
+  records_returns = games.all_changes(before.games, (id, was, now) => {
+    fair_play.records_returns(
+      was,
+      now,
+      time,
+      (round_number, player_id) => before.seals.has((id, round_number, player_id)),
+    )
+  })
+
+  tx.guard_rule(
+    "a player gains time by their first return in a round, and only then",
+    records_returns,
+  )
+
   if not tx.skips_proof {
     proved require if before.is_valid() { is_patient }
     proved require if before.is_valid() { hurries_the_late }
     proved require if before.is_valid() { returns_are_own }
+    proved require if before.is_valid() { records_returns }
   }
 
   kept_clock = tx.keeps_rule(

@@ -3,7 +3,7 @@
 import ../share/creatures { Creature }
 import ../share/round { Round }
 import ../share/settings { Settings }
-import ./game { Seat }
+import ./game { Return, Seat }
 
 fn gathering() -> Game {
   Game {
@@ -250,8 +250,56 @@ test "only a player who is waiting hurries anyone, and only those whom the game 
 
 test "nobody comes back for someone else" {
   without_bo = sent_away(playing(), "bo")
-  expect broken_by_change("bo", without_bo, playing()) == ""
-  expect broken_by_change("ann", without_bo, playing()).starts_with("nobody comes back")
+  with_bo = returned(playing(), :eel)
+  expect broken_by_change("bo", without_bo, with_bo) == ""
+  expect broken_by_change("ann", without_bo, with_bo).starts_with("nobody comes back")
+}
+
+fn returned(game: Game, creature: Creature, ago: Duration = 0s, round_number: Int = 1) -> Game {
+  var changed = copy game
+  changed.returns[creature] = Return { round_number, at: Moment.epoch() - ago }
+  changed
+}
+
+test "nobody is hurried for a depth before they've had the patience since their return" {
+  overdue = Game { ..playing(), moved_at: Moment.epoch() - 1h }
+  nearly = returned(overdue, :eel, ago: 2m - 1ms)
+  expect broken_by_change("ann", nearly, sent_away(nearly, "bo")).starts_with("nobody is hurried")
+
+  eating = Game { ..overdue, rounds: playing([:abyss, :trench], [0]).rounds }
+  for was in [
+    returned(overdue, :eel, ago: 2m),
+    returned(overdue, :eel, round_number: 0),
+    returned(overdue, :crab),
+    returned(eating, :eel),
+  ] {
+    expect broken_by_change("ann", was, sent_away(was, "bo")) == ""
+  }
+}
+
+test "a player gains time by their first return in a round, and only then" {
+  (without_bo, just_back) = (sent_away(playing(), "bo"), returned(playing(), :eel))
+  (back_earlier, eating) = (returned(playing(), :eel, ago: 1m), playing([:abyss, :trench]))
+  expect broken_by_change("bo", sent_away(back_earlier, "bo"), back_earlier) == ""
+  expect broken_by_change("bo", returned(without_bo, :eel, round_number: 0), just_back) == ""
+  expect broken_by_change("bo", sent_away(eating, "bo"), eating) == ""
+  expect broken_by_change("ann", sent_away(playing(), "ann"), playing()) == ""
+
+  hosted = Game { ..gathering(), code: "OTHER", seats: gathering().seats[..1] }
+  for broken in [
+    broken_by_change("bo", without_bo, playing()),  // no time
+    broken_by_change("bo", without_bo, returned(playing(), :eel, ago: 1ms)),  // too little
+    broken_by_change("bo", without_bo, returned(playing(), :eel, ago: -1ms)),  // too much
+    broken_by_change("bo", without_bo, returned(just_back, :crab)),  // for Ann too
+    broken_by_change("bo", playing(), just_back),  // without having been away
+    broken_by_change("bo", sent_away(back_earlier, "bo"), just_back),  // twice
+    broken_by_change("bo", back_earlier, without_bo),  // so that he could have it twice
+    broken_by_change("bo", sent_away(eating, "bo"), returned(eating, :eel)),  // in the feeding
+    broken_by_change("ann", sent_away(playing(), "ann"), returned(playing(), :crab)),  // sealed
+    broken_by("ann", db => db.games.put("2", returned(hosted, :crab))),  // in advance
+  ] {
+    expect broken.starts_with("a player gains time")
+  }
 }
 
 test "patience is counted from the game's latest step" {
