@@ -34,6 +34,16 @@ export mutation come_back(user: User, edit db: State, edit tx: Tx, id: Text) {
       and not was.is_played_out())
   claim if succeeds and (old db).is_valid() { sets_own_seat(old db, db, user, id, false) }
 
+  // Nobody loses time by it, and nobody gains any but the user, who gains at most one patience.
+  claim if succeeds and old db.games.row(id) is some(was) and db.games.row(id) is some(now) {
+    every creature: Creature {
+      (before, after) = (was.patient_until([creature]), now.patient_until([creature]))
+      after == before
+        or (was.seat_of(user.id)?.creature == creature
+          and before < after <= tx.now + was.settings.patience.limit)
+    }
+  }
+
   (found, seat) = access.game(db, user, id)
   found.check_under_way()
   var game = found

@@ -113,6 +113,28 @@ pub fn records_returns(
   })
 }
 
+// Nobody can stall a game for good. However a change that keeps these rules sends people away or
+// brings them back, a player who has come back in this round gains no more time, and one who gains
+// any has now come back.
+pub proof fn gains_time_once(
+  was: Game,
+  now: Game,
+  time: Moment,
+  sealed_ids: List<Text>,
+  creature: Creature,
+) {
+  require now.rounds == was.rounds and was.has_started()
+  require keeps_setup(was, now) and keeps_time(was, now, time)
+  require records_returns(was, now, time, (_, user_id) => sealed_ids.has(user_id))
+
+  spec is_unchanged = now.patient_until([creature]) == was.patient_until([creature])
+  claim if was.returned_at(creature) is some(at) {
+    is_unchanged and now.returned_at(creature) == at
+  } else {
+    is_unchanged or now.returned_at(creature) == time
+  }
+}
+
 fn is_back_to_choose(
   was: Game,
   now: Game,

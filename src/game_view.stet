@@ -35,6 +35,19 @@ export query show(user: User, db: State, id: Text) -> GameView {
       and result.is_over == saved.is_played_out()
   }
 
+  // The page offers to hurry from this time, which is just when `hurry` finds everyone out of time.
+  claim if succeeds and db.games.row(id) is some(saved) {
+    every time: Moment {
+      (time >= result.patient_until)
+        == (time >= saved.moved_at + saved.settings.patience.limit
+          and (every creature: Creature {
+            if referee.is_waiting_for(db, id, saved, creature) {
+              not saved.is_just_back(creature, time)
+            }
+          }))
+    }
+  }
+
   (game, seat) = access.game(db, user, id)
   awaited = referee.awaited(db, id, game)
   GameView {
