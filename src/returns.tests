@@ -2,8 +2,10 @@
 // such as 3:00 is the time since the round began. Ann keeps one screen open throughout.
 import test_tabs { BrowserTab }
 import server/scenarios { TestClient, becomes_true, kill, start, wait }
+import ../share/scores
 import ./absence
-import ./account { joined }
+import ./account { joined, signed_in }
+import ./game_list
 import ./helpers { started_by, view_of }
 import ./main { play }
 import ./moves
@@ -186,5 +188,35 @@ test "a return during the feeding lengthens nobody's turn" {
     wait(100s)  // 2:00
     come_back(bo, id)
     expect waiter.hurry_after(20s) == ["cy"]  // 2:20
+  })
+}
+
+// The data folder that a scene left on the last version that didn't save returns. Ann and Bo played
+// round 1, and Bo stepped away as round 2 began, which was at the time when every scene starts.
+const old_state_0: [u8] = embed "../test/before_returns/state.0"
+const old_state_1: [u8] = embed "../test/before_returns/state.1"
+const old_state_end: [u8] = embed "../test/before_returns/state.end"
+
+test "a game from before this rule carries on, as if nobody had come back in its round" {
+  files: [(Str, [u8])] = [
+    ("data/state.0", old_state_0),
+    ("data/state.1", old_state_1),
+    ("data/state.end", old_state_end),
+  ]
+
+  play(files: files, () => {
+    (ann, bo) = (signed_in("ann"), signed_in("bo"))
+    id = copy ann.send(Server.game_list.unfinished())[0].id
+    game = view_of(ann, id)
+    expect game.rounds.map(it => it.flakes) == [[2, 2, 3, 4, 3], [7, 1, 3, 5]]
+    expect scores.standings([:jellyfish, :anglerfish], game.rounds)
+        .map(it => (it.creature, it.total))
+      == [(:anglerfish, 5), (:jellyfish, 2)]
+    expect game.players.map(it => it.is_away) == [false, true]
+
+    wait(10m)
+    come_back(bo, id)
+    ann.send(Server.moves.seal(id, 2, :sunlight))
+    expect Waiter(ann, id).hurry_after(2m) == ["bo"]  // 12:00
   })
 }

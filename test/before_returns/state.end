@@ -1,0 +1,2 @@
+
+2861376833 13218 22 2 4725
