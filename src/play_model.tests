@@ -169,9 +169,7 @@ fn due_move(model: Model, depth: Depth, position: Position) -> Move {
   if model.queue is none { :seal(depth) } else { :eat(position % model.row.size) }
 }
 
-test "a whole game goes as the notes say, whatever its players try" (actions: [Action; 40])
-    with scenarios {
-  set_time_limit(2m)
+fn play_against_model(actions: [Action]) {
   play(() => {
     everyone = [joined("ann"), joined("bo"), joined("cy")]
     id = hosted_by(everyone[0], everyone[1..], round_count)
@@ -202,4 +200,32 @@ test "a whole game goes as the notes say, whatever its players try" (actions: [A
 
     for who in 0..3 { compare(model, everyone[who], id, who) }
   })
+}
+
+test "a whole game goes as the notes say, whatever its players try" (actions: [Action; 40])
+    with scenarios {
+  set_time_limit(2m)
+  play_against_model(actions)
+}
+
+// A whole game seldom has a hurry soon after a return, so here Ann is waiting for Bo and Cy, who
+// keep stepping away and coming back. She tries to hurry them after each wait.
+type Fidget = out_and_back(is_bo: Bool) | bo_steps_away | dawdle
+
+test "players who come and go in a round are hurried just when the notes say" (fidgets: [Fidget; 6])
+    with scenarios {
+  set_time_limit(2m)
+  var actions: List<Action> = [:attempt(0, :seal(:trench)), :dawdle]
+  for fidget in fidgets {
+    match fidget {
+      :out_and_back(is_bo) => {
+        who: Person = if is_bo { 1 } else { 2 }
+        actions.extend([:attempt(who, :step_away(false)), :attempt(who, :come_back)])
+      }
+      :bo_steps_away => actions.push(:attempt(1, :step_away(false)))
+      :dawdle => actions.extend([:dawdle, :attempt(0, :hurry)])
+    }
+  }
+
+  play_against_model(actions)
 }

@@ -1,5 +1,6 @@
 // A player who comes back gets time to choose a depth. The patience is 2 minutes, and a comment
 // such as 3:00 is the time since the round began. Ann keeps one screen open throughout.
+import tasks
 import test_tabs { BrowserTab }
 import server/scenarios { TestClient, becomes_true, kill, start, wait }
 import ../share/scores
@@ -188,6 +189,31 @@ test "a return during the feeding lengthens nobody's turn" {
     wait(100s)  // 2:00
     come_back(bo, id)
     expect waiter.hurry_after(20s) == ["cy"]  // 2:20
+  })
+}
+
+test "when a player comes back just as they're hurried, they aren't sent away" {
+  return_goes_first = each(true, false)
+  play(() => {
+    (ann, bo, cy) = (joined("ann"), joined("bo"), joined("cy"))
+    id = started_by([copy ann, copy bo, copy cy])
+    step_away(bo, id)
+    ann.send(Server.moves.seal(id, 1, :trench))
+    wait(3m)
+    replies = tasks.map_index(2, i => {
+      if (i == 0) == return_goes_first {
+        bo.post_call(Server.absence.come_back(id))
+      } else {
+        ann.post_call(Server.absence.hurry(id, 1, [:anglerfish, :crab]))
+      }
+    })
+
+    was_refused = replies.any(reply => reply.contains("They still have time"))
+    expect replies.map(reply => reply.status()).sorted()
+      == [200, if was_refused { 400 } else { 200 }]
+    game = view_of(ann, id)
+    expect game.players.map(it => it.is_away) == [false, false, not was_refused]
+    expect game.rounds[0].is_sealed() == was_refused
   })
 }
 
