@@ -3,9 +3,11 @@ import server/scenarios
 import ./account { joined }  // so that stet eval has it
 import ./helpers { finish, hosted_by, picker, play_round, started_by, view_of }  // and these
 
-// Starts the server and runs a scene. Put any settings that the server needs here, as in "LIMIT=5".
-// `files` are on its disk from the start.
-pub fn play(files: [(Str, [u8])] = [], scene: fn()) {
+// Starts the server and runs a scene. stet eval only uses this if `scene` is its one parameter.
+pub fn play(scene: fn()) { play_with_files([], scene) }
+
+// The disk starts with `files`. Put any settings that the server needs here, as in "LIMIT=5".
+pub fn play_with_files(files: [(Str, [u8])], scene: fn()) {
   settings: [Str] = [
     "ADMIN_EMAIL=admin@example.com",
     "ADMIN_PASSWORD=a-password",

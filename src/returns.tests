@@ -8,7 +8,7 @@ import ./absence
 import ./account { joined, signed_in }
 import ./game_list
 import ./helpers { started_by, view_of }
-import ./main { play }
+import ./main { play, play_with_files }
 import ./moves
 
 with scenarios, test_tabs
@@ -230,7 +230,7 @@ test "a game from before this rule carries on, as if nobody had come back in its
     ("data/state.end", old_state_end),
   ]
 
-  play(files: files, () => {
+  play_with_files(files, () => {
     (ann, bo) = (signed_in("ann"), signed_in("bo"))
     id = copy ann.send(Server.game_list.unfinished())[0].id
     game = view_of(ann, id)
