@@ -2,7 +2,7 @@
 
 A drafting game for 2 to 8 players, as a web app written in Stet. Each round, a row of marine snow falls. Everyone secretly chooses a depth, and then takes one piece, starting with the shallowest. What's passed over clumps in pairs on its way down, so waiting deep brings a feast or nothing at all. The biggest eater wins.
 
-Friends join by a link or a code, and play live or over days. Computer players can fill seats, and stand in for anyone who is away. There's a round to practice on at /how-to-play.
+Friends join by a link or a code, and play live or over days. Computer players can fill seats, and stand in for anyone who is away. Someone who comes back gets the game's whole patience to choose a depth, once in each round. There's a round to practice on at /how-to-play.
 
     stet run --watch    # serves it at http://127.0.0.1:8081, and prints the code to create an account with
     stet test           # runs the tests, which need Node 22.15 or later, and Chromium
@@ -28,12 +28,13 @@ It's a game among friends, so its owner accepts these:
 - A move is never changed, and nobody chooses a piece for another person who is here.
 - Each player has one seat, a creature of their own, and one place in each round's posted order, which rotates. A round only begins once the last is played out.
 - A game keeps its host and its code, and once it has started, its players and settings. Only the host starts or cancels it, adds a computer or removes someone, who then stays out. Nobody is seated or given a creature by someone else.
-- Patience is counted from the game's latest step, and nobody is hurried before it has run out. Only a player who is here and waiting hurries anyone, and only those whom the game is waiting for. Nobody comes back for someone else.
+- Nobody is hurried before they've had the whole patience since the game's latest step and, for a depth, since their first return in that round. That return is saved with its true time just when they had a depth to choose, and nothing else adds, moves or removes one, so a player gains time at most once in a round.
+- Only a player who is here and waiting hurries anyone, and only those whom the game is waiting for. Nobody comes back for someone else.
 
 Some of those proofs rest on the saved games being well formed, which a new release checks when it starts.
 
 **Proved about today's calls**
-- Starting, sealing, eating, hurrying and coming back are accepted exactly when the rules allow them. The depth or the piece that's saved is the one that was asked for, in the round that it was meant for. A game only starts with the players that the call named, and nobody is hurried unless it named them. That the page names those whom it showed is only tested. The referee stops only when the game is over, or a person who is here has a choice to make. That the lobby's calls and stepping away are accepted is only tested.
+- Starting, sealing, eating, hurrying and coming back are accepted exactly when the rules allow them. The depth or the piece that's saved is the one that was asked for, in the round that it was meant for. A game only starts with the players that the call named, and nobody is hurried unless it named them. That the page names those whom it showed is only tested. Coming back takes no time from anyone, and gives none to anyone else. A screen is sent the moment when everyone who is awaited will be out of time, but that "Go on without them" comes and goes with it is only tested. The referee stops only when the game is over, or a person who is here has a choice to make. That the lobby's calls and stepping away are accepted is only tested.
 - A game's screen is sent to exactly its players, whatever their role, with the rounds as they were saved. A player's lists have only their own games. A code finds only the game that has it, and a newcomer only gets that game before it starts, and unless they've been removed. That every way to join goes by the code is only tested.
 
 **Proved about sealed depths**
@@ -43,7 +44,7 @@ Some of those proofs rest on the saved games being well formed, which a new rele
 
 All of these are about calls that return, and take Stet's store on trust. Replaying a round panics on a pick that isn't there, and nothing is saved then.
 
-**Only tested:** how long each patience is, the limit of 30 games, the order and paging of the lists, the odds of the snowfall and of the first posted order, how well the computer chooses a depth, rematches, the warning before the last player steps away, accounts, and everything that the page shows. Whole games are played against a plain model of NOTES.md, in src/play_model.tests. The tests also include several people acting at once, screens that are out of date, hidden or narrow, lost replies, restarts and strangers.
+**Only tested:** how long each patience is, the limit of 30 games, the order and paging of the lists, the odds of the snowfall and of the first posted order, how well the computer chooses a depth, rematches, the warning before the last player steps away, accounts, and everything that the page shows. Whole games are played against a plain model of NOTES.md, in src/play_model.tests. The tests also include several people acting at once, screens that are out of date, hidden or narrow, lost replies, restarts, strangers and a data folder from before returns were saved.
 
 ## Where things are
 - share/ has the game's rules, which the server and the page both use. Start at feeding.stet.
@@ -51,6 +52,7 @@ All of these are about calls that return, and take Stet's store on trust. Replay
 - site/ is the page, which starts in site/src/app.stet. It uses Stet's look, dialogs, toasts, tabs, relative times and data table. Players are drawn as their creatures, so it doesn't use `avatar`.
 - proofs/ keeps the proofs that took a long search. Commit what `stet prove` puts there.
 - saved/ records the layout of the stored types. Run `stet accept` after changing one.
+- test/before_returns/ is a simulated data folder that an earlier version wrote, which src/returns.tests opens. Its accounts are the tests' own.
 
 ## Putting it online
 Stet's pages are experimental.
