@@ -10,9 +10,9 @@ None. The owner's answers to the earlier ones are at the end.
   and join it, until it starts.
 - **A player** sees the games that they're in, and no others. They choose only their own creature,
   their own depth and their own piece.
-- **The host** chooses the number of rounds, adds computer players, removes players and starts the
-  game, or cancels it before it starts. Once it has started, the host is a player like any other. A
-  game's host and its code never change.
+- **The host** chooses the number of rounds and the weather, adds computer players, removes players
+  and starts the game, or cancels it before it starts. Only the host changes the weather. Once the
+  game has started, the host is a player like any other. A game's host and its code never change.
 - **Staff and admins** look after accounts. They see no more of a game than anyone else.
 
 ### The game
@@ -28,7 +28,9 @@ None. The owner's answers to the earlier ones are at the end.
 - No food is created or lost: what's eaten and what settles add up to what fell.
 - A move that has been made is never changed, and a move that was meant for one round never counts in
   another.
-- Once a game has started, its players and its settings stay as they are.
+- Once a game has started, its players, its settings and its forecast stay as they are. The weather
+  is one of its settings.
+- Every row is of the kind of snow that the forecast gave for its round.
 - A game ends after the number of rounds that the host chose, and the biggest eater wins.
 - Nobody is hurried before they've had the game's whole patience: from the start of the round or of
   their turn to eat, and, for a depth, also from their first return in that round.
@@ -41,8 +43,22 @@ None. The owner's answers to the earlier ones are at the end.
 
 ## Other rules
 - A game has 2 to 8 players, each a different creature, and 1 to 12 rounds. There are five depths.
-- A row has a flake for each player, and up to three more. A flake is worth 1 to 9, and most are
-  small. A row isn't drawn until its round begins.
+- Each round has one kind of snow. A Light row has one flake for each player, a Heavy row two and a
+  Blizzard three, and each has up to three more in all. In any snow, a flake is worth 1 to 9, and most
+  are small. A row isn't drawn until its round begins.
+- The weather is Light, Heavy, Blizzard or Changing. The form starts on Changing, and a request to
+  host that names none gets Light. The lobby and the invitation show it.
+- The host may change the weather until the game starts, which changes nothing else. Open screens
+  follow, and a game starts with whichever weather was saved last.
+- A game gets its forecast when it starts. With Light, Heavy or Blizzard, every round is that kind.
+  With Changing, the rounds go in threes, and each three has each kind once, in an order that's drawn
+  by lot for that three. A last one or two rounds have no kind twice. Every order is equally likely.
+- Every player sees the whole forecast, from the start and in the finished game, and each round's
+  screen names its own snow. The forecast gives only the kinds, each by its name.
+- A game that was saved before there was weather is Light.
+- A row of up to 27 flakes shows whole on a desktop, and on a phone that's 390 pixels wide. Its pieces
+  are no smaller than in a row of 11, so it may wrap. It still reads and clumps as one row.
+- The practice round starts on Light. Choosing another snow starts it over, and keeps the depths.
 - Who is first in the posted order in round 1 is drawn by lot.
 - A player who is offered just one piece eats it without being asked.
 - The host chooses the game's patience: 2 minutes, 15 minutes or a day. It's counted afresh from the
@@ -62,8 +78,8 @@ None. The owner's answers to the earlier ones are at the end.
 - If the last player who is here steps away, they're warned, and the computer finishes the game.
 - The computer guesses at the others' depths to choose its own, and always takes the biggest piece.
 - Someone whom the host has removed can't join that game again.
-- Any player of a finished game may host a rematch, with the same settings and computer players. The
-  others are offered it, and nobody is seated without asking.
+- Any player of a finished game may host a rematch, with the same settings and computer players, and
+  a forecast of its own. The others are offered it, and nobody is seated without asking.
 - One rematch is offered at a time. Someone who can't get into it, because it's full or they were
   removed, may host another. That's offered in its place only if the first is full.
 - A game's tab says "Your move" in its title. In the background it looks every 15 seconds, though a
