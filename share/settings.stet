@@ -1,4 +1,5 @@
 // What the host chooses for a game.
+import ./weather { Weather }
 
 pub const min_players = 2
 pub const max_rounds = 12
@@ -12,4 +13,9 @@ pub table Patience | limit: Duration | label: Str {
   daily            | 24h             | "a day"
 }
 
-pub data Settings { round_count: RoundCount, patience: Patience = :brisk }
+// A game from before there was weather is read as Light, so that default has to stay.
+pub data Settings {
+  round_count: RoundCount,
+  patience: Patience = :brisk,
+  weather: Weather = :light,
+}

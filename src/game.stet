@@ -6,6 +6,7 @@ import ../share/round { Round }
 import ../share/scores
 import ../share/scores { Standing }
 import ../share/settings { Settings }
+import ../share/weather { Snow }
 import ./fair_play
 
 // A computer player's seat has no `user_id`. The computer also plays for a person who `is_away`.
@@ -27,9 +28,18 @@ pub data Game {
   moved_at: Moment,              // when the current wait began
   rematch_code: Text? = none,
   returns: Map<Creature, Return> = Map(),  // each player's latest, which may be of an earlier round
+  drawn_snow: List<Snow> = [],  // for each round, once a game of Changing weather has started
 } where rounds.size <= settings.round_count
 
 pub fn Game.has_started(self) -> Bool { not @rounds.is_empty() }
+
+// The kind of snow in a round, counting from 0.
+pub fn Game.snow_in(self, index: Size) -> Snow { @settings.weather.steady else @drawn_snow[index] }
+
+// The kind of snow in every round. There's none until the game starts.
+pub fn Game.forecast(self) -> List<Snow> {
+  if @has_started() { List.filled_by(@settings.round_count, i => @snow_in(i)) } else { [] }
+}
 
 // The last of the rounds that the host chose has been played out.
 pub spec fn Game.is_played_out(self) -> Bool {

@@ -4,6 +4,7 @@ import ../share/creatures { Creature }
 import ../share/depths { Depth }
 import ../share/round { Round }
 import ../share/settings { Settings }
+import ../share/weather { Snow }
 import ./access
 import ./players
 import ./players { Player }
@@ -18,6 +19,7 @@ pub data GameView {
   me: Creature,
   is_host: Bool,
   is_over: Bool,
+  forecast: List<Snow>,  // for every round, once the game has started
   rounds: List<Round>,
   my_depth: Depth?,         // in the latest round
   awaited: List<Creature>,  // those whose move it is
@@ -58,6 +60,7 @@ export query show(user: User, db: State, id: Text) -> GameView {
     me: seat.creature,
     is_host: access.is_host(user, game),
     is_over: game.is_over(),
+    forecast: game.forecast(),
     rounds: game.rounds,
     my_depth: access.own_depth(db, user, id, game),
     awaited,

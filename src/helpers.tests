@@ -3,6 +3,7 @@ import calls { Seen }
 import server/scenarios { TestClient }
 import ../share/depths { Depth }
 import ../share/settings { RoundCount, Settings }
+import ../share/weather { Weather }
 import ./absence
 import ./game_view { GameView }
 import ./lobby
@@ -11,8 +12,13 @@ import ./moves
 pub fn view_of(player: TestClient, id: Str) -> GameView { player.send(Server.game_view.show(id)) }
 
 // Returns the id of a game that the guests have joined.
-pub fn hosted_by(host: TestClient, guests: [TestClient] = [], round_count: RoundCount = 2) -> Text {
-  id = host.send(Server.lobby.host(Settings { round_count }))
+pub fn hosted_by(
+  host: TestClient,
+  guests: [TestClient] = [],
+  round_count: RoundCount = 2,
+  weather: Weather = :light,
+) -> Text {
+  id = host.send(Server.lobby.host(Settings { round_count, weather }))
   for guest in guests { _ = guest.send(Server.lobby.join(view_of(host, id).code)) }
   id
 }
@@ -23,8 +29,12 @@ pub fn start_game(player: TestClient, id: Str) {
 }
 
 // Starts a game that the first of the players hosts, and returns its id.
-pub fn started_by(players: [TestClient], round_count: RoundCount = 2) -> Text {
-  id = hosted_by(players[0], players[1..], round_count)
+pub fn started_by(
+  players: [TestClient],
+  round_count: RoundCount = 2,
+  weather: Weather = :light,
+) -> Text {
+  id = hosted_by(players[0], players[1..], round_count, weather)
   start_game(players[0], id)
   id
 }

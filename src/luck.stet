@@ -3,6 +3,7 @@ import random
 import random { Rng }
 import server/backend { Tx }
 import ../share/creatures { Creature }
+import ../share/weather { Snow }
 
 // Each change has its own generator, seeded by the part of a new id that can't be guessed. The seed
 // is never saved or sent, so nothing that a player has seen tells them about a later draw.
@@ -29,17 +30,31 @@ const flake_values = [1, 1, 1, 2, 2, 2, 2, 3, 3, 3, 4, 4, 5, 6, 7, 8, 9]
 
 const max_spare_flakes = 3
 
-// A flake for each player, and maybe a few more. The shorter the row, the riskier it is to wait.
-pub fn snowfall(player_count: Size, edit rng: Rng) -> List<Int> {
-  claim player_count <= result.size <= player_count + 3
+// The snow's flakes for each player, and maybe a few more. The shorter the row, the riskier it is
+// to wait.
+pub fn snowfall(snow: Snow, player_count: Size, edit rng: Rng) -> List<Int> {
+  claim snow.flakes_each * player_count <= result.size <= snow.flakes_each * player_count + 3
   claim every flake in result { 1 <= flake <= 9 }
 
   var flakes = List<Int>()
-  for _ in 0..player_count + rng.below(max_spare_flakes + 1) {
+  for _ in 0..snow.flakes_each * player_count + rng.below(max_spare_flakes + 1) {
     flakes.push(flake_values[rng.below(flake_values.size)])
   }
 
   flakes
+}
+
+// The snow in each round of Changing weather. The rounds go in threes, each in an order of its own.
+pub fn changing_snow(round_count: Size, edit rng: Rng) -> List<Snow> {
+  var forecast = List<Snow>()
+  while forecast.size < round_count {
+    var three = Snow.all.map(snow => snow)
+    rng.shuffle(edit three)
+    forecast.extend(three)
+  }
+
+  forecast.truncate(round_count)
+  forecast
 }
 
 pub fn first_order(take creatures: List<Creature>, edit rng: Rng) -> List<Creature> {

@@ -83,7 +83,9 @@ fn step(db: State, id: Str, edit game: Game, edit rng: Rng) -> Bool {
 
 fn begin_round(edit game: Game, edit rng: Rng) {
   claim game.rounds.last() is some(round)
-    and round.order.size <= round.flakes.size <= round.order.size + 3
+    and 0
+      <= round.flakes.size - game.snow_in(game.rounds.size - 1).flakes_each * round.order.size
+      <= 3
     and round.flakes.all(flake => 1 <= flake <= 9)
 
   order = match game.rounds.last() {
@@ -91,7 +93,12 @@ fn begin_round(edit game: Game, edit rng: Rng) {
     none => luck.first_order(game.seats.map(seat => seat.creature), edit rng)
   }
 
-  game.rounds.push(Round { flakes: luck.snowfall(order.size, edit rng), order })
+  if not game.has_started() and game.settings.weather is :changing {
+    game.drawn_snow = luck.changing_snow(game.settings.round_count, edit rng)
+  }
+
+  flakes = luck.snowfall(game.snow_in(game.rounds.size), order.size, edit rng)
+  game.rounds.push(Round { flakes, order })
 }
 
 // The computer makes its choices here, so it has no depth to keep secret. Its seed is drawn before

@@ -1,0 +1,82 @@
+// A game's weather gives it a forecast, and the forecast gives each round its kind of snow.
+import server/scenarios { kill, start }
+import ../share/weather { Snow, Weather }
+import ./account { joined }
+import ./game_view { GameView }
+import ./helpers { finish, hosted_by, play_round, start_game, started_by, view_of }
+import ./lobby
+import ./main { play }
+
+with scenarios
+
+// A row's length gives its kind, if there are four players.
+table kind_for_four(flake_count: Int) -> Snow? {
+  4..=7   => :light
+  8..=11  => :heavy
+  12..=15 => :blizzard
+  else    => none
+}
+
+fn fallen_on_four(game: GameView) -> List<Snow> {
+  game.rounds.map(round => kind_for_four(round.flakes.size) else panic("no snow has such a row"))
+}
+
+test "in Light, Heavy or Blizzard weather, every round is of that kind" {
+  (chosen, snow) = each((Weather.light, Snow.light), (:heavy, :heavy), (:blizzard, :blizzard))
+  play(() => {
+    everyone = ["ann", "bo", "cy", "di"].map(name => joined(name))
+    id = started_by(everyone, 12, chosen)
+    expect view_of(everyone[1], id).forecast == List.filled(12, snow)
+    finish(everyone, id)
+    expect fallen_on_four(view_of(everyone[1], id)) == List.filled(12, snow)
+  })
+}
+
+test "everyone gets one Changing forecast at the start, which comes true despite a restart" {
+  play(() => {
+    everyone = ["ann", "bo", "cy", "di"].map(name => joined(name))
+    id = hosted_by(everyone[0], everyone[1..], 8, :changing)
+    expect view_of(everyone[0], id).forecast == []
+    start_game(everyone[0], id)
+    forecast = copy view_of(everyone[0], id).forecast
+    expect forecast.chunks(3).map(three => Set.of(three).size) == [3, 3, 2] and forecast.size == 8
+    for number in 1..=8 {
+      if number == 2 {
+        kill()
+        start([])
+      }
+
+      expect everyone.all(player => view_of(player, id).forecast == forecast)
+      expect fallen_on_four(view_of(everyone[0], id)) == forecast[..number]
+      play_round(everyone, id, [:sunlight, :midnight, :midnight, :trench])
+    }
+
+    expect view_of(everyone[0], id).is_over
+    expect everyone.all(player => view_of(player, id).forecast == forecast)
+  })
+}
+
+test "a rematch has the same weather and a forecast of its own, so each kind comes up" {
+  play(() => {
+    both = [joined("ann"), joined("bo")]
+    var id = started_by(both, 1, :changing), kinds = Set<Snow>()
+    for _ in 0..20 {
+      finish(both, id)
+      for snow in view_of(both[0], id).forecast { kinds.add(snow) }
+      _ = both[0].send(Server.lobby.play_again(id))
+      id = both[1].send(Server.lobby.play_again(id))
+      expect view_of(both[1], id).settings.weather == :changing
+      start_game(both[0], id)
+    }
+
+    expect kinds.size == 3
+  })
+}
+
+test "a request to host that names no weather gets Light" {
+  play(() => {
+    ann = joined("ann")
+    reply = ann.post("/_calls/lobby/host", `{"settings":{"round_count":3,"patience":"daily"}}`)
+    expect view_of(ann, reply.text_at("")).settings.weather == :light
+  })
+}
