@@ -4,6 +4,7 @@ import ../share/as_told
 import ../share/creatures { Creature }
 import ../share/depths { Depth }
 import ../share/round { Round, rotated }
+import ../share/weather { Snow }
 import ./game { Game, Return, Seat }
 
 pub fn keeps_host_and_code(before: Game?, after: Game?) -> Bool {
@@ -61,7 +62,7 @@ pub fn keeps_setup(before: Game?, after: Game?) -> Bool {
   was = before else return true
   if not was.has_started() { return true }
   now = after else return false
-  now.settings == was.settings and who_sits(now) == who_sits(was)
+  now.settings == was.settings and now.drawn_snow == was.drawn_snow and who_sits(now) == who_sits(was)
 }
 
 fn who_sits(game: Game) -> List<(Text?, Creature)> {
@@ -283,7 +284,7 @@ pub spec fn is_own_pick(seats: [Seat], so_far: Round, position: Int, user_id: Te
 }
 
 // What's true of every saved game.
-pub spec fn is_sound(game: Game) -> Bool { has_fair_rounds(game) and is_well_seated(game) }
+pub spec fn is_sound(game: Game) -> Bool { has_fair_rounds(game) and is_well_seated(game) and follows_forecast(game) }
 
 // No game ends early or goes on for too long: it's over just when as many rounds as the host chose
 // have been played out.
@@ -304,6 +305,35 @@ pub fn is_well_seated(game: Game) -> Bool {
   })
     and seats.any(seat => seat.user_id == game.host_id)
     and (game.rounds.is_empty() or seats.size >= 2)
+}
+
+// The forecast is one that the weather allows, and every row is of the kind that it gave.
+pub fn follows_forecast(game: Game) -> Bool {
+  drawn = game.drawn_snow
+  is_drawn = game.has_started() and game.settings.weather is :changing
+  drawn.size == (if is_drawn { game.settings.round_count } else { 0 })
+    and goes_in_threes(drawn)
+    and (every i in 0..game.rounds.size {
+      is_row_of(game.snow_in(i), game.rounds[i].flakes.size, game.seats.size)
+    })
+}
+
+// No kind comes twice in rounds 1 to 3, or in 4 to 6, and so on.
+pub fn goes_in_threes(forecast: [Snow]) -> Bool {
+  every i in 0..forecast.size {
+    every j in 0..i { i / 3 != j / 3 or forecast[i] != forecast[j] }
+  }
+}
+
+// This has its own numbers, so that it would notice a slip in `Snow.flakes_each`.
+pub fn is_row_of(snow: Snow, flake_count: Size, player_count: Size) -> Bool {
+  least = match snow {
+    :light => player_count
+    :heavy => 2 * player_count
+    :blizzard => 3 * player_count
+  }
+
+  least <= flake_count <= least + 3
 }
 
 // Each player has a creature of their own and one place in each round. A round only begins once the

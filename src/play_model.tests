@@ -6,6 +6,7 @@ import ../share/creatures { Creature }
 import ../share/depths { Depth }
 import ../share/round { Round }
 import ../share/scores
+import ../share/weather { Snow, Weather }
 import ./absence
 import ./account { joined }
 import ./game_list
@@ -30,6 +31,7 @@ type Action =
 
 type Model {
   round_number: Int = 1,
+  forecast: List<Snow>,
   order: List<Int>,
   row: List<Int>,
   sealed: [Depth?; 4] = [none; 4],
@@ -119,12 +121,35 @@ fn Model.catch_up(edit self, drawn: [Round]) {
 fn Model.end_round(edit self, drawn: [Round]) {
   @is_over = @round_number == round_count
   if @is_over { return }
-  @row = drawn[@round_number].flakes
+  @row = checked_row(drawn[@round_number].flakes, @forecast[@round_number])
   @round_number += 1
   @order = @order[1..] + @order[..1]
   @sealed = [none; 4]
   @dawdles_since_return = [none; 4]
   @queue = none
+}
+
+fn checked_row(flakes: List<Int>, snow: Snow) -> List<Int> {
+  expect match snow {
+    :light => flakes.size is 4..=7
+    :heavy => flakes.size is 8..=11
+    :blizzard => flakes.size is 12..=15
+  }
+
+  flakes
+}
+
+// Only the order of a Changing forecast is left to chance.
+fn forecast_for(weather: Weather, drawn: List<Snow>) -> List<Snow> {
+  match weather {
+    :light => [:light, :light, :light]
+    :heavy => [:heavy, :heavy, :heavy]
+    :blizzard => [:blizzard, :blizzard, :blizzard]
+    :changing => {
+      expect drawn.size == 3 and Set.of(drawn).size == 3
+      drawn
+    }
+  }
 }
 
 fn send(player: TestClient, id: Str, round_number: Int, move: Move) -> Reply {
@@ -147,6 +172,7 @@ fn try_move(edit model: Model, everyone: [TestClient], id: Str, who: Person, mov
 fn compare(model: Model, player: TestClient, id: Str, who: Person) {
   game = view_of(player, id)
   expect (game.is_over, game.rounds.size) == (model.is_over, model.round_number)
+  expect game.forecast == model.forecast
   expect game.awaited == model.awaited().map(it => seated[it])
   expect game.my_depth == model.sealed[who]
   expect game.players[..3].map(it => not it.is_away) == model.is_here[..3]
@@ -169,14 +195,20 @@ fn due_move(model: Model, depth: Depth, position: Position) -> Move {
   if model.queue is none { :seal(depth) } else { :eat(position % model.row.size) }
 }
 
-fn play_against_model(actions: [Action]) {
+fn play_against_model(actions: [Action], weather: Weather = :light) {
   play(() => {
     everyone = [joined("ann"), joined("bo"), joined("cy")]
-    id = hosted_by(everyone[0], everyone[1..], round_count)
+    id = hosted_by(everyone[0], everyone[1..], round_count, weather)
     everyone[0].send(Server.seating.add_computer(id))
     start_game(everyone[0], id)
     first = copy view_of(everyone[0], id).rounds[0]
-    var model = Model { order: first.order.map(it => Int(it)), row: first.flakes }
+    forecast = forecast_for(weather, view_of(everyone[0], id).forecast)
+    var model = Model {
+      forecast,
+      order: first.order.map(it => Int(it)),
+      row: checked_row(first.flakes, forecast[0]),
+    }
+
     for action in actions {
       match action {
         :attempt(who, move) => try_move(edit model, everyone, id, who, move)
@@ -202,10 +234,12 @@ fn play_against_model(actions: [Action]) {
   })
 }
 
-test "a whole game goes as the notes say, whatever its players try" (actions: [Action; 40])
-    with scenarios {
+test "a whole game goes as the notes say, whatever its players try" (
+  actions: [Action; 40],
+  weather: Weather,
+) with scenarios {
   set_time_limit(2m)
-  play_against_model(actions)
+  play_against_model(actions, weather)
 }
 
 // A whole game seldom has a hurry soon after a return, so here Ann is waiting for Bo and Cy, who

@@ -178,6 +178,14 @@ pub State is saved_state.Stored {
         is_fine => is_fine,
       ),
     )
+    checks.guard_rule(
+      "every row is of the kind that was forecast, and the forecast suits the weather",
+      games.all_new_values(
+        before.games,
+        game => fair_play.follows_forecast(game),
+        is_fine => is_fine,
+      ),
+    )
     proved require if is_start and before.is_valid() and checks.have_passed() { after.is_valid() }
   }
 }
@@ -234,7 +242,7 @@ fn check_seating(before: State, after: State, edit tx: saved_state.Tx) {
   proved require kept_lobby
 
   kept_setup = tx.keeps_rule(
-    "a game that has started keeps its players and settings",
+    "a game that has started keeps its players, settings and forecast",
     games.all_changes(before.games, (_, was, now) => fair_play.keeps_setup(was, now)),
   )
   proved require kept_setup

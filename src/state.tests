@@ -2,7 +2,8 @@
 // would notice if a rule were weakened or removed.
 import ../share/creatures { Creature }
 import ../share/round { Round }
-import ../share/settings { Settings }
+import ../share/settings { RoundCount, Settings }
+import ../share/weather { Snow, Weather }
 import ./game { Return, Seat }
 
 fn gathering() -> Game {
@@ -124,6 +125,7 @@ fn with_seat(game: Game, user_id: Text?) -> Game {
 test "a guest can't change the settings, add a computer or bar anyone" {
   now = each(
     Game { ..gathering(), settings: Settings { round_count: 1 } },
+    in_weather(gathering(), :blizzard),
     Game { ..gathering(), removed_ids: ["cy"] },
     with_seat(gathering(), none),
   )
@@ -346,4 +348,72 @@ test "the first game that's saved is checked too" {
 
 fn with_next_round(game: Game, order: List<Creature>) -> Game {
   Game { ..game, rounds: game.rounds + [Round { flakes: [5, 6], order }] }
+}
+
+fn in_weather(game: Game, weather: Weather, drawn_snow: List<Snow> = []) -> Game {
+  Game { ..game, settings: Settings { ..game.settings, weather }, drawn_snow }
+}
+
+// The row of 4 is both a Light one and a Heavy one, so no other rule would refuse these.
+test "a game that has started keeps its weather and its forecast" {
+  changing = in_weather(playing(), :changing, [:light, :heavy])
+  for (was, now) in [
+    (playing(), in_weather(playing(), :heavy)),
+    (playing(), copy changing),
+    (copy changing, in_weather(playing(), :changing, [:light, :blizzard])),
+  ] {
+    expect broken_by_change("ann", was, now).ends_with("settings and forecast")
+  }
+}
+
+// Ann starts a game for two, with this forecast and a first row of this length.
+fn broken_by_start(
+  weather: Weather,
+  drawn_snow: List<Snow>,
+  flake_count: Size,
+  round_count: RoundCount = 2,
+) -> Text {
+  was = Game { ..gathering(), settings: Settings { round_count, weather } }
+  first = Round { flakes: List.filled(flake_count, 1), order: [:crab, :eel] }
+  broken_by_change("ann", was, Game { ..was, drawn_snow, rounds: [first] })
+}
+
+test "every row is of the kind that was forecast" {
+  (weather, snow, least) =
+    each((Weather.light, Snow.light, 2), (:heavy, :heavy, 4), (:blizzard, :blizzard, 6))
+  for count in 1..=10 {
+    for broken in [
+      broken_by_start(weather, [], count, 1),
+      broken_by_start(:changing, [snow], count, 1),
+    ] {
+      expect if least <= count <= least + 3 {
+        broken == ""
+      } else {
+        broken.starts_with("every row")
+      }
+    }
+  }
+}
+
+test "a later row goes by its own round's forecast" {
+  second = each(Snow.light, :blizzard)
+  ended = in_weather(playing([:abyss, :trench], [0, 0]), :changing, [:heavy, second])
+  broken = broken_by_change("ann", ended, with_next_round(ended, [:eel, :crab]))
+  expect if second is :light { broken == "" } else { broken.starts_with("every row") }
+}
+
+test "a forecast suits the weather, and is only drawn as the game starts" {
+  six: List<Snow> = [:heavy, :light, :blizzard, :blizzard, :heavy, :light]
+  expect broken_by_start(:changing, six + [:light, :heavy], 4, 8) == ""
+  lobby = in_weather(gathering(), :changing)
+  for broken in [
+    broken_by_start(:changing, six + [:heavy, :heavy], 4, 8),
+    broken_by_start(:changing, [:light, :heavy, :light], 4, 3),
+    broken_by_start(:changing, six, 4, each(5, 7)),
+    broken_by_start(:changing, [], 4),
+    broken_by_start(:light, [:light, :heavy], 4),
+    broken_by_change("ann", lobby, in_weather(lobby, :changing, [:light, :heavy])),
+  ] {
+    expect broken.starts_with("every row")
+  }
 }
