@@ -96,6 +96,7 @@ fn set_up_users(name: Str) -> Customer {
 // Sends each request once, and leaves a game at each stage for the test to try others on.
 fn make_every_move(host: TestClient, friend: TestClient) {
   gathering = hosted_by(host, [copy friend])
+  host.send(Server.lobby.set_weather(gathering, :changing))
   for _ in 0..2 { host.send(Server.seating.add_computer(gathering)) }
   host.send(Server.seating.remove(gathering, Seen.of(view_of(host, gathering).players[2])))
   friend.send(Server.lobby.leave(hosted_by(host, [copy friend])))

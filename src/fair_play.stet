@@ -62,7 +62,9 @@ pub fn keeps_setup(before: Game?, after: Game?) -> Bool {
   was = before else return true
   if not was.has_started() { return true }
   now = after else return false
-  now.settings == was.settings and now.drawn_snow == was.drawn_snow and who_sits(now) == who_sits(was)
+  now.settings == was.settings
+    and now.drawn_snow == was.drawn_snow
+    and who_sits(now) == who_sits(was)
 }
 
 fn who_sits(game: Game) -> List<(Text?, Creature)> {
@@ -284,7 +286,9 @@ pub spec fn is_own_pick(seats: [Seat], so_far: Round, position: Int, user_id: Te
 }
 
 // What's true of every saved game.
-pub spec fn is_sound(game: Game) -> Bool { has_fair_rounds(game) and is_well_seated(game) and follows_forecast(game) }
+pub spec fn is_sound(game: Game) -> Bool {
+  has_fair_rounds(game) and is_well_seated(game) and follows_forecast(game)
+}
 
 // No game ends early or goes on for too long: it's over just when as many rounds as the host chose
 // have been played out.

@@ -1,11 +1,14 @@
 // A game's weather gives it a forecast, and the forecast gives each round its kind of snow.
-import server/scenarios { kill, start }
+import calls { Seen }
+import tasks
+import server/scenarios { kill, start, wait }
 import ../share/weather { Snow, Weather }
-import ./account { joined }
+import ./account { joined, signed_in }
 import ./game_view { GameView }
 import ./helpers { finish, hosted_by, play_round, start_game, started_by, view_of }
 import ./lobby
 import ./main { play }
+import ./moves
 
 with scenarios
 
@@ -78,5 +81,66 @@ test "a request to host that names no weather gets Light" {
     ann = joined("ann")
     reply = ann.post("/_calls/lobby/host", `{"settings":{"round_count":3,"patience":"daily"}}`)
     expect view_of(ann, reply.text_at("")).settings.weather == :light
+  })
+}
+
+// ## Changing the weather
+
+test "only the host changes the weather, until the game starts, and nothing else changes with it" {
+  play(() => {
+    (ann, bo) = (joined("ann"), joined("bo"))
+    id = hosted_by(ann, [copy bo], 3, :changing)
+    var expected = view_of(bo, id)
+    expected.settings.weather = :blizzard
+    wait(1m)
+    ann.send(Server.lobby.set_weather(id, :blizzard))
+    expect view_of(bo, id) == expected
+
+    to_light = Server.lobby.set_weather(id, :light)
+    expect bo.send(to_light) fails e and e.message == "Only the host can do that."
+    for stranger in [joined("cy"), signed_in("admin")] {
+      expect stranger.send(to_light) fails e and e.kind is :not_found
+    }
+
+    for (name, status) in [("hail", 400), ("blizzard", 200)] {
+      body = "\{\"id\":\"{id}\",\"weather\":\"{name}\"}"
+      expect ann.post("/_calls/lobby/set_weather", body).status() == status
+    }
+
+    expect view_of(bo, id) == expected
+    start_game(ann, id)
+    expect ann.send(to_light) fails e and e.message == "That game has already started."
+    play_round([copy ann, copy bo], id, [:sunlight, :abyss])
+    game = view_of(bo, id)
+    expect game.forecast == [:blizzard, :blizzard, :blizzard]
+    expect game.rounds.map(round => round.flakes.size is 6..=9) == [true, true]
+  })
+}
+
+test "a change that races the start holds for every round, or else is refused" {
+  play(() => {
+    everyone = ["ann", "bo", "cy", "di"].map(name => joined(name))
+    var statuses = Set<Int>()
+    for attempt in 0..8 {
+      (id, changer) = (hosted_by(everyone[0], everyone[1..], 4), attempt % 2)
+      replies = tasks.map_index(2, i => {
+        everyone[0].post_call(
+          if i == changer {
+            Server.lobby.set_weather(id, :blizzard)
+          } else {
+            Server.moves.start(id, Seen.of(["ann", "bo", "cy", "di"]))
+          }
+        )
+      })
+
+      status = replies[changer].status()
+      expect replies[1 - changer].status() == 200 and status is 200 | 403
+      finish(everyone, id)
+      snow: Snow = if status == 200 { :blizzard } else { :light }
+      expect fallen_on_four(view_of(everyone[0], id)) == List.filled(4, snow)
+      statuses.add(status)
+    }
+
+    expect statuses.size == 2  // It went each way.
   })
 }

@@ -2,6 +2,7 @@
 import calls
 import server/backend { Tx, User }
 import ../share/settings { Settings }
+import ../share/weather { Weather }
 import ./access
 import ./fair_play
 import ./game { Game, Seat }
@@ -68,6 +69,30 @@ fn unused_code(games: Games, edit tx: Tx) -> Text {
     code = luck.join_code(edit rng)
     if games.find(it => it.code, code) is none { return code }
   }
+}
+
+export mutation set_weather(user: User, edit db: State, id: Text, weather: Weather) {
+  spec was = old db.games.row(id)
+  claim succeeds
+    == (was is some(lobby)
+      and lobby.host_id == user.id
+      and access.is_in(lobby, user)
+      and lobby.rounds.is_empty())
+
+  // Nothing else changes with it.
+  claim if succeeds and was is some(lobby) {
+    identical(
+      db.games.row(id),
+      some(Game { ..lobby, settings: Settings { ..lobby.settings, weather } }),
+    )
+  }
+
+  claim db.games.differs_only_at(old db.games, id)
+  claim identical(db.seals, old db.seals) and identical(db.names, old db.names)
+
+  var game = access.hosted_lobby(db, user, id)
+  game.settings.weather = weather
+  db.games.put(id, game)
 }
 
 pub type Invitation = open(Lobby) | already_in(game_id: Text)

@@ -6,6 +6,7 @@ import server/private_rows { Private }
 import ../share/creatures { Creature }
 import ../share/depths { Depth }
 import ../share/settings { Settings }
+import ../share/weather { Weather }
 import ./absence
 import ./game { Game }
 import ./game_list
@@ -97,6 +98,12 @@ pub fn by_play_again(case: Case, id: Text) -> Verdict fails nothing {
   claim result
 
   changes_agree(case, (edit db, edit tx) => lobby.play_again(case.user, edit db, edit tx, id))
+}
+
+pub fn by_set_weather(case: Case, id: Text, weather: Weather) -> Verdict fails nothing {
+  claim result
+
+  changes_agree(case, (edit db, edit _) => lobby.set_weather(case.user, edit db, id, weather))
 }
 
 pub fn by_join(case: Case, code: Text) -> Verdict fails nothing {
