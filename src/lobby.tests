@@ -124,14 +124,39 @@ test "someone who was removed from a rematch can host their own, and the first i
 // ## Through the page
 
 test "a hosted game has the settings that were chosen, and is listed" with test_tabs {
+  chosen = each("Changing", "Light", "Heavy", "Blizzard")
   play(() => {
     tab = joined("ann").open_tab("/")
     tab.type("Rounds", "4 rounds")
     tab.type(css("[name=patience]"), "a day")
+    expect tab.value(css("[name=weather]")) == "changing"
+    expect tab.screen().contains("one flake for each player, Heavy two and Blizzard three")
+    if chosen != "Changing" { tab.type(css("[name=weather]"), chosen) }
     tab.click(css("button", text: "Host a game"))
-    expect tab.is_visible("4 rounds · a day for each move")
+    expect tab.is_visible("4 rounds · a day for each move · {chosen} weather")
     tab.visit("/")
     expect tab.texts(css(".games .badge")) == ["Gathering"]
+  })
+}
+
+test "when the host changes the weather, an open lobby and an open invitation follow"
+    with test_tabs {
+  play(() => {
+    (ann, bo) = (joined("ann"), joined("bo"))
+    id = hosted_by(ann, [copy bo], weather: :changing)
+    (host, guest) = (ann.open_tab("/games/{id}"), bo.open_tab("/games/{id}"))
+    invitee = joined("cy").open_tab("/join/{view_of(ann, id).code}")
+    shown = [guest.screen(), invitee.screen()]
+    expect shown.all(screen => screen.contains("Changing weather"))
+    expect host.texts(css("[aria-label=Weather] [aria-pressed=true]")) == ["Changing"]
+    expect not guest.is_visible("Blizzard")
+
+    host.click("Blizzard")
+    expected = shown.map(screen => screen.replace("Changing weather", "Blizzard weather"))
+    expect becomes_true(5s, () => [guest.screen(), invitee.screen()] == expected)
+    expect host.texts(css("[aria-label=Weather] [aria-pressed=true]")) == ["Blizzard"]
+    host.click("Start the game")
+    expect becomes_true(5s, () => guest.count(css(".surface .flake")) is 6..=9)
   })
 }
 

@@ -1,10 +1,12 @@
 // The first screen has a player's games, and the ways into a new one.
 import router
 import ../../share/settings { Patience, max_rounds }
+import ../../share/weather { Weather }
 import ../../src/game_list { History }
 import ../../src/lobby
 import ./game_rows { GameRows }
 import ./layout { Field, PlayerLayout }
+import ./words
 
 view HomeScreen(before: Text? = none) at "/" in PlayerLayout {
   live unfinished = await Server.game_list.unfinished()
@@ -60,6 +62,15 @@ view HostForm() {
         }
       </select>
       <small>"After that, the others can have the computer stand in."</small>
+    </label>
+    <label>
+      "Weather"
+      <select name="weather" value="changing">
+        for weather in Weather.all {
+          <option value={weather.name}>{weather.label}</option>
+        }
+      </select>
+      <small>{words.weather_hint}</small>
     </label>
     <button class="primary">"Host a game"</button>
   </form>

@@ -7,6 +7,7 @@ import widgets/dialog
 import widgets/toasts
 import ../../share/creatures { Creature }
 import ../../share/settings { min_players }
+import ../../share/weather { Weather }
 import ../../src/game_view { GameView }
 import ../../src/lobby
 import ../../src/moves
@@ -38,6 +39,7 @@ pub view LobbyView(game: GameView) {
     <div class="stack">
       <Seats game={game}/>
       <CreatureChoice game={game}/>
+      if game.is_host { <WeatherChoice game={game}/> }
     </div>
     <Invite code={game.code}/>
   </div>
@@ -135,6 +137,23 @@ view CreatureChoice(game: GameView) {
         </button>
       }
     </div>
+  </div>
+}
+
+view WeatherChoice(game: GameView) {
+  <div class="card stack">
+    <h2>"Weather"</h2>
+    <div class="segmented" role="group" aria-label="Weather">
+      for weather in Weather.all {
+        <button
+          aria-pressed={weather == game.settings.weather}
+          on.click={await Server.lobby.set_weather(game.id, weather)}
+        >
+          {weather.label}
+        </button>
+      }
+    </div>
+    <p class="muted">{words.weather_hint}</p>
   </div>
 }
 

@@ -12,8 +12,11 @@ pub fn game_title(players: [Player]) -> Text {
 }
 
 pub fn settings_summary(settings: Settings) -> Text {
-  "{settings.round_count.with_noun("round", "rounds")} · {settings.patience.label} for each move"
+  rounds = settings.round_count.with_noun("round", "rounds")
+  "{rounds} · {settings.patience.label} for each move · {settings.weather.label} weather"
 }
+
+pub const weather_hint = "Light drops one flake for each player, Heavy two and Blizzard three. Changing mixes them."
 
 pub fn seat_note(player: Player, me: Creature) -> Str {
   if player.creature == me {
