@@ -2,7 +2,7 @@
 import test_tabs { css, open_tab, role }
 import server/scenarios { becomes_true, wait }
 import ./account { joined, signed_in }
-import ./helpers { hosted_by, picker, play_round, start_game, started_by, view_of }
+import ./helpers { finish, hosted_by, picker, play_round, start_game, started_by, view_of }
 import ./main { play }
 import ./moves
 
@@ -136,6 +136,38 @@ test "a press on a screen that has fallen behind is refused, and says why" {
     expect becomes_true(10s, () => stale.screen().contains("That move was for round 1"))
     wait(10s)
     expect view_of(both[0], id).my_depth is none
+  })
+}
+
+// ## The forecast
+
+table snow_named(flakes_for_four: Int) -> (Text, Text) {
+  4..=7  => ("Light", "Light snow")
+  8..=11 => ("Heavy", "Heavy snow")
+  else   => ("Blizzard", "Blizzard")
+}
+
+test "everyone is shown the whole forecast from start to finish, and each round names its snow" {
+  play(() => {
+    everyone = ["ann", "bo", "cy", "di"].map(name => joined(name))
+    id = started_by(everyone, 8, :changing)
+    tabs = everyone.map(player => player.open_tab("/games/{id}"))
+    at_start = tabs.map(tab => tab.texts(css("[aria-label=Forecast] li")))
+
+    // What was shown is judged by the rows that then fell.
+    finish(everyone, id)
+    names = view_of(everyone[0], id).rounds.map(round => snow_named(round.flakes.size))
+    forecast = List.filled_by(8, i => "Round {i + 1} {names[i].0}")
+    expect at_start == List.filled(4, forecast)
+
+    tab = everyone[1].open_tab("/games/{id}")
+    expect tab.is_visible("Play again") and tab.texts(css(".forecast li")) == forecast
+    expect tab.count(css(".round-snow, .forecast [aria-current]")) == 0
+    for i in 0..8 {
+      tab.click(role(:tab, "{i + 1}"))
+      expect tab.texts(css(".round-snow")) == [names[i].1]
+      expect tab.texts(css(".forecast [aria-current]")) == [forecast[i]]
+    }
   })
 }
 

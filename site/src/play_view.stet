@@ -6,6 +6,7 @@ import ../../src/game_view { GameView }
 import ./absence_views { AwayNotice, StepAway, am_away }
 import ./choosing_view { ChoosingView }
 import ./feeding_view { FeedingView }
+import ./forecast_view { ForecastView, SnowBadge }
 import ./posted_order { PostedOrder }
 import ./result_view { ResultView }
 import ./standings_view { StandingsView }
@@ -25,6 +26,10 @@ pub view PlayView(game: GameView) {
   <div class="with-sidebar">
     <div class="stage">
       <StageTabs game={game} shown={edit @shown}/>
+      <ForecastView
+        forecast={game.forecast}
+        current={if @shown is :round(number) { some(number) } else { none }}
+      />
       if am_away(game) and not game.is_over { <AwayNotice game={game}/> }
       <tabs.Panel id="stages" class="stage">
         match @shown {
@@ -53,13 +58,16 @@ view StageTabs(game: GameView, edit shown: Stage) {
   live reached = @all.find(latest(game)) else 0
 
   <header id="stage-tabs">
-    <h1>
-      if @shown is :round(number) {
-        "Round {number} of {game.settings.round_count}"
-      } else {
-        {words.game_title(game.players)}
-      }
-    </h1>
+    <div class="row">
+      <h1>
+        if @shown is :round(number) {
+          "Round {number} of {game.settings.round_count}"
+        } else {
+          {words.game_title(game.players)}
+        }
+      </h1>
+      if @shown is :round(number) { <SnowBadge snow={game.forecast[number - 1]}/> }
+    </div>
     <tabs.Tabs
       id="stages"
       aria-label="Rounds"

@@ -16,7 +16,8 @@ pub fn settings_summary(settings: Settings) -> Text {
   "{rounds} · {settings.patience.label} for each move · {settings.weather.label} weather"
 }
 
-pub const weather_hint = "Light drops one flake for each player, Heavy two and Blizzard three. Changing mixes them."
+pub const weather_hint =
+  "Light drops one flake for each player, Heavy two and Blizzard three. Changing mixes them."
 
 pub fn seat_note(player: Player, me: Creature) -> Str {
   if player.creature == me {
