@@ -1,8 +1,9 @@
 // Scenes that lay the page out on a narrow phone. They run in Chromium.
-import test_tabs { BrowserTab, css }
-import server/scenarios
+import test_tabs { BoundingBox, BrowserTab, css }
+import server/scenarios { TestClient, becomes_true, wait }
+import ../share/depths { Depth }
 import ./account { joined, signed_in }
-import ./helpers { finish, hosted_by, start_game, view_of }
+import ./helpers { finish, hosted_by, picker, start_game, started_by, view_of }
 import ./main { play }
 import ./moves
 
@@ -22,7 +23,7 @@ test "every screen fits a phone, with the most players and rounds and the widest
   set_time_limit(2m)
   play(() => {
     everyone = List.filled_by(8, i => joined("{"W".repeat(29)}{i}"))
-    id = hosted_by(everyone[0], everyone[1..], round_count: 12)
+    id = hosted_by(everyone[0], everyone[1..], round_count: 12, weather: :blizzard)
     var too_wide = List<Text>()
     tab = everyone[0].open_tab("/")
     office = signed_in("admin").open_tab("/")
@@ -47,4 +48,109 @@ fn measure(edit too_wide: List<Text>, screen: Str, tab: BrowserTab, address: Str
   tab.visit(address)
   expect tab.screen().contains("WWW")
   if tab.overflows_horizontally(css("html")) { too_wide.push(screen) }
+}
+
+// ## Long rows
+
+// Starts 12-round games until one begins with the longest row that there is.
+fn with_longest_row(everyone: [TestClient]) -> Text {
+  loop {
+    id = started_by(everyone, 12, :blizzard)
+    if view_of(everyone[0], id).rounds[0].flakes.size == 27 { return id }
+  }
+}
+
+fn is_inside(inner: BoundingBox, outer: BoundingBox) -> Bool {
+  outer.x <= inner.x
+    and inner.x + inner.width <= outer.x + outer.width
+    and outer.y <= inner.y
+    and inner.y + inner.height <= outer.y + outer.height
+}
+
+// Each box is to the right of the one before, or else begins a new line below all the others.
+fn reads_as_one_row(boxes: [BoundingBox]) -> Bool {
+  every i in 1..boxes.size {
+    (was, box) = (boxes[i - 1], boxes[i])
+    (box.x >= was.x + was.width and box.y < was.y + was.height and was.y < box.y + box.height)
+      or (box.x < was.x and boxes[..i].all(it => box.y >= it.y + it.height))
+  }
+}
+
+fn boxes_of(tab: BrowserTab, selector: Str) -> List<BoundingBox> {
+  if tab.count(css(selector)) == 0 { [] } else { tab.bounding_boxes(css(selector)) }
+}
+
+// `unit` is a piece's width before it's enlarged by 3% for each point of its value, up to 16.
+fn expect_row(tab: BrowserTab, band: Str, values: [Int], unit: F64) {
+  wait(2s)  // for the snow to sink
+  expect tab.texts(css("{band} .flake")) == values.map(value => "{value}")
+  (boxes, around) = (tab.bounding_boxes(css("{band} .flake")), tab.bounding_box(css(band)))
+  expect not tab.overflows_horizontally(css("html"))
+  expect boxes.all(box => is_inside(box, around)) and reads_as_one_row(boxes)
+  for i, box in boxes {
+    expect box.width >= unit * F64(100 + 3 * min(values[i], 16)) / 100.0
+  }
+
+  // An eater's picture is only on the piece that it ate, and a caption is on none.
+  for mark in boxes_of(tab, "{band} .eaten .portrait") {
+    expect boxes.count(box => box.overlaps(mark)) == 1
+  }
+
+  for caption in boxes_of(tab, "{band} small, {band} .divers") {
+    expect not boxes.any(box => box.overlaps(caption))
+  }
+}
+
+// The units were measured on a row of 11, in the last version that had no weather.
+test "a row of 27 shows whole, in pieces as big as in a row of 11, and its last can be eaten" {
+  set_time_limit(2m)
+  (width, unit) = each((390, 22.77), (1280, 40.3))
+  play(() => {
+    everyone = List.filled_by(8, i => joined("diver{i}"))
+    id = with_longest_row(everyone)
+    flakes = copy view_of(everyone[0], id).rounds[0].flakes
+    tab = everyone[0].open_tab("/games/{id}")
+    tab.resize(width, 844)
+    expect_row(tab, ".surface", flakes, unit)
+    forecast = tab.bounding_boxes(css(".forecast li"))
+    expect forecast.size == 12 and reads_as_one_row(forecast)
+    for i in 1..=12 {
+      expect not tab.overflows_horizontally(css(".forecast li:nth-child({i})"))
+    }
+
+    for i, player in everyone {
+      player.send(Server.moves.seal(id, 1, if i == 0 { :sunlight } else { :twilight }))
+    }
+
+    expect becomes_true(5s, () => tab.is_visible("Take a piece"))
+    clumps = flakes[..26].chunks(2).map(pair => pair.sum())
+    tab.click("Piece 27, worth {flakes[26]}")
+    expect_row(tab, ".depth-sunlight", flakes, unit)
+    expect tab.count(css(".foreseen .flake")) == 13
+    expect_row(tab, ".depth-twilight", clumps, unit)
+
+    tab.click("Eat the {flakes[26]}")
+    expect becomes_true(5s, () => tab.is_visible("You ate {flakes[26]}."))
+    expect view_of(everyone[1], id).rounds[0].feeding().row == clumps
+    expect_row(tab, ".depth-sunlight", flakes, unit)
+    expect_row(tab, ".depth-twilight", clumps, unit)
+  })
+}
+
+test "a long row that everyone has eaten from still shows whole, and so does what settles" {
+  set_time_limit(2m)
+  (width, unit) = each((390, 22.77), (1280, 40.3))
+  play(() => {
+    everyone = List.filled_by(8, i => joined("diver{i}"))
+    id = with_longest_row(everyone)
+    flakes = copy view_of(everyone[0], id).rounds[0].flakes
+    for player in everyone { player.send(Server.moves.seal(id, 1, :abyss)) }
+    while picker(everyone, id) is some(eater) { eater.send(Server.moves.eat(id, 1, 12)) }
+    tab = everyone[0].open_tab("/games/{id}")
+    tab.resize(width, 844)
+    expect_row(tab, ".depth-abyss", flakes, unit)
+
+    // What has settled is drawn at one size, on any screen and in any row.
+    expect_row(tab, ".seabed", flakes[..12] + flakes[20..], 23.98)
+  })
 }

@@ -37,8 +37,8 @@ li:nth-child(3n + 1) .flake { border-radius: 58% 42% 45% 55% / 52% 56% 44% 48% }
 @keyframes drift { to { translate: 0 260px } }
 
 @media (width < 36rem) {
-  /* Which pieces are neighbors matters, so a long row shrinks to stay on one line. */
-  .ocean { --flake-size: clamp(0.65rem, (100vw - 4rem) / var(--flake-count) / 2.6, 1.05rem) }
+  /* Which pieces are neighbors matters, so a row of up to 11 shrinks to stay on one line. A longer one wraps. */
+  .ocean { --flake-size: clamp(0.65rem, (100vw - 4rem) / min(var(--flake-count), 11) / 2.6, 1.05rem) }
   .flake { width: 2em; height: 2em }
   .band { grid-template-columns: minmax(0, 1fr); align-content: start; min-height: 3.5rem; padding-inline: 0.75rem }
   .seabed { padding: 1rem 2.75rem 0.5rem }
