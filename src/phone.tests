@@ -1,7 +1,6 @@
 // Scenes that lay the page out on a narrow phone. They run in Chromium.
 import test_tabs { BoundingBox, BrowserTab, css }
 import server/scenarios { TestClient, becomes_true, wait }
-import ../share/depths { Depth }
 import ./account { joined, signed_in }
 import ./helpers { finish, hosted_by, picker, start_game, started_by, view_of }
 import ./main { play }

@@ -3,6 +3,7 @@ import router
 import ../../share/depths { Depth }
 import ../../share/feeding { Feeding }
 import ../../share/round { Round }
+import ../../share/weather { Snow }
 import ../../src/players { Player }
 import ./creature_art { Portrait }
 import ./feeding_ocean { FeedingOcean }
@@ -40,6 +41,15 @@ view RulesScreen() at "/how-to-play" in Layout {
       "On the way to the next occupied depth, what's left joins in pairs from the left, and adds up. An odd piece stays alone. So the deep may get a feast, or nothing."
     </Step>
   </ol>
+  <div class="card weather">
+    <h2>"The weather"</h2>
+    <p class="muted">
+      "Light snow has one flake for each player, Heavy has two and a Blizzard has three, each with up to three more in all. The longer the row, the more is left for the deep. If it runs onto another line, it still clumps as one row."
+    </p>
+    <p class="muted">
+      "The host chooses one kind for every round, or Changing weather. Then rounds 1 to 3 have each kind once, in an order drawn by lot, and so do rounds 4 to 6, and so on. From the start, the forecast shows everyone each round's kind, but not its flakes."
+    </p>
+  </div>
   <Practice/>
 }
 
@@ -47,14 +57,21 @@ view Step(title: Str, children: view()) {
   <li class="card"><h2>{title}</h2><p class="muted">children()</p></li>
 }
 
+table example_row(snow: Snow) -> List<Int> {
+  :light    => [3, 7, 2, 4, 4, 1]
+  :heavy    => [3, 7, 2, 4, 4, 1, 2, 5, 1]
+  :blizzard => [3, 7, 2, 4, 4, 1, 2, 5, 1, 3, 6, 2, 1, 2]
+}
+
 const example = Round {
-  flakes: [3, 7, 2, 4, 4, 1],
+  flakes: example_row(:light),
   order: [:crab, :anglerfish, :jellyfish, :snail],
   depths: [:sunlight, :twilight, :abyss, :abyss],
 }
 
 view Practice() {
   var round = example
+  var snow = Snow.light
   live feeding = @round.feeding()
   live players = example.order.map(creature => Player {
     creature,
@@ -97,6 +114,21 @@ view Practice() {
           </select>
         </div>
       }
+      <label>
+        "Snow"
+        <select
+          value={@snow}
+          on.change={
+            @snow = value
+            @round.picks.clear()
+            @round.flakes = example_row(value)
+          }
+        >
+          for kind in Snow.all {
+            <option value={kind.name}>{kind.label}</option>
+          }
+        </select>
+      </label>
     </aside>
   </div>
 }
