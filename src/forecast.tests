@@ -1,13 +1,15 @@
 // A game's weather gives it a forecast, and the forecast gives each round its kind of snow.
 import calls { Seen }
 import tasks
-import server/scenarios { kill, start, wait }
+import server/scenarios { TestClient, kill, start, wait }
+import ../share/round { Round }
 import ../share/weather { Snow, Weather }
 import ./account { joined, signed_in }
+import ./game_list
 import ./game_view { GameView }
 import ./helpers { finish, hosted_by, play_round, start_game, started_by, view_of }
 import ./lobby
-import ./main { play }
+import ./main { play, play_with_files }
 import ./moves
 
 with scenarios
@@ -142,5 +144,81 @@ test "a change that races the start holds for every round, or else is refused" {
     }
 
     expect statuses.size == 2  // It went each way.
+  })
+}
+
+// ## Older games
+
+// The data folder that a scene left on the last version that had no weather. Ann hosted three games
+// for herself and Bo. One is finished, one is in round 2 with her depth sealed, and one is waiting.
+const old_state_0: [u8] = embed "../test/before_weather/state.0"
+const old_state_1: [u8] = embed "../test/before_weather/state.1"
+const old_state_end: [u8] = embed "../test/before_weather/state.end"
+
+fn with_older_games(scene: fn(TestClient, TestClient)) {
+  files: [(Str, [u8])] = [
+    ("data/state.0", old_state_0),
+    ("data/state.1", old_state_1),
+    ("data/state.end", old_state_end),
+  ]
+
+  play_with_files(files, () => {
+    // Every scene uses the same idempotency keys, and the folder remembers its own for a day.
+    wait(48h)
+    scene(signed_in("ann"), signed_in("bo"))
+  })
+}
+
+test "a finished game from before there was weather is Light, and so is its rematch" {
+  with_older_games((ann, bo) => {
+    histories = [ann.send(Server.game_list.history(none)), bo.send(Server.game_list.history(none))]
+    expect histories.map(it => (it.played, it.won)) == [(1, 0), (1, 1)]
+    expect histories.map(it => it.games[0].progress) == [:finished(2, 5), :finished(1, 16)]
+    game = view_of(bo, histories[1].games[0].id)
+    expect game.settings.weather == :light and game.forecast == [:light, :light]
+    expect game.rounds.map(it => it.flakes) == [[2, 2, 3, 4, 3], [3, 9, 2]]
+
+    id = bo.send(Server.lobby.play_again(game.id))
+    expect ann.send(Server.lobby.play_again(game.id)) == id
+    expect view_of(ann, id).settings.weather == :light
+    bo.send(Server.lobby.set_weather(id, :changing))
+    expect ann.send(Server.lobby.set_weather(id, :heavy)) fails e
+      and e.message == "Only the host can do that."
+    expect view_of(ann, id).settings.weather == :changing
+      and view_of(bo, game.id).forecast == game.forecast
+  })
+}
+
+test "a running game from before there was weather keeps its seal, and goes on with Light rows" {
+  with_older_games((ann, bo) => {
+    id = copy ann.send(Server.game_list.unfinished())[1].id
+    game = view_of(ann, id)
+    expect game.settings.weather == :light and game.forecast == List.filled(4, Snow.light)
+    expect game.my_depth == :midnight
+    expect game.rounds == [
+      Round {
+        flakes: [2, 6, 4, 9, 4],
+        order: [:anglerfish, :jellyfish],
+        depths: [:sunlight, :abyss],
+        picks: [0, 0],
+      },
+      Round { flakes: [5, 2, 2, 9, 3], order: [:jellyfish, :anglerfish] },
+    ]
+
+    expect ann.send(Server.lobby.set_weather(id, :heavy)) fails e and e.kind is :forbidden
+    bo.send(Server.moves.seal(id, 2, :trench))
+    expect view_of(bo, id).rounds[1].depths == [:midnight, :trench]
+    finish([copy ann, copy bo], id)
+    expect view_of(bo, id).rounds.map(it => it.flakes.size is 2..=5) == [true, true, true, true]
+  })
+}
+
+test "a waiting game from before there was weather is Light, until its host changes that" {
+  with_older_games((ann, bo) => {
+    id = copy ann.send(Server.game_list.unfinished())[0].id
+    expect view_of(bo, id).settings.weather == :light
+    ann.send(Server.lobby.set_weather(id, :changing))
+    start_game(ann, id)
+    expect Set.of(view_of(bo, id).forecast).size == 3
   })
 }

@@ -1,0 +1,2 @@
+
+1110618781 21057 34 2 4803
