@@ -322,6 +322,17 @@ pub fn follows_forecast(game: Game) -> Bool {
     })
 }
 
+// No player is misled. Whatever a change that keeps these rules does, the forecast that they were
+// shown stays the same, and is true of every row.
+pub proof fn forecast_comes_true(was: Game, now: Game) {
+  require was.has_started() and follows_forecast(was)
+  require keeps_setup(was, now) and follows_forecast(now)
+  claim every i in 0..was.settings.round_count { now.snow_in(i) == was.snow_in(i) }
+  claim every i, round in now.rounds {
+    is_row_of(was.snow_in(i), round.flakes.size, was.seats.size)
+  }
+}
+
 // No kind comes twice in rounds 1 to 3, or in 4 to 6, and so on.
 pub fn goes_in_threes(forecast: [Snow]) -> Bool {
   every i in 0..forecast.size {

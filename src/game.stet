@@ -34,10 +34,22 @@ pub data Game {
 pub fn Game.has_started(self) -> Bool { not @rounds.is_empty() }
 
 // The kind of snow in a round, counting from 0.
-pub fn Game.snow_in(self, index: Size) -> Snow { @settings.weather.steady else @drawn_snow[index] }
+pub fn Game.snow_in(self, index: Size) -> Snow {
+  claim match @settings.weather {
+    :light => result == :light
+    :heavy => result == :heavy
+    :blizzard => result == :blizzard
+    :changing => result == @drawn_snow.get(index)
+  }
+
+  @settings.weather.steady else @drawn_snow[index]
+}
 
 // The kind of snow in every round. There's none until the game starts.
 pub fn Game.forecast(self) -> List<Snow> {
+  claim result.size == if @has_started() { @settings.round_count } else { 0 }
+  claim every i, snow in result { snow == @snow_in(i) }
+
   if @has_started() { List.filled_by(@settings.round_count, i => @snow_in(i)) } else { [] }
 }
 

@@ -37,6 +37,11 @@ export query show(user: User, db: State, id: Text) -> GameView {
       and result.is_over == saved.is_played_out()
   }
 
+  // Every player is sent the same forecast, which has all of the game's rounds from the start.
+  claim if succeeds and db.games.row(id) is some(saved) {
+    result.settings == saved.settings and result.forecast == saved.forecast()
+  }
+
   // The page offers to hurry from this time, which is just when `hurry` finds everyone out of time.
   claim if succeeds and db.games.row(id) is some(saved) {
     every time: Moment {

@@ -83,9 +83,7 @@ fn step(db: State, id: Str, edit game: Game, edit rng: Rng) -> Bool {
 
 fn begin_round(edit game: Game, edit rng: Rng) {
   claim game.rounds.last() is some(round)
-    and 0
-      <= round.flakes.size - game.snow_in(game.rounds.size - 1).flakes_each * round.order.size
-      <= 3
+    and fair_play.is_row_of(game.snow_in(game.rounds.size - 1), round.flakes.size, round.order.size)
     and round.flakes.all(flake => 1 <= flake <= 9)
 
   order = match game.rounds.last() {
@@ -200,11 +198,12 @@ spec fn plays_fair(db: State, id: Str, was: Game, now: Game) -> Bool {
     and if fair_play.has_fair_rounds(was) {
       fair_play.has_fair_rounds(now)
         and fair_play.has_own_picks(was, now, none)
+        and (not fair_play.follows_forecast(was) or fair_play.follows_forecast(now))
         and if state.has_own_seals(db.seals) { reveals_as_sealed(db, id, was, now) }
     }
 }
 
-// Only the rounds and the clock may differ.
+// Only the rounds and the clock may differ, and a game that starts gets its forecast.
 spec fn has_same_setup(now: Game, was: Game) -> Bool {
   identical(now.host_id, was.host_id)
     and identical(now.code, was.code)
@@ -213,6 +212,7 @@ spec fn has_same_setup(now: Game, was: Game) -> Bool {
     and identical(now.removed_ids, was.removed_ids)
     and identical(now.rematch_code, was.rematch_code)
     and identical(now.returns, was.returns)
+    and (not was.has_started() or identical(now.drawn_snow, was.drawn_snow))
 }
 
 // In each round that has been revealed since, every person is at the depth that they sealed.

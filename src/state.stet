@@ -180,13 +180,21 @@ pub State is saved_state.Stored {
     )
     checks.guard_rule(
       "every row is of the kind that was forecast, and the forecast suits the weather",
-      games.all_new_values(
-        before.games,
-        game => fair_play.follows_forecast(game),
-        is_fine => is_fine,
-      ),
+      if is_start {
+        do_all_follow_forecasts(games)
+      } else {
+        games.all_new_values(
+          before.games,
+          game => fair_play.follows_forecast(game),
+          is_fine => is_fine,
+        )
+      },
     )
-    proved require if is_start and before.is_valid() and checks.have_passed() { after.is_valid() }
+
+    // The proof of a start needs the seals as a step of their own.
+    spec has_passed_start = is_start and before.is_valid() and checks.have_passed()
+    proved require if has_passed_start { has_own_seals(seals) }
+    proved require if has_passed_start { after.is_valid() }
   }
 }
 
@@ -199,6 +207,20 @@ fn are_all_well_formed(games: Games) -> Bool {
 
   for row in games.all() {
     if not fair_play.is_well_formed(row.value()) { return false }
+  }
+
+  true
+}
+
+fn do_all_follow_forecasts(games: Games) -> Bool {
+  claim if result {
+    every id: Text {
+      if games.row(id) is some(game) { fair_play.follows_forecast(game) }
+    }
+  }
+
+  for row in games.all() {
+    if not fair_play.follows_forecast(row.value()) { return false }
   }
 
   true
