@@ -2,6 +2,8 @@
 
 A drafting game for 2 to 8 players, as a web app written in Stet. Each round, a row of marine snow falls. Everyone secretly chooses a depth, and then takes one piece, starting with the shallowest. What's passed over clumps in pairs on its way down, so waiting deep brings a feast or nothing at all. The biggest eater wins.
 
+The host chooses the weather. Light snow has one flake for each player, Heavy two and Blizzard three, each with up to three more. Changing weather has each kind once in every three rounds, by a forecast that everyone sees from the start.
+
 Friends join by a link or a code, and play live or over days. Computer players can fill seats, and stand in for anyone who is away. Someone who comes back gets the game's whole patience to choose a depth, once in each round. There's a round to practice on at /how-to-play.
 
     stet run --watch    # serves it at http://127.0.0.1:8081, and prints the code to create an account with
@@ -21,21 +23,22 @@ It's a game among friends, so its owner accepts these:
 - Each creature is at its own depth. The shallowest eats first, those at one depth keep the posted order, and each turn takes the piece that was saved for it. Nobody goes hungry while a piece is left.
 - No food is created or lost. Pieces clump in pairs from the left, an odd one stays alone, and they clump just when the next creature is at another depth.
 - A creature's total is all that it has eaten, and it's ranked first exactly when nobody has eaten more. A game is over exactly when the host's number of rounds have been played out, and is filed as won by just those who are first. Counting a player's wins from that is only tested.
-- A row that the referee draws has a flake for each player and up to three more, each worth 1 to 9. The computer takes the biggest piece.
+- Each flake that the referee draws is worth 1 to 9. The computer takes the biggest piece.
 
 **Proved about every mutation,** including any that's added later, and also checked on every save:
 - Only a player seals their own depth, and only before the reveal. It's never changed or withdrawn. Depths are revealed as they were sealed, and not until everyone who is here has chosen.
 - A move is never changed, and nobody chooses a piece for another person who is here.
 - Each player has one seat, a creature of their own, and one place in each round's posted order, which rotates. A round only begins once the last is played out.
-- A game keeps its host and its code, and once it has started, its players and settings. Only the host starts or cancels it, adds a computer or removes someone, who then stays out. Nobody is seated or given a creature by someone else.
+- Every row has as many flakes as the forecast's kind of snow gives for its round. In Light, Heavy or Blizzard weather, that's the same kind throughout. A Changing forecast covers every round, with no kind twice in rounds 1 to 3, or in 4 to 6, and so on.
+- A game keeps its host and its code, and once it has started, its players, its settings, which include the weather, and its forecast. Only the host changes its weather, starts or cancels it, adds a computer or removes someone, who then stays out. Nobody is seated or given a creature by someone else.
 - Nobody is hurried before they've had the whole patience since the game's latest step and, for a depth, since their first return in that round. That return is saved with its true time just when they had a depth to choose, and nothing else adds, moves or removes one, so a player gains time at most once in a round.
 - Only a player who is here and waiting hurries anyone, and only those whom the game is waiting for. Nobody comes back for someone else.
 
 Some of those proofs rest on the saved games being well formed, which a new release checks when it starts.
 
 **Proved about today's calls**
-- Starting, sealing, eating, hurrying and coming back are accepted exactly when the rules allow them. The depth or the piece that's saved is the one that was asked for, in the round that it was meant for. A game only starts with the players that the call named, and nobody is hurried unless it named them. That the page names those whom it showed is only tested. Coming back takes no time from anyone, and gives none to anyone else. A screen is sent the moment when everyone who is awaited will be out of time, but that "Go on without them" comes and goes with it is only tested. The referee stops only when the game is over, or a person who is here has a choice to make. That the lobby's calls and stepping away are accepted is only tested.
-- A game's screen is sent to exactly its players, whatever their role, with the rounds as they were saved. A player's lists have only their own games. A code finds only the game that has it, and a newcomer only gets that game before it starts, and unless they've been removed. That every way to join goes by the code is only tested.
+- Starting, sealing, eating, hurrying and coming back are accepted exactly when the rules allow them. The depth or the piece that's saved is the one that was asked for, in the round that it was meant for. A game only starts with the players that the call named, and nobody is hurried unless it named them. That the page names those whom it showed is only tested. Coming back takes no time from anyone, and gives none to anyone else. A screen is sent the moment when everyone who is awaited will be out of time, but that "Go on without them" comes and goes with it is only tested. The referee stops only when the game is over, or a person who is here has a choice to make. A change of weather is accepted exactly when it's the host's and the game hasn't started, and it saves that weather and changes nothing else. That the lobby's other calls and stepping away are accepted is only tested.
+- A game's screen is sent to exactly its players, whatever their role, with the settings, the whole forecast and the rounds as they were saved. A player's lists have only their own games. A code finds only the game that has it, and a newcomer only gets that game before it starts, and unless they've been removed. That every way to join goes by the code is only tested.
 
 **Proved about sealed depths**
 - What's in someone else's seal makes no difference to any game's screen, either list of games, an invitation, or the reply or refusal of any mutation about games. Nor does it to what such a mutation saves, apart from a game that it moves on, as a reveal does. Sealing saves the depth only in its seal, with the same exception. src/secrecy.stet lists the calls, so a new one isn't covered until it's added there. The proofs say nothing of timing, panics or the server's log, and the calls about accounts are only tested.
@@ -44,7 +47,7 @@ Some of those proofs rest on the saved games being well formed, which a new rele
 
 All of these are about calls that return, and take Stet's store on trust. Replaying a round panics on a pick that isn't there, and nothing is saved then.
 
-**Only tested:** how long each patience is, the limit of 30 games, the order and paging of the lists, the odds of the snowfall and of the first posted order, how well the computer chooses a depth, rematches, the warning before the last player steps away, accounts, and everything that the page shows. Whole games are played against a plain model of NOTES.md, in src/play_model.tests. The tests also include several people acting at once, screens that are out of date, hidden or narrow, lost replies, restarts, strangers and a data folder from before returns were saved.
+**Only tested:** how long each patience is, the limit of 30 games, the order and paging of the lists, the odds of the snowfall, of a Changing forecast and of the first posted order, that a new game gets the weather that was asked for, that older games are Light, how well the computer chooses a depth, rematches, the warning before the last player steps away, accounts, and everything that the page shows. Whole games are played against a plain model of NOTES.md, in src/play_model.tests. The tests also include several people acting at once, screens that are out of date, hidden or narrow, lost replies, restarts, strangers rows of 27 on a phone and a desktop, and data folders from before there were returns or weather.
 
 ## Where things are
 - share/ has the game's rules, which the server and the page both use. Start at feeding.stet.
@@ -52,7 +55,7 @@ All of these are about calls that return, and take Stet's store on trust. Replay
 - site/ is the page, which starts in site/src/app.stet. It uses Stet's look, dialogs, toasts, tabs, relative times and data table. Players are drawn as their creatures, so it doesn't use `avatar`.
 - proofs/ keeps the proofs that took a long search. Commit what `stet prove` puts there.
 - saved/ records the layout of the stored types. Run `stet accept` after changing one.
-- test/before_returns/ is a simulated data folder that an earlier version wrote, which src/returns.tests opens. Its accounts are the tests' own.
+- test/before_returns/ and test/before_weather/ are simulated data folders that earlier versions wrote, which src/returns.tests and src/forecast.tests open. Their accounts are the tests' own.
 
 ## Putting it online
 Stet's pages are experimental.
