@@ -2,7 +2,7 @@
 
 A drafting game for 2 to 8 players, as a web app written in Stet. Each round, a row of marine snow falls. Everyone secretly chooses a depth, and then takes one piece, starting with the shallowest. What's passed over clumps in pairs on its way down, so waiting deep brings a feast or nothing at all. The biggest eater wins.
 
-The host chooses the weather. Light snow has one flake for each player, Heavy two and Blizzard three, each with up to three more. Changing weather has each kind once in every three rounds, by a forecast that everyone sees from the start.
+The host chooses the weather. Light snow has one flake for each player, Heavy two and Blizzard three, each with up to three more. Changing weather has each kind once in rounds 1 to 3, once in 4 to 6, and so on, by a forecast that everyone sees from the start.
 
 Friends join by a link or a code, and play live or over days. Computer players can fill seats, and stand in for anyone who is away. Someone who comes back gets the game's whole patience to choose a depth, once in each round. There's a round to practice on at /how-to-play.
 
