@@ -1,7 +1,13 @@
 # Notes
 
 ## Open questions
-None. The owner's answers to the earlier ones are at the end.
+- **Did anyone keep games from the very first version?** It let someone who came back after a reveal
+  still seal a depth for that round, though the page had no button for that. A tally goes by whether
+  there's a seal, so it would count the computer's depth in such a round as theirs. Telling those
+  apart would mean opening other people's seals for a screen, which the secrecy proofs rule out, so
+  that isn't done. No later version can save such a seal.
+
+The owner's answers to the earlier ones are at the end.
 
 ## Rules that must always hold
 ### Who may see and do what
@@ -40,6 +46,8 @@ None. The owner's answers to the earlier ones are at the end.
   anyone, and nobody comes back for someone else.
 - Starting, removing and hurrying only apply to the people whom the screen named. If it has fallen
   behind and someone else would be affected, the press is refused.
+- A depth that the computer chose for a person never counts as their own in a tally.
+- In a finished game, each player's tally adds up to the number of rounds.
 
 ## Other rules
 - A game has 2 to 8 players, each a different creature, and 1 to 12 rounds. There are five depths.
@@ -54,11 +62,21 @@ None. The owner's answers to the earlier ones are at the end.
   With Changing, the rounds go in threes, and each three has each kind once, in an order that's drawn
   by lot for that three. A last one or two rounds have no kind twice. Every order is equally likely.
 - Every player sees the whole forecast, from the start and in the finished game, and each round's
-  screen names its own snow. The forecast gives only the kinds, each by its name.
+  screen names its own snow. The forecast gives only the kinds, each by its name. In Light, Heavy or
+  Blizzard weather it's one line, such as "Heavy in every round". A Changing forecast lists each
+  round, even if there's only one.
 - A game that was saved before there was weather is Light.
 - A row of up to 27 flakes shows whole on a desktop, and on a phone that's 390 pixels wide. Its pieces
   are no smaller than in a row of 11, so it may wrap. It still reads and clumps as one row.
 - The practice round starts on Light. Choosing another snow starts it over, and keeps the depths.
+- Each player has a tally in "Eaten so far" and "Eaten in all", such as "Sunlight 2 · Trench 1". It
+  says how often they've chosen each depth in this game, shallowest first, and leaves out any that
+  they never have. A player with nothing to count has none. On a phone it may wrap.
+- A round joins the tallies when its depths are revealed, so a depth that's still sealed isn't even
+  in its own player's. Everyone sees the same tallies, on any round's tab, and older games have them.
+- A depth that a person sealed is theirs, even if the computer then ate for them. Rounds in which the
+  computer chose their depth come last, as "Stand-in 2", even if they came back in time to eat. A
+  computer player's depths are its own.
 - Who is first in the posted order in round 1 is drawn by lot.
 - A player who is offered just one piece eats it without being asked.
 - The host chooses the game's patience: 2 minutes, 15 minutes or a day. It's counted afresh from the
