@@ -15,6 +15,9 @@ pub data Round {
 
 pub fn Round.is_sealed(self) -> Bool { @depths.is_empty() }
 
+// There's none while the depths are sealed.
+pub fn Round.depth_of(self, creature: Creature) -> Depth? { @depths.get(try @order.find(creature)) }
+
 // The feeding so far. While the depths are sealed, it has no divers.
 pub fn Round.feeding(self) -> Feeding {
   claim result.flakes == @flakes and result.divers == as_told.lineup(self)

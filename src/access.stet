@@ -147,7 +147,11 @@ fn check_not_started(found: Game) {
 
 // That someone has chosen is no secret.
 pub fn has_sealed(db: State, id: Str, played: Game, seat: Seat) -> Bool {
-  seat.user_id is some(user_id) and db.seals.has((id, played.rounds.size, user_id))
+  has_sealed_in(db, id, played.rounds.size, seat)
+}
+
+pub fn has_sealed_in(db: State, id: Str, round_number: Int, seat: Seat) -> Bool {
+  seat.user_id is some(user_id) and db.seals.has((id, round_number, user_id))
 }
 
 // The depth that the user has sealed in this round.

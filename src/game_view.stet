@@ -10,6 +10,8 @@ import ./players
 import ./players { Player }
 import ./referee
 import ./state { State }
+import ./tally
+import ./tally { Tally }
 
 pub data GameView {
   id: Text,
@@ -21,6 +23,7 @@ pub data GameView {
   is_over: Bool,
   forecast: List<Snow>,  // for every round, once the game has started
   rounds: List<Round>,
+  tallies: List<Tally>,
   my_depth: Depth?,         // in the latest round
   awaited: List<Creature>,  // those whose move it is
   patient_until: Moment,    // when they will all be out of time
@@ -67,6 +70,7 @@ export query show(user: User, db: State, id: Text) -> GameView {
     is_over: game.is_over(),
     forecast: game.forecast(),
     rounds: game.rounds,
+    tallies: game.seats.map(it => tally.for_seat(db, id, game, it)),
     my_depth: access.own_depth(db, user, id, game),
     awaited,
     patient_until: game.patient_until(awaited),

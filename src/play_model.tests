@@ -17,6 +17,7 @@ import ./seating
 
 // The players are numbered by their seats. The last is a computer.
 const seated = [Creature.jellyfish, :anglerfish, :crab, :octopus]
+const computer_seat = 3
 const round_count = 3
 
 type Person = Int where 0 <= it <= 2
@@ -38,6 +39,8 @@ type Model {
   queue: List<(Int, Depth)>? = none,  // those who have yet to eat, once the depths are revealed
   is_here: [Bool; 4] = [true, true, true, false],
   totals: [Int; 4] = [0; 4],
+  own_depths: List<List<Depth>> = [[], [], [], []],
+  stand_ins: [Size; 4] = [0; 4],
   dawdles: Int = 0,
   dawdles_since_return: [Int?; 4] = [none; 4],  // for those who came back to choose in this round
   is_over: Bool = false,
@@ -103,6 +106,7 @@ fn Model.catch_up(edit self, drawn: [Round]) {
       depths = List.filled_by(4, i => @sealed[@order[i]] else drawn[@round_number - 1].depths[i])
       expect depths == drawn[@round_number - 1].depths
       posted = List.filled_by(4, i => (@order[i], depths[i]))
+      for (who, depth) in posted { @tally(who, depth) }
       @queue = Depth.all.flat_map(depth => posted.filter(it => it.1 == depth))
       @dawdles = 0
       continue
@@ -115,6 +119,14 @@ fn Model.catch_up(edit self, drawn: [Round]) {
     } else {
       return
     }
+  }
+}
+
+fn Model.tally(edit self, who: Int, revealed: Depth) {
+  match @sealed[who] {
+    some(depth) => @own_depths[who].push(depth)
+    none if who == computer_seat => @own_depths[who].push(revealed)
+    none => @stand_ins[who] += 1
   }
 }
 
@@ -177,6 +189,9 @@ fn compare(model: Model, player: TestClient, id: Str, who: Person) {
   expect game.my_depth == model.sealed[who]
   expect game.players[..3].map(it => not it.is_away) == model.is_here[..3]
   expect scores.standings(seated, game.rounds).all(it => it.total == model.totals[Int(it.creature)])
+  expect game.tallies.map(it => it.creature) == seated
+  expect game.tallies.map(it => it.own_depths) == model.own_depths
+  expect game.tallies.map(it => it.stand_ins) == model.stand_ins
 
   (listed, history) =
     (player.send(Server.game_list.unfinished()), player.send(Server.game_list.history(none)))
