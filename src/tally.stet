@@ -12,8 +12,8 @@ pub data Tally {
   stand_ins: Size,          // the rounds in which the computer chose for a person
 }
 
-// Seals are kept for good, and none is made after the reveal. So a person chose their own depth just
-// when they have a seal for that round, and there's no need to open it.
+// Seals are kept for good, and none is made after the reveal. So a person chose their own depth
+// just when they have a seal for that round, and there's no need to open it.
 pub fn for_seat(db: State, id: Str, game: Game, seat: Seat) -> Tally {
   var own_depths = List<Depth>(), stand_ins: Size = 0
   for i, round in game.rounds {

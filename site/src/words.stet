@@ -1,10 +1,12 @@
 // Phrases that several screens use.
 import locale
 import ../../share/creatures { Creature }
+import ../../share/depths { Depth }
 import ../../share/feeding { Feeding }
 import ../../share/settings { Settings }
 import ../../src/game_view { GameView }
 import ../../src/players { Player }
+import ../../src/tally { Tally }
 
 pub fn game_title(players: [Player]) -> Text {
   host = players.first_where(player => player.is_host) else panic("a host never leaves")
@@ -41,6 +43,18 @@ pub fn name(players: [Player], creature: Creature) -> Text {
 // As in "Ann, Bo, and Cy".
 pub fn names(players: [Player], creatures: [Creature]) -> Text {
   locale.list(creatures.map(creature => name(players, creature)))
+}
+
+// As in ["Sunlight 2", "Trench 1", "Stand-in 2"].
+pub fn tally_entries(tally: Tally) -> List<Text> {
+  var entries = List<Text>()
+  for depth in Depth.all {
+    count = tally.own_depths.count(it => it == depth)
+    if count > 0 { entries.push("{depth.label} {count}") }
+  }
+
+  if tally.stand_ins > 0 { entries.push("Stand-in {tally.stand_ins}") }
+  entries
 }
 
 // What becomes of the pieces that the next diver passes over.
