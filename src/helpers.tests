@@ -8,6 +8,7 @@ import ./absence
 import ./game_view { GameView }
 import ./lobby
 import ./moves
+import ./seating
 
 pub fn view_of(player: TestClient, id: Str) -> GameView { player.send(Server.game_view.show(id)) }
 
@@ -36,6 +37,14 @@ pub fn started_by(
 ) -> Text {
   id = hosted_by(players[0], players[1..], round_count, weather)
   start_game(players[0], id)
+  id
+}
+
+// Starts a game in which the host is the only person, and returns its id.
+pub fn started_with_computers(host: TestClient, count: Size, round_count: RoundCount) -> Text {
+  id = hosted_by(host, round_count: round_count)
+  for _ in 0..count { host.send(Server.seating.add_computer(id)) }
+  start_game(host, id)
   id
 }
 

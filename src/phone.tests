@@ -1,8 +1,11 @@
 // Scenes that lay the page out on a narrow phone. They run in Chromium.
 import test_tabs { BoundingBox, BrowserTab, css }
 import server/scenarios { TestClient, becomes_true, wait }
+import ../share/depths { Depth }
 import ./account { joined, signed_in }
-import ./helpers { finish, hosted_by, picker, start_game, started_by, view_of }
+import ./helpers {
+  finish, hosted_by, picker, play_round, start_game, started_by, started_with_computers, view_of,
+}
 import ./main { play }
 import ./moves
 
@@ -151,5 +154,31 @@ test "a long row that everyone has eaten from still shows whole, and so does wha
 
     // What has settled is drawn at one size, on any screen and in any row.
     expect_row(tab, ".seabed", flakes[..12] + flakes[20..], 23.98)
+  })
+}
+
+// ## Tallies
+
+test "the longest tally shows whole, on a phone and in a desktop's sidebar" {
+  set_time_limit(2m)
+  width = each(390, 1280)
+  play(() => {
+    ann = joined("ann")
+    id = started_with_computers(ann, 7, round_count: 12)
+    for i in 0..10 { play_round([copy ann], id, [Depth.all[4 - i % 5]]) }
+    finish([copy ann], id)
+    tab = ann.open_tab("/games/{id}")
+    tab.resize(width, 844)
+    expect tab.texts(css(".creature-jellyfish .tally"))
+      == ["Sunlight 2 · Twilight 2 · Midnight 2 · Abyss 2 · Trench 2 · Stand-in 2"]
+    expect not tab.overflows_horizontally(css("html"))
+    for place in 1..=8 {
+      row = ".standings > li:nth-child({place})"
+      (entries, around) = (tab.bounding_boxes(css("{row} .tally span")), tab.bounding_box(css(row)))
+      expect entries.all(box => is_inside(box, around)) and reads_as_one_row(entries)
+      for other in tab.bounding_boxes(css("{row} > :not(.tally)")) {
+        expect not entries.any(box => box.overlaps(other))
+      }
+    }
   })
 }

@@ -3,7 +3,9 @@ import test_tabs { BrowserTab, css, role }
 import server/scenarios { becomes_true, kill, start, wait }
 import ./absence
 import ./account { joined }
-import ./helpers { picker, play_round, start_game, started_by, view_of }
+import ./helpers {
+  finish, picker, play_round, start_game, started_by, started_with_computers, view_of,
+}
 import ./lobby
 import ./main { play }
 import ./moves
@@ -117,5 +119,34 @@ test "a depth that the computer chose isn't theirs, even if they came back in ti
     while picker([copy ann, copy bo], id) is some(eater) { eater.send(Server.moves.eat(id, 1, 0)) }
     tab = bo.open_tab("/games/{id}")
     expect tab.is_visible("Eaten in all") and shown(tab) == ["Sunlight 1", "Stand-in 1"]
+  })
+}
+
+test "a computer player's tally has its depths from every round's tab, and no stand-in" {
+  play(() => {
+    ann = joined("ann")
+    id = started_with_computers(ann, 7, round_count: 12)
+    for i in 0..10 { play_round([copy ann], id, [Depth.all[i % 5]]) }
+    finish([copy ann], id)
+    tab = ann.open_tab("/games/{id}")
+    tallies = shown(tab)
+    expect tallies[0] == "Sunlight 2 · Twilight 2 · Midnight 2 · Abyss 2 · Trench 2 · Stand-in 2"
+
+    var seen = List<(Text, Depth)>()
+    for number in 1..=12 {
+      tab.click(role(:tab, "{number}"))
+      for depth in Depth.all {
+        for name in tab.texts(css(".depth-{depth.name} .divers strong")) {
+          seen.push((name, depth))
+        }
+      }
+    }
+
+    for seat in 1..8 {
+      counts = Depth.all.map(depth => seen.count(it => it == (Creature.all[seat].nickname, depth)))
+      expect counts.sum() == 12
+      entries = List.filled_by(5, i => "{Depth.all[i].label} {counts[i]}")
+      expect tallies[seat] == entries.filter(it => not it.ends_with(" 0")).join(" · ")
+    }
   })
 }
