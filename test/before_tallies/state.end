@@ -1,0 +1,2 @@
+
+1769022622 12223 20 2 4967
