@@ -1,6 +1,7 @@
 // Scenes that play a game through the page, and read back what it shows.
 import test_tabs { BrowserTab, css, open_tab, role }
 import server/scenarios { becomes_true, wait }
+import ../share/weather { Weather }
 import ./account { joined, signed_in }
 import ./helpers { finish, hosted_by, picker, play_round, start_game, started_by, view_of }
 import ./main { play }
@@ -168,6 +169,34 @@ test "everyone is shown the whole forecast from start to finish, and each round 
       expect tab.texts(css(".round-snow")) == [names[i].1]
       expect tab.texts(css(".forecast [aria-current]")) == [forecast[i]]
     }
+  })
+}
+
+test "a forecast that never changes is given once, and each round still names its snow" {
+  (weather, forecast, name) = each(
+    (Weather.light, "Light in every round", "Light snow"),
+    (:heavy, "Heavy in every round", "Heavy snow"),
+    (:blizzard, "Blizzard in every round", "Blizzard"),
+  )
+  play(() => {
+    both = [joined("ann"), joined("bo")]
+    id = started_by(both, 12, weather)
+    tab = both[1].open_tab("/games/{id}")
+    expect tab.texts(css(".forecast :is(p, li)")) == [forecast]
+    finish(both, id)
+    tab.reload()
+    expect tab.is_visible("Play again") and tab.texts(css(".forecast :is(p, li)")) == [forecast]
+    tab.click(role(:tab, "5"))
+    expect tab.texts(css(".round-snow")) == [name] and tab.is_visible(forecast)
+  })
+}
+
+test "a Changing forecast is a list even if it has only one round" {
+  play(() => {
+    both = [joined("ann"), joined("bo")]
+    id = started_by(both, 1, :changing)
+    expect both[1].open_tab("/games/{id}").texts(css(".forecast :is(p, li)"))
+      == ["Round 1 {view_of(both[1], id).forecast[0].label}"]
   })
 }
 

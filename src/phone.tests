@@ -2,6 +2,7 @@
 import test_tabs { BoundingBox, BrowserTab, css }
 import server/scenarios { TestClient, becomes_true, wait }
 import ../share/depths { Depth }
+import ../share/weather { Weather }
 import ./account { joined, signed_in }
 import ./helpers {
   finish, hosted_by, picker, play_round, start_game, started_by, started_with_computers, view_of,
@@ -114,12 +115,6 @@ test "a row of 27 shows whole, in pieces as big as in a row of 11, and its last 
     tab = everyone[0].open_tab("/games/{id}")
     tab.resize(width, 844)
     expect_row(tab, ".surface", flakes, unit)
-    forecast = tab.bounding_boxes(css(".forecast li"))
-    expect forecast.size == 12 and reads_as_one_row(forecast)
-    for i in 1..=12 {
-      expect not tab.overflows_horizontally(css(".forecast li:nth-child({i})"))
-    }
-
     for i, player in everyone {
       player.send(Server.moves.seal(id, 1, if i == 0 { :sunlight } else { :twilight }))
     }
@@ -155,6 +150,46 @@ test "a long row that everyone has eaten from still shows whole, and so does wha
     // What has settled is drawn at one size, on any screen and in any row.
     expect_row(tab, ".seabed", flakes[..12] + flakes[20..], 23.98)
   })
+}
+
+// ## The forecast
+
+test "a Changing forecast lists all 12 rounds, and none is cut off" {
+  set_time_limit(2m)
+  width = each(390, 1280)
+  play(() => {
+    both = [joined("ann"), joined("bo")]
+    tab = both[0].open_tab("/games/{started_by(both, 12, :changing)}")
+    tab.resize(width, 844)
+    expect not tab.overflows_horizontally(css("html"))
+    forecast = tab.bounding_boxes(css(".forecast li"))
+    expect forecast.size == 12 and reads_as_one_row(forecast)
+    for i in 1..=12 {
+      expect not tab.overflows_horizontally(css(".forecast li:nth-child({i})"))
+    }
+  })
+}
+
+test "a forecast that never changes takes one line of a phone, from the start to the result" {
+  set_time_limit(2m)
+  weather = each(Weather.heavy, :blizzard)
+  play(() => {
+    both = [joined("ann"), joined("bo")]
+    id = started_by(both, 12, weather)
+    tab = both[0].open_tab("/games/{id}")
+    tab.resize(390, 844)
+    expect_one_line_forecast(tab)
+    finish(both, id)
+    tab.reload()
+    expect tab.is_visible("Play again")
+    expect_one_line_forecast(tab)
+  })
+}
+
+// Its label is a single word, so that gives the height of one line.
+fn expect_one_line_forecast(tab: BrowserTab) {
+  (whole, label) = (tab.bounding_box(css(".forecast")), tab.bounding_box(css(".forecast > .muted")))
+  expect whole.height == label.height and not tab.overflows_horizontally(css(".forecast"))
 }
 
 // ## Tallies

@@ -3,8 +3,9 @@ ol { display: grid; flex: 1; grid-template-columns: repeat(12, minmax(0, 1fr)); 
 li { display: grid; justify-items: center; margin: 0; padding: 0.2rem 0; border: 1px solid var(--border); border-radius: 0.5rem; background: var(--card); font-size: 0.75rem; line-height: 1.3 }
 li > span { position: relative; display: flex; align-items: center; gap: 0.25rem; color: var(--muted-foreground) }
 li[aria-current] { border-color: var(--primary); box-shadow: inset 0 0 0 1px var(--primary) }
+.steady p { display: flex; align-items: center; gap: 0.35rem; margin: 0 }
 .round-snow { font-size: 0.85rem }
-:is(li, .round-snow) :global(svg) { width: 1rem; height: 1rem; color: var(--snow) }
+:is(li, .steady, .round-snow) :global(svg) { width: 1rem; height: 1rem; color: var(--snow) }
 
 .snow-light { --snow: light-dark(#46596a, #dcecf5) }
 .snow-heavy { --snow: light-dark(#1763b8, #7fb5ff) }
@@ -16,5 +17,5 @@ li[aria-current] { border-color: var(--primary); box-shadow: inset 0 0 0 1px var
 }
 
 @media (width < 36rem) {
-  .forecast { flex-direction: column; align-items: stretch }
+  .forecast:not(.steady) { flex-direction: column; align-items: stretch }
 }

@@ -18,6 +18,14 @@ pub view ForecastView(forecast: List<Snow>, current: Int?) {
   </div>
 }
 
+// Takes the list's place when the weather never changes.
+pub view SteadyForecast(snow: Snow) {
+  <div class="forecast steady">
+    <span class="muted">"Forecast"</span>
+    <p class="snow-{snow.name}"><SnowIcon snow={snow}/>"{snow.label} in every round"</p>
+  </div>
+}
+
 pub view SnowBadge(snow: Snow) {
   <span class="badge round-snow snow-{snow.name}">
     <SnowIcon snow={snow}/>

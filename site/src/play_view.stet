@@ -6,7 +6,7 @@ import ../../src/game_view { GameView }
 import ./absence_views { AwayNotice, StepAway, am_away }
 import ./choosing_view { ChoosingView }
 import ./feeding_view { FeedingView }
-import ./forecast_view { ForecastView, SnowBadge }
+import ./forecast_view { ForecastView, SnowBadge, SteadyForecast }
 import ./posted_order { PostedOrder }
 import ./result_view { ResultView }
 import ./standings_view { StandingsView }
@@ -26,10 +26,14 @@ pub view PlayView(game: GameView) {
   <div class="with-sidebar">
     <div class="stage">
       <StageTabs game={game} shown={edit @shown}/>
-      <ForecastView
-        forecast={game.forecast}
-        current={if @shown is :round(number) { some(number) } else { none }}
-      />
+      if game.settings.weather.steady is some(snow) {
+        <SteadyForecast snow={snow}/>
+      } else {
+        <ForecastView
+          forecast={game.forecast}
+          current={if @shown is :round(number) { some(number) } else { none }}
+        />
+      }
       if am_away(game) and not game.is_over { <AwayNotice game={game}/> }
       <tabs.Panel id="stages" class="stage">
         match @shown {
