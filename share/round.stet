@@ -16,7 +16,12 @@ pub data Round {
 pub fn Round.is_sealed(self) -> Bool { @depths.is_empty() }
 
 // There's none while the depths are sealed.
-pub fn Round.depth_of(self, creature: Creature) -> Depth? { @depths.get(try @order.find(creature)) }
+pub fn Round.depth_of(self, creature: Creature) -> Depth? {
+  claim (result is none) == (@is_sealed() or not @order.has(creature))
+  claim if result is some(depth) { as_told.posted(self).has(Diver { creature, depth }) }
+
+  @depths.get(try @order.find(creature))
+}
 
 // The feeding so far. While the depths are sealed, it has no divers.
 pub fn Round.feeding(self) -> Feeding {

@@ -45,6 +45,14 @@ export query show(user: User, db: State, id: Text) -> GameView {
     result.settings == saved.settings and result.forecast == saved.forecast()
   }
 
+  // Every player is sent the same tallies, one for each seat.
+  claim if succeeds and db.games.row(id) is some(saved) {
+    result.tallies.size == saved.seats.size
+      and (every i, seat in saved.seats {
+        tally.is_tally_of(result.tallies[i], db, id, saved, seat)
+      })
+  }
+
   // The page offers to hurry from this time, which is just when `hurry` finds everyone out of time.
   claim if succeeds and db.games.row(id) is some(saved) {
     every time: Moment {
@@ -70,7 +78,7 @@ export query show(user: User, db: State, id: Text) -> GameView {
     is_over: game.is_over(),
     forecast: game.forecast(),
     rounds: game.rounds,
-    tallies: game.seats.map(it => tally.for_seat(db, id, game, it)),
+    tallies: tally.in_game(db, id, game),
     my_depth: access.own_depth(db, user, id, game),
     awaited,
     patient_until: game.patient_until(awaited),

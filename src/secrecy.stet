@@ -17,6 +17,7 @@ import ./players { Player }
 import ./referee
 import ./seating
 import ./state { Seal, SealKey, State }
+import ./tally
 
 // Any data, any caller, any seal, and any depth that might have been in it instead.
 pub data Case {
@@ -36,6 +37,12 @@ fn other_world(case: Case) -> State {
   claim every id: Text, game: Game, creature: Creature {
     referee.is_waiting_for(result, id, game, creature)
       == referee.is_waiting_for(case.db, id, game, creature)
+  }
+
+  claim every id: Text, game: Game {
+    identical(tally.in_game(result, id, game), tally.in_game(case.db, id, game))
+  } by {
+    tally.opens_no_seal(result, case.db, id, game)
   }
 
   var other = copy case.db
