@@ -4,6 +4,8 @@ A drafting game for 2 to 8 players, as a web app written in Stet. Each round, a 
 
 The host chooses the weather. Light snow has one flake for each player, Heavy two and Blizzard three, each with up to three more. Changing weather has each kind once in rounds 1 to 3, once in 4 to 6, and so on, by a forecast that everyone sees from the start.
 
+The standings give each player a tally of the depths that they've chosen, such as "Sunlight 2 · Trench 1", to help with guessing where they'll go. Rounds in which the computer chose for a person are counted apart, as "Stand-in".
+
 Friends join by a link or a code, and play live or over days. Computer players can fill seats, and stand in for anyone who is away. Someone who comes back gets the game's whole patience to choose a depth, once in each round. There's a round to practice on at /how-to-play.
 
     stet run --watch    # serves it at http://127.0.0.1:8081, and prints the code to create an account with
@@ -40,6 +42,10 @@ Some of those proofs rest on the saved games being well formed, which a new rele
 - Starting, sealing, eating, hurrying and coming back are accepted exactly when the rules allow them. The depth or the piece that's saved is the one that was asked for, in the round that it was meant for. A game only starts with the players that the call named, and nobody is hurried unless it named them. That the page names those whom it showed is only tested. Coming back takes no time from anyone, and gives none to anyone else. A screen is sent the moment when everyone who is awaited will be out of time, but that "Go on without them" comes and goes with it is only tested. The referee stops only when the game is over, or a person who is here has a choice to make. A change of weather is accepted exactly when it's the host's and the game hasn't started, and it saves that weather and changes nothing else. That the lobby's other calls and stepping away are accepted is only tested.
 - A game's screen is sent to exactly its players, whatever their role, with the settings, the whole forecast and the rounds as they were saved. A player's lists have only their own games. A code finds only the game that has it, and a newcomer only gets that game before it starts, and unless they've been removed. That every way to join goes by the code is only tested.
 
+**Proved about tallies**
+- Every player's screen is sent the same tallies, one for each player. Each counts the revealed rounds at each depth, apart from those in which a person has no seal, which are their stand-ins. In a finished game, it adds up to the number of rounds.
+- As long as a change keeps the rules above, a round that it reveals adds to a person's own depths just the one that they sealed, if any, and no later change alters that. NOTES.md has a question about games from the first version, which lacked one of those rules. How the page words a tally is only tested.
+
 **Proved about sealed depths**
 - What's in someone else's seal makes no difference to any game's screen, either list of games, an invitation, or the reply or refusal of any mutation about games. Nor does it to what such a mutation saves, apart from a game that it moves on, as a reveal does. Sealing saves the depth only in its seal, with the same exception. src/secrecy.stet lists the calls, so a new one isn't covered until it's added there. The proofs say nothing of timing, panics or the server's log, and the calls about accounts are only tested.
 - The computer's depth depends only on what everyone can see of the round, and on a random seed. That the seed owes nothing to the seals is only tested.
@@ -47,7 +53,7 @@ Some of those proofs rest on the saved games being well formed, which a new rele
 
 All of these are about calls that return, and take Stet's store on trust. Replaying a round panics on a pick that isn't there, and nothing is saved then.
 
-**Only tested:** how long each patience is, the limit of 30 games, the order and paging of the lists, the odds of the snowfall, of a Changing forecast and of the first posted order, that a new game gets the weather that was asked for, that older games are Light, how well the computer chooses a depth, rematches, the warning before the last player steps away, accounts, and everything that the page shows. Whole games are played against a plain model of NOTES.md, in src/play_model.tests. The tests also include several people acting at once, screens that are out of date, hidden or narrow, lost replies, restarts, strangers rows of 27 on a phone and a desktop, and data folders from before there were returns or weather.
+**Only tested:** how long each patience is, the limit of 30 games, the order and paging of the lists, the odds of the snowfall, of a Changing forecast and of the first posted order, that a new game gets the weather that was asked for, that older games are Light, how well the computer chooses a depth, rematches, the warning before the last player steps away, accounts, and everything that the page shows. Whole games are played against a plain model of NOTES.md, in src/play_model.tests. The tests also include several people acting at once, screens that are out of date, hidden or narrow, lost replies, restarts, strangers, rows of 27 and the longest tally on a phone and a desktop, and data folders from before there were returns, weather or tallies.
 
 ## Where things are
 - share/ has the game's rules, which the server and the page both use. Start at feeding.stet.
@@ -55,7 +61,7 @@ All of these are about calls that return, and take Stet's store on trust. Replay
 - site/ is the page, which starts in site/src/app.stet. It uses Stet's look, dialogs, toasts, tabs, relative times and data table. Players are drawn as their creatures, so it doesn't use `avatar`.
 - proofs/ keeps the proofs that took a long search. Commit what `stet prove` puts there.
 - saved/ records the layout of the stored types. Run `stet accept` after changing one.
-- test/before_returns/ and test/before_weather/ are simulated data folders that earlier versions wrote, which src/returns.tests and src/forecast.tests open. Their accounts are the tests' own.
+- test/before_returns/, test/before_weather/ and test/before_tallies/ are simulated data folders that earlier versions wrote, which src/returns.tests, src/forecast.tests and src/tally.tests open. Their accounts are the tests' own.
 
 ## Putting it online
 Stet's pages are experimental.
