@@ -2,7 +2,7 @@
 
 ## Open questions
 - **Did anyone keep games from the very first version?** It let someone who came back after a reveal
-  still seal a depth for that round, though the page had no button for that. A tally goes by whether
+  still seal a depth for that round, from a screen that was out of date. A tally goes by whether
   there's a seal, so it would count the computer's depth in such a round as theirs. Telling those
   apart would mean opening other people's seals for a screen, which the secrecy proofs rule out, so
   that isn't done. No later version can save such a seal.
