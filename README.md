@@ -21,39 +21,61 @@ It's a game among friends, so its owner accepts these:
 - **Whoever runs the server can read sealed depths, and plays on trust.** They're plain text in its data folder, so anyone else who can read that can see them too.
 
 ## What's proved, and what's tested
-**Proved about a round and its scores,** against share/as_told.stet, which works them out from the saved moves as the brief tells it:
-- Each creature is at its own depth. The shallowest eats first, those at one depth keep the posted order, and each turn takes the piece that was saved for it. Nobody goes hungry while a piece is left.
-- No food is created or lost. Pieces clump in pairs from the left, an odd one stays alone, and they clump just when the next creature is at another depth.
-- A creature's total is all that it has eaten, and it's ranked first exactly when nobody has eaten more. A game is over exactly when the host's number of rounds have been played out, and is filed as won by just those who are first. Counting a player's wins from that is only tested.
-- Each flake that the referee draws is worth 1 to 9. The computer takes the biggest piece.
+A player is *here* unless the computer is standing in for them. A game's *patience* is the time that each move may take. After that, a player who is waiting may *hurry* those who are late, which has the computer stand in for them.
 
-**Proved about every mutation,** including any that's added later, and also checked on every save:
-- Only a player seals their own depth, and only before the reveal. It's never changed or withdrawn. Depths are revealed as they were sealed, and not until everyone who is here has chosen.
+The proofs are about the rules, and about what the server saves and sends. Everything that the page shows or sends is only tested, and REVIEWS.md lists bugs that the tests missed.
+
+**Proved about a round and its scores,** against share/as_told.stet, which works them out from the saved moves as the brief tells it:
+- The shallowest creature eats first, and those at one depth keep the posted order. Each gets the piece that was picked for it. Nobody goes hungry while a piece is left.
+- No food is created or lost. Pieces clump in pairs from the left, and an odd one stays alone. They clump just when the next creature is at another depth.
+- A creature's total is all that it has eaten, and it's ranked first exactly when nobody has eaten more.
+- A game is over exactly when all its rounds have been played out, and is filed as won by just those who are first. Counting a player's wins from that is only tested.
+- Each flake is worth 1 to 9. The computer takes the biggest piece.
+
+**Proved about every call that saves anything,** including any that's added later, and also checked on every save:
+- A player can seal only their own depth, and only before the reveal. A seal is never changed or withdrawn.
+- Depths are revealed as they were sealed, and not until everyone who is here has chosen.
 - A move is never changed, and nobody chooses a piece for another person who is here.
 - Each player has one seat, a creature of their own, and one place in each round's posted order, which rotates. A round only begins once the last is played out.
 - Every row has as many flakes as the forecast's kind of snow gives for its round. In Light, Heavy or Blizzard weather, that's the same kind throughout. A Changing forecast covers every round, with no kind twice in rounds 1 to 3, or in 4 to 6, and so on.
-- A game keeps its host and its code, and once it has started, its players, its settings, which include the weather, and its forecast. Only the host changes its weather, starts or cancels it, adds a computer or removes someone, who then stays out. Nobody is seated or given a creature by someone else.
-- Nobody is hurried before they've had the whole patience since the game's latest step and, for a depth, since their first return in that round. That return is saved with its true time just when they had a depth to choose, and nothing else adds, moves or removes one, so a player gains time at most once in a round.
-- Only a player who is here and waiting hurries anyone, and only those whom the game is waiting for. Nobody comes back for someone else.
+- A game keeps its host and its code. Once it has started, it also keeps its players, its number of rounds, its patience, its weather and its forecast.
+- Only the host changes the weather, starts or cancels the game, adds a computer or removes someone, who then stays out. Nobody is seated or given a creature by someone else.
+- Only a player who is here and waiting can hurry anyone, and only those whom the game is waiting for. Nobody comes back for someone else.
+- Nobody is hurried before they've had the whole patience, from the start of the round or of their turn to eat. Someone who comes back with a depth still to choose gets it afresh, but only once in a round.
 
 Some of those proofs rest on the saved games being well formed, which a new release checks when it starts.
 
 **Proved about today's calls**
-- Starting, sealing, eating, hurrying and coming back are accepted exactly when the rules allow them. The depth or the piece that's saved is the one that was asked for, in the round that it was meant for. A game only starts with the players that the call named, and nobody is hurried unless it named them. That the page names those whom it showed is only tested. Coming back takes no time from anyone, and gives none to anyone else. A screen is sent the moment when everyone who is awaited will be out of time, but that "Go on without them" comes and goes with it is only tested. The referee stops only when the game is over, or a person who is here has a choice to make. A change of weather is accepted exactly when it's the host's and the game hasn't started, and it saves that weather and changes nothing else. That the lobby's other calls and stepping away are accepted is only tested.
-- A game's screen is sent to exactly its players, whatever their role, with the settings, the whole forecast and the rounds as they were saved. A player's lists have only their own games. A code finds only the game that has it, and a newcomer only gets that game before it starts, and unless they've been removed. That every way to join goes by the code is only tested.
+- Starting, sealing, eating, hurrying, coming back and changing the weather are accepted exactly when the rules allow them. That stepping away and the lobby's other calls are accepted is only tested.
+- The depth or the piece that's saved is the one that was asked for, in the round that it was meant for. A change of weather saves that weather, and changes nothing else.
+- Starting, removing and hurrying should only apply to the people whom the screen showed. It's proved that a hurry only sends away the players that its call lists. For a start, it's only proved that the players' names match the list, and two people can have the same name. That a removal takes the right person is only tested. REVIEWS.md shows both of those going wrong.
+- Coming back takes no time from anyone, and gives none to anyone else.
+- The server plays on by itself until the game is over, or a person who is here has a choice to make.
+- A game's screen is sent to exactly its players, whatever their role. It has the settings, the whole forecast and the rounds as they were saved, and the time from which the late players can be hurried.
+- A player's lists have only their own games.
+- A code finds only the game that has it. A newcomer can use it only before the game starts, and not if they've been removed. That every way to join goes by the code is only tested.
 
 **Proved about tallies**
-- Every player's screen is sent the same tallies, one for each player. Each counts the revealed rounds at each depth, apart from those in which a person has no seal, which are their stand-ins. In a finished game, it adds up to the number of rounds.
-- As long as a change keeps the rules above, a round that it reveals adds to a person's own depths just the one that they sealed, if any, and no later change alters that. NOTES.md has a question about games from the first version, which lacked one of those rules. How the page words a tally is only tested.
+- Every player's screen is sent the same tallies, one for each player. A revealed round counts once in each: for that player's depth, or as a stand-in if they're a person who sealed none. In a finished game, each tally adds up to the number of rounds.
+- A depth that the computer chose never counts as a person's own, even if they come back later. That rests on the rules for every save. The first version lacked one of them, so its games may be an exception, as NOTES.md explains.
 
 **Proved about sealed depths**
-- What's in someone else's seal makes no difference to any game's screen, either list of games, an invitation, or the reply or refusal of any mutation about games. Nor does it to what such a mutation saves, apart from a game that it moves on, as a reveal does. Sealing saves the depth only in its seal, with the same exception. src/secrecy.stet lists the calls, so a new one isn't covered until it's added there. The proofs say nothing of timing, panics or the server's log, and the calls about accounts are only tested.
+- What's in someone else's seal makes no difference to any game's screen, either list of games, an invitation, or the answer to any call about games.
+- No such call copies a sealed depth anywhere else. That proof leaves out a game that the call moves on, as a reveal does.
 - The computer's depth depends only on what everyone can see of the round, and on a random seed. That the seed owes nothing to the seals is only tested.
 - The compiler checks that a seal is only opened for its owner's screen, for the reveal, or to check a save.
 
-All of these are about calls that return, and take Stet's store on trust. Replaying a round panics on a pick that isn't there, and nothing is saved then.
+The first two cover just the calls that src/secrecy.stet lists, so a new one has to be added there, and those about accounts are only tested. They say nothing of timing, panics or the server's log.
 
-**Only tested:** how long each patience is, the limit of 30 games, the order and paging of the lists, the odds of the snowfall, of a Changing forecast and of the first posted order, that a new game gets the weather that was asked for, that older games are Light, how well the computer chooses a depth, rematches, the warning before the last player steps away, accounts, and everything that the page shows. Whole games are played against a plain model of NOTES.md, in src/play_model.tests. The tests also include several people acting at once, screens that are out of date, hidden or narrow, lost replies, restarts, strangers, rows of 27 and the longest tally on a phone and a desktop, and data folders from before there were returns, weather or tallies.
+All the proofs are about calls that return, and take Stet's store on trust. Replaying a round panics on a pick that isn't there, and nothing is saved then.
+
+**Also only tested:**
+- that a game starts with the number of rounds, the patience and the weather that its host chose, how long each patience is, and that older games are Light
+- whose move a screen or a list says it is, the order and paging of the lists, and the limit of 30 games
+- the odds of the snowfall, of a Changing forecast and of the first posted order, and how well the computer chooses a depth
+- rematches, the warning before the last player steps away, and accounts
+
+Whole games are played against a plain model of NOTES.md, in src/play_model.tests. The tests also include several people acting at once, screens that are out of date, hidden or narrow, lost replies, restarts, strangers, rows of 27 and the longest tally on a phone and a desktop, and data folders from before there were returns, weather or tallies.
 
 ## Where things are
 - share/ has the game's rules, which the server and the page both use. Start at feeding.stet.
