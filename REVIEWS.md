@@ -34,3 +34,27 @@ Three bugs were found. None changes a score, loses data or gives a sealed depth 
 ### For the owner to decide
 - **A game from the first version can have a wrong tally,** as NOTES.md's open question says. On a build of 576aa47, Bo stepped away, the computer put him at Sunlight, and he came back and sealed Trench. Today's server opens that folder, and counts Sunlight as his own with no stand-in. It only matters if such games were kept.
 - **The accepted limits in README.md are real, and need no new decision.** A guest dodged removal by changing creature, 500 wrong codes in a row were all answered, and depths are plain text in the data folder.
+
+## 2027-01-09, at 0b0766d
+This second review looked where the first didn't, and found one bug. The first's three weren't tried again, and their code hasn't changed.
+
+### What was tried
+All of it was on the built server, with a mail relay of its own, and the page was in Chromium.
+- **Accounts:** invitations that are repeated, disabled or withdrawn too late, staff acting on an admin's, an address that's taken or invited, odd addresses and names, a reload while joining by a link, and a session that ends in a game before someone else signs in.
+- **Running it:** README.md's settings for mail and admins, DATA_THERE, two servers on one folder, plain HTTP as nas.lan, a seal pressed during a restart, and mail that was queued while the relay was down.
+- **The page:** a game by keyboard alone, touch, widths from 320 to 1,280, high contrast, three other browser languages, nine tabs of one game, signing in with no script, a seat that changes hands under the Remove dialog, and repeated presses on a slow network.
+- **The odds,** over 300 games of 12 rounds with 8 seats. Forecasts, first places in the order, row lengths and flakes were spread as they should be.
+- **Not tried:** the Dockerfile and out/backup, since this toolchain lacks the part that `stet deploy docker` needs.
+
+### Bugs
+**1. Pressing a button again can act on someone else, because another button has just taken its place.** The second press counts if it comes 0.6 seconds after the first. With replies that take a second, it counts at 1.1 seconds, when the new button has been there for about a tenth of a second. A double click on "Seal it", at 0.3 seconds or less, is safe.
+- **Input:** Ann and Bo are over 2 minutes into a round, with 2 minutes for each move. Bo has picked Trench, and is about to seal it. Ann picks Sunlight, presses "Seal it", and presses the same spot again. It's the same with a mouse, and by touch at 390 pixels.
+- **It did:** her second press landed on "Go on without them". Bo was sent away, and the computer chose his depth. In one run it ate for him too. His tally has "Stand-in 1", and once he's back, sealing Trench gives "The depths have already been revealed." That can't be undone.
+- **Input:** an admin invites Fi, and then Gus creates an account. At /people, 1,280 pixels wide, the admin presses Fi's "Delete", and presses the same spot again.
+- **It did:** the second press landed on Gus's "Disable". He was signed out, and is told "That account has been disabled." until someone enables it.
+- **Right:** Ann's depth is sealed and the game waits for Bo, and Fi's invitation goes and Gus is left alone. The server may accept both calls, since Bo was out of time and the admin outranks Gus. But neither was meant, and nothing asked first. NOTES.md leaves it to a waiting player whether to go on without someone.
+
+### For the owner to decide
+- **Quick presses of "Add a computer player" are lost.** Seven clicks that were 0.3 or 0.45 seconds apart, and counted by the browser as one run of clicks, added one player. Seven taps added five. At 0.7 seconds apart, all seven counted.
+- **On a slow network, a game can start in weather that the host didn't press last.** With replies that took 1.8 seconds, she pressed Heavy, Blizzard, Heavy and "Start the game", 0.7 seconds apart, and got a Blizzard. Heavy still had its spinner when she pressed it again, and NOTES.md only promises the weather that was saved last.
+- **A name can be invisible.** One that's just U+3164, U+200E or U+0000 is accepted. With the first, another player's screen says "Waiting for" and then a blank.
