@@ -1,13 +1,7 @@
 # Notes
 
 ## Open questions
-- **Did anyone keep games from the very first version?** It let someone who came back after a reveal
-  still seal a depth for that round, from a screen that was out of date. A tally goes by whether
-  there's a seal, so it would count the computer's depth in such a round as theirs. Telling those
-  apart would mean opening other people's seals for a screen, which the secrecy proofs rule out, so
-  that isn't done. No later version can save such a seal.
-
-The owner's answers to the earlier ones are at the end.
+There are none. The owner's answers to the earlier ones are at the end.
 
 ## Rules that must always hold
 ### Who may see and do what
@@ -46,7 +40,8 @@ The owner's answers to the earlier ones are at the end.
   anyone, and nobody comes back for someone else.
 - Starting, removing and hurrying only apply to the people whom the screen named. If it has fallen
   behind and someone else would be affected, the press is refused.
-- A depth that the computer chose for a person never counts as their own in a tally.
+- A depth that the computer chose for a person never counts as their own in a tally, except in a game
+  from the very first version.
 - In a finished game, each player's tally adds up to the number of rounds.
 
 ## Other rules
@@ -119,5 +114,6 @@ The brief left these open.
 - The host can't shut out a guest who dodges removal.
 - Finished games and wrong codes have no quota of their own.
 - Whoever runs the server may play, on trust.
+- Games from the very first version stay as they are, even where a tally is wrong.
 
-The last three are accepted limits, which README.md describes.
+The last four are accepted limits, which README.md describes.

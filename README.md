@@ -19,6 +19,7 @@ It's a game among friends, so its owner accepts these:
 - **A guest can dodge removal.** It's called off if they change creature before the host confirms it, and one who leaves first may join again. The host's remedy is to cancel the game and host afresh.
 - **Finished games and wrong codes have no quota of their own.** Finished games are kept for good, and a script with one account can add about 10,000 a day, or 40 MB, before Stet's limit on writes stops it. Anyone who is signed in may keep guessing codes, of which there are 850 billion.
 - **Whoever runs the server can read sealed depths, and plays on trust.** They're plain text in its data folder, so anyone else who can read that can see them too.
+- **A game from the very first version may have a wrong tally.** That version let someone who came back after a reveal still seal a depth for that round, and the computer's depth then counts as theirs. Telling those apart would mean opening other people's seals for a screen, and secrecy matters more.
 
 ## What's proved, and what's tested
 A player is *here* unless the computer is standing in for them. A game's *patience* is the time that each move may take. After that, a player who is waiting may *hurry* those who are late, which has the computer stand in for them.
@@ -57,7 +58,7 @@ Some of those proofs rest on the saved games being well formed, which a new rele
 
 **Proved about tallies**
 - Every player's screen is sent the same tallies, one for each player. A revealed round counts once in each: for that player's depth, or as a stand-in if they're a person who sealed none. In a finished game, each tally adds up to the number of rounds.
-- A depth that the computer chose never counts as a person's own, even if they come back later. That rests on the rules for every save. The first version lacked one of them, so its games may be an exception, as NOTES.md explains.
+- A depth that the computer chose never counts as a person's own, even if they come back later. That rests on the rules for every save. The first version lacked one of them, so its games may be an exception, as the limits above say.
 
 **Proved about sealed depths**
 - What's in someone else's seal makes no difference to any game's screen, either list of games, an invitation, or the answer to any call about games.
