@@ -5,7 +5,7 @@ import server/scenarios { TestClient, wait }
 import ./absence
 import ./account { joined }
 import ./game_view { GameView }
-import ./helpers { hosted_by, started_by, view_of }
+import ./helpers { away, hosted_by, started_by, view_of }
 import ./lobby
 import ./main { play }
 import ./moves
@@ -20,8 +20,6 @@ type InGame = seal | step_away | come_back
 fn four_players() -> List<TestClient> { ["ann", "bo", "cy", "di"].map(name => joined(name)) }
 
 fn names(game: GameView) -> List<Text> { game.players.map(it => it.name) }
-
-fn away(game: GameView) -> List<Text> { game.players.filter(it => it.is_away).map(it => it.name) }
 
 // Returns the game as it was just before the press arrived, and just after.
 fn press(

@@ -12,6 +12,9 @@ import ./seating
 
 pub fn view_of(player: TestClient, id: Str) -> GameView { player.send(Server.game_view.show(id)) }
 
+// The names of those whom the computer is standing in for.
+pub fn away(game: GameView) -> List<Text> { game.players.filter(it => it.is_away).map(it => it.name) }
+
 // Returns the id of a game that the guests have joined.
 pub fn hosted_by(
   host: TestClient,
