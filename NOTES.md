@@ -14,6 +14,9 @@ There are none. The owner's answers to the earlier ones are at the end.
   and starts the game, or cancels it before it starts. Only the host changes the weather. Once the
   game has started, the host is a player like any other. A game's host and its code never change.
 - **Staff and admins** look after accounts. They see no more of a game than anyone else.
+- Nobody is hurried, disabled or given another role, and no invitation is deleted, without a question
+  that names them, and a yes. Declining changes nothing. A yes applies only to the people whom the
+  question named, and for a hurry, only to the round in which it was asked.
 
 ### The game
 - Nobody learns another player's depth until everyone has chosen. That includes the host and the

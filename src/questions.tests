@@ -1,6 +1,7 @@
 // Nobody is hurried, disabled or given another role without a question that names them, and a yes.
 import test_tabs { BrowserTab, css, open_tab }
-import server/scenarios { TestClient, wait }
+import server/scenarios { TestClient, becomes_true, wait }
+import ./absence
 import ./account { joined, sign_in_by_form, signed_in }
 import ./helpers { away, play_round, started_by, view_of }
 import ./main { play }
@@ -123,5 +124,93 @@ test "an admin is asked before deleting an invitation, disabling someone or chan
     expect visitor.is_visible("That account has been disabled.")
     tab.click("Enable gus@example.com")
     expect accounts(admin) == ["gus member"]
+  })
+}
+
+// Every way that the People screen has to change someone's account. Add any new one here.
+type Change = make_staff | make_admin | disable | delete | invite_as_staff
+type Answer = yes | no | escape
+
+fn ask_for(tab: BrowserTab, change: Change, name: Str) {
+  match change {
+    :make_staff => tab.click("Make {name}@example.com staff")
+    :make_admin => tab.click("Make {name}@example.com admin")
+    :disable => tab.click("Disable {name}@example.com")
+    :delete => tab.click("Delete {name}@example.com")
+    :invite_as_staff => {
+      tab.type("Their name", name)
+      tab.type("Their email", "{name}@Example.com")
+      tab.type("Their role", "staff")
+      tab.click("Invite")
+    }
+  }
+}
+
+table after_change(change: Change, name: Str) -> List<Text> {
+  :make_staff or :invite_as_staff | _ => ["{name} staff invited"]
+  :make_admin                     | _ => ["{name} admin invited"]
+  :disable                        | _ => ["{name} member invited disabled"]
+  :delete                         | _ => []
+}
+
+test "an account only changes after a yes to a question that names it, however the list has moved" {
+  (change, answer) = (Change.all[each(0..5)], Answer.all[each(0..3)])
+  play(() => {
+    admin = signed_in("admin")
+    for name in ["di", "ed", "fi"] {
+      admin.send(Server.people.invite(name, "{name}@example.com", :member))
+    }
+
+    (before, tab) = (accounts(admin), admin.open_tab("/people"))
+    ask_for(tab, change, "ed")
+    expect accounts(admin) == before
+    expect asked(tab) is [question] and question.contains("ed (ed@example.com)")
+
+    admin.send(Server.people.withdraw(admin.send(Server.people.list())[1].id))
+    expect becomes_true(5s, () => not tab.screen().contains("di@example.com"))
+    match answer {
+      :yes => tab.click(css("dialog button:last-child"))
+      :no => tab.click("Cancel")
+      :escape => tab.press("escape")
+    }
+
+    ed = if answer is :yes { after_change(change, "ed") } else { copy before[1..2] }
+    expect accounts(admin) == ed + before[2..]
+  })
+}
+
+// Ann is asked about Bo and Cy, and then the others do any two of these before she answers.
+type Meanwhile = seal | step_away | come_back
+
+test "a player is only hurried after a yes to a question that names them" {
+  acts = [(each(1..=3), Meanwhile.all[each(0..3)]), (each(1..=3), Meanwhile.all[each(0..3)])]
+  agrees = each(true, false)
+  play(() => {
+    everyone = ["ann", "bo", "cy", "di"].map(name => joined(name))
+    id = started_by(everyone)
+    everyone[0].send(Server.moves.seal(id, 1, :sunlight))
+    everyone[3].send(Server.absence.step_away(id, false))
+    wait(2m)
+    tab = everyone[0].open_tab("/games/{id}")
+    tab.click(hurry)
+    expect away(view_of(everyone[0], id)) == ["di"] and asked(tab) == ["Go on without bo and cy?"]
+
+    for (who, act) in acts {
+      _ = everyone[who].post_call(match act {
+        :seal => Server.moves.seal(id, 1, :abyss)
+        :step_away => Server.absence.step_away(id, false)
+        :come_back => Server.absence.come_back(id)
+      })
+    }
+
+    wait(130s)  // so that whoever is awaited now is out of time
+    before = view_of(everyone[0], id)
+    late = before.players.filter(it => before.awaited.has(it.creature)).map(it => it.name)
+    tab.click(if agrees { "Go on" } else { "Keep waiting" })
+    if agrees and late.all(name => name == "bo" or name == "cy") {
+      expect away(view_of(everyone[0], id)) == (away(before) + late).sorted()
+    } else {
+      expect view_of(everyone[0], id) == before
+    }
   })
 }

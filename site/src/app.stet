@@ -1,6 +1,9 @@
 // The page. Each screen is a view with an address. Its file has to be imported here.
 import calls { CallError }
 import site
+import widgets/dialog
+import ../../src/absence
+import ../../src/people
 import ./creature_art { Portrait }
 import ./layout { Root }
 import ./account_screen
@@ -11,6 +14,15 @@ import ./people_screen
 import ./reset_screens
 import ./rules_screen
 import ./welcome { Welcome }
+
+// A press can land on a button that has only just appeared, so on no screen does a press alone send
+// a player away, delete an invitation, disable an account or change a role.
+claim before Server.absence.hurry(_, _, _) { dialog.confirm returned true }
+claim before Server.people.withdraw(_) { dialog.confirm returned true }
+claim before Server.people.set_role(_, _) { dialog.confirm returned true }
+claim before Server.people.set_disabled(_, is_disabled) {
+  if is_disabled { dialog.confirm returned true }
+}
 
 // The page's settings, which an ordinary app leaves as they are.
 const config = site.Config {}
