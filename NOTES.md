@@ -101,6 +101,8 @@ There are none. The owner's answers to the earlier ones are at the end.
 - A game's tab says "Your move" in its title. In the background it looks every 15 seconds, though a
   browser may slow that to once a minute, and a phone may stop it.
 - A player's name has up to 30 characters, and needn't be unique. Their creature tells them apart.
+- Inviting an address again with another role asks first, as any change of role does. Enabling an
+  account doesn't ask.
 - Finished games are listed by when they were hosted, newest first, and not by when they ended.
 - Nobody is in more than 30 unfinished games at once.
 

@@ -193,6 +193,7 @@ test "the page offers to go on without a late player, who can then take over aga
     wait(15s)
     expect not late.is_visible("Go on without them")
     prompt.click("Go on without them")
+    prompt.click("Go on")
     expect prompt.is_visible("Take a piece") and prompt.texts(css(".standings small")).has("away")
 
     expect becomes_true(5s, () => late.is_visible("The computer is playing for you."))
@@ -226,6 +227,7 @@ test "going on without one player doesn't send away another, who has just come b
     expect tab.is_visible("Waiting for bo")
     tab.set_network(:late_request(1s), only: "/_calls/absence/hurry")
     tab.click("Go on without them")
+    tab.click("Go on")
     cy.send(Server.absence.come_back(id))
     bo.send(Server.moves.seal(id, 1, :sunlight))
     wait(5s)

@@ -86,7 +86,8 @@ test "going on without someone only sends away those who were named" {
     wait(2m)
     tab = everyone[0].open_tab("/games/{id}")
     expect tab.is_visible("Waiting for bo and cy")
-    (before, after) = press(everyone[0], tab, id, "Go on without them", () => {
+    tab.click("Go on without them")
+    (before, after) = press(everyone[0], tab, id, "Go on", () => {
       for (who, act) in acts {
         _ = everyone[who].post_call(match act {
           :seal => Server.moves.seal(id, 1, :abyss)

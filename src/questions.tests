@@ -3,7 +3,7 @@ import test_tabs { BrowserTab, css, open_tab }
 import server/scenarios { TestClient, becomes_true, wait }
 import ./absence
 import ./account { joined, sign_in_by_form, signed_in }
-import ./helpers { away, play_round, started_by, view_of }
+import ./helpers { away, started_by, view_of }
 import ./main { play }
 import ./moves
 import ./people
@@ -54,7 +54,8 @@ test "a second press of Seal it hurries nobody, and a hurry asks about those who
   })
 }
 
-test "agreeing to a question from an earlier round sends nobody away" {
+test "a question from an earlier round has gone, or else agreeing to it sends nobody away" {
+  is_cut_off = each(false, true)
   play(() => {
     (ann, bo) = (joined("ann"), joined("bo"))
     id = started_by([copy ann, copy bo])
@@ -63,15 +64,20 @@ test "agreeing to a question from an earlier round sends nobody away" {
     tab = ann.open_tab("/games/{id}")
     tab.click(hurry)
     expect asked(tab) == ["Go on without bo?"]
+    if is_cut_off { tab.set_network(:offline) }
 
     bo.send(Server.moves.seal(id, 1, :trench))
     ann.send(Server.moves.eat(id, 1, 0))
     if view_of(bo, id).rounds.size == 1 { bo.send(Server.moves.eat(id, 1, 0)) }
     ann.send(Server.moves.seal(id, 2, :sunlight))
     wait(130s)
-    tab.click("Go on")
-    expect away(view_of(ann, id)) == []
-    expect tab.screen().contains("That move was for round 1, but this is round 2.")
+    if is_cut_off {
+      tab.click("Go on")
+      tab.set_network(:ok)
+      expect becomes_true(10s, () => tab.screen().contains("That move was for round 1"))
+    }
+
+    expect asked(tab) == [] and away(view_of(ann, id)) == []
   })
 }
 
@@ -179,6 +185,21 @@ test "an account only changes after a yes to a question that names it, however t
   })
 }
 
+test "inviting someone again doesn't change a role that the screen didn't know they had" {
+  play(() => {
+    admin = signed_in("admin")
+    tab = admin.open_tab("/people")
+    tab.set_network(:late_request(1s))
+    ask_for(tab, :invite_as_staff, "fi")
+    for _ in 0..2 {
+      admin.send(Server.people.invite("fi", "fi@example.com", :member))
+    }
+
+    expect becomes_true(15s, () => tab.is_visible("They've already been invited as member."))
+    expect accounts(admin) == ["fi member invited"]
+  })
+}
+
 // Ann is asked about Bo and Cy, and then the others do any two of these before she answers.
 type Meanwhile = seal | step_away | come_back
 
@@ -189,6 +210,13 @@ test "a player is only hurried after a yes to a question that names them" {
     everyone = ["ann", "bo", "cy", "di"].map(name => joined(name))
     id = started_by(everyone)
     everyone[0].send(Server.moves.seal(id, 1, :sunlight))
+
+    // Everyone uses their first return up, so that a later one leaves the question open.
+    for player in everyone[1..] {
+      player.send(Server.absence.step_away(id, false))
+      player.send(Server.absence.come_back(id))
+    }
+
     everyone[3].send(Server.absence.step_away(id, false))
     wait(2m)
     tab = everyone[0].open_tab("/games/{id}")
@@ -203,11 +231,16 @@ test "a player is only hurried after a yes to a question that names them" {
       })
     }
 
-    wait(130s)  // so that whoever is awaited now is out of time
+    wait(1s)
     before = view_of(everyone[0], id)
     late = before.players.filter(it => before.awaited.has(it.creature)).map(it => it.name)
-    tab.click(if agrees { "Go on" } else { "Keep waiting" })
-    if agrees and late.all(name => name == "bo" or name == "cy") {
+    is_open = before.rounds[0].is_sealed()  // A reveal takes the question away.
+    expect asked(tab).is_empty() != is_open
+    if is_open {
+      tab.click(if agrees { "Go on" } else { "Keep waiting" })
+    }
+
+    if is_open and agrees and late.all(name => name == "bo" or name == "cy") {
       expect away(view_of(everyone[0], id)) == (away(before) + late).sorted()
     } else {
       expect view_of(everyone[0], id) == before

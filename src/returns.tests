@@ -38,6 +38,7 @@ fn Waiter.expect_refused(self) {
 fn Waiter.hurry(self) -> List<Text> {
   expect becomes_true(500ms, () => @tab.is_visible(button))
   @tab.click(button)
+  @tab.click("Go on")
   @away()
 }
 

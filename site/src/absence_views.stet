@@ -3,6 +3,7 @@ import icons { Icon }
 import widgets/dialog
 import ../../src/absence
 import ../../src/game_view { GameView }
+import ./words
 
 pub fn am_away(game: GameView) -> Bool {
   game.players.any(player => player.creature == game.me and player.is_away)
@@ -50,14 +51,25 @@ pub view HurryButton(game: GameView) {
   task wait_out_patience {
     restart on game.patient_until
 
-    @is_due = false
+    @is_due = game.patient_until <= Clock.now()
     await sleep(max(game.patient_until - Clock.now(), 0s))
     @is_due = true
   }
 
   if @is_due and not am_away(game) {
-    <button on.click={await Server.absence.hurry(game.id, game.rounds.size, game.awaited)}>
-      "Go on without them"
-    </button>
+    <button on.click={await ask_to_hurry(copy game)}>"Go on without them"</button>
+  }
+}
+
+// The game may move on under the question, so this keeps it as it was when the button was pressed.
+fn ask_to_hurry(take shown: GameView) {
+  if await dialog.confirm(
+    "Go on without {words.names(shown.players, shown.awaited)}?",
+    "The computer will play for them until they come back, and its moves can't be undone.",
+    accept: "Go on",
+    decline: "Keep waiting",
+    is_destructive: true,
+  ) {
+    await Server.absence.hurry(shown.id, shown.rounds.size, shown.awaited)
   }
 }

@@ -1,4 +1,5 @@
 // The staff's list of accounts. For anyone else the query is refused, and they get the error page.
+import widgets/dialog
 import ../../src/account
 import ../../src/people { Person }
 import ../../src/roles { Role }
@@ -8,6 +9,14 @@ view PeopleScreen() at "/people" in PlayerLayout {
   live everyone = await Server.people.list()
   live is_admin = await Server.account.is_admin()
 
+  // Returns false if that would change an earlier invitation's role, and the admin declines.
+  fn invite(name: account.UserName, email: Text, role: Role) -> Bool {
+    earlier = copy @everyone.first_where(it => is_open_invitation(it, email) and it.role != role)
+    if earlier is some(person) and not await ask_to_set_role(person, role) { return false }
+    await Server.people.invite(name, email, role)
+    true
+  }
+
   <title>"People"</title>
   <nav><a href="/account">"Back"</a></nav>
   <h1>"People"</h1>
@@ -15,13 +24,7 @@ view PeopleScreen() at "/people" in PlayerLayout {
     for person in @everyone { <PersonRow person={person} is_admin={@is_admin}/> }
   </ul>
   <h2>"Invite someone"</h2>
-  <form
-    class="card"
-    on.submit={
-      await Server.people.invite(form)
-      form.reset()
-    }
-  >
+  <form class="card" on.submit={if await invite(form) { form.reset() }}>
     <Field label="Their name" name="name" required autocomplete="off"/>
     <Field label="Their email" name="email" type="email" required autocomplete="off"/>
     <label>
@@ -42,7 +45,7 @@ view PeopleScreen() at "/people" in PlayerLayout {
 view PersonRow(person: Person, is_admin: Bool) {
   <li tabindex="-1">
     <div>
-      "{person.name} ({person.email})"
+      {name_and_email(person)}
       <small>
         {person.role.name}
         if person.is_invited { ", invited" }
@@ -52,7 +55,7 @@ view PersonRow(person: Person, is_admin: Bool) {
       for role in Role.all.filter(it => is_admin and it != person.role) key role {
         <button
           aria-label="Make {person.email} {role.name}"
-          on.click={await Server.people.set_role(person.id, role)}
+          on.click={_ = await ask_to_set_role(person, role)}
         >
           "Make {role.name}"
         </button>
@@ -60,18 +63,61 @@ view PersonRow(person: Person, is_admin: Bool) {
       verb = if person.is_disabled { "Enable" } else { "Disable" }
       <button
         aria-label="{verb} {person.email}"
-        on.click={await Server.people.set_disabled(person.id, not person.is_disabled)}
+        on.click={
+          if person.is_disabled {
+            await Server.people.set_disabled(person.id, false)
+          } else {
+            await ask_to_disable(person)
+          }
+        }
       >
         {verb}
       </button>
       if person.is_invited {
-        <button
-          aria-label="Delete {person.email}"
-          on.click={await Server.people.withdraw(person.id)}
-        >
+        <button aria-label="Delete {person.email}" on.click={await ask_to_withdraw(person)}>
           "Delete"
         </button>
       }
     }
   </li>
+}
+
+// Two people can have the same name, but not the same address.
+fn name_and_email(person: Person) -> Text { "{person.name} ({person.email})" }
+
+fn is_open_invitation(person: Person, email: Str) -> Bool {
+  person.is_invited
+    and person.may_change
+    and not person.is_disabled
+    and person.email.equals_no_case_ascii(email.trim())
+}
+
+// Returns whether the admin agreed.
+fn ask_to_set_role(person: Person, role: Role) -> Bool {
+  title = "Make {name_and_email(person)} {role.name}?"
+  if not await dialog.confirm(title, accept: "Make {role.name}") { return false }
+  await Server.people.set_role(person.id, role)
+  true
+}
+
+fn ask_to_disable(person: Person) {
+  if await dialog.confirm(
+    "Disable {name_and_email(person)}?",
+    "They'll be signed out, and can't sign in until they're enabled again.",
+    accept: "Disable",
+    is_destructive: true,
+  ) {
+    await Server.people.set_disabled(person.id, true)
+  }
+}
+
+fn ask_to_withdraw(person: Person) {
+  if await dialog.confirm(
+    "Delete the invitation to {name_and_email(person)}?",
+    "Their link will stop working.",
+    accept: "Delete",
+    is_destructive: true,
+  ) {
+    await Server.people.withdraw(person.id)
+  }
 }
