@@ -1,0 +1,53 @@
+// "Go on without them" comes on time, whatever has happened to a device. The patience is 2 minutes.
+import test_tabs
+import server/scenarios { move_clock, wait }
+import ./absence
+import ./account { joined }
+import ./helpers { started_by }
+import ./main { play_with_devices_ahead }
+import ./moves
+
+with scenarios, test_tabs
+
+const button = "Go on without them"
+
+// The date runs on, and the page's timers don't.
+fn sleep_for(time: Duration) { move_clock(time) }
+
+// How far ahead each of Ann's devices is, and whether it sleeps from second 15 to 130.
+const devices = [(0s, false), (-1m, false), (3m, false), (0s, true)]
+
+test "the button comes on time on a device that's right, slow, fast or has slept" {
+  (ahead, sleeps) = devices[each(0..4)]
+  play_with_devices_ahead(ahead, () => {
+    ann = joined("ann")
+    id = started_by([copy ann, joined("bo")])
+    ann.send(Server.moves.seal(id, 1, :sunlight))
+    tab = ann.open_tab("/games/{id}")
+    wait(15s)
+    if sleeps { sleep_for(100s) } else { wait(100s) }  // 1:55
+    expect not tab.is_visible(button)
+    if sleeps { sleep_for(15s) } else { wait(5s) }
+    wait(5s)  // 2:05, or 2:15
+    expect tab.is_visible(button)
+  })
+}
+
+test "on each of those devices, the button waits for someone who has come back" {
+  (ahead, sleeps) = devices[each(0..4)]
+  play_with_devices_ahead(ahead, () => {
+    (ann, bo, cy) = (joined("ann"), joined("bo"), joined("cy"))
+    id = started_by([copy ann, copy bo, copy cy])
+    tab = ann.open_tab("/games/{id}")
+    wait(15s)
+    bo.send(Server.absence.step_away(id, false))
+    if sleeps { sleep_for(45s) } else { wait(45s) }  // 1:00
+    bo.send(Server.absence.come_back(id))
+    for player in [ann, cy] { player.send(Server.moves.seal(id, 1, :sunlight)) }
+    if sleeps { sleep_for(70s) } else { wait(70s) }  // 2:10
+    wait(45s)                                        // 2:55
+    expect tab.is_visible("Waiting for bo") and not tab.is_visible(button)
+    wait(10s)  // 3:05
+    expect tab.is_visible(button)
+  })
+}
