@@ -88,7 +88,9 @@ There are none. The owner's answers to the earlier ones are at the end.
 - That time is theirs alone. It keeps running if they step away again, but only holds the others up
   while the game is waiting for their depth. A return during the feeding lengthens nobody's turn.
 - A hurry is refused, and sends nobody away, until everyone whom the game is waiting for is out of
-  time. "Go on without them" comes and goes with that, on a screen that's already open.
+  time. "Go on without them" comes and goes with that, on a screen that's already open. If that's
+  showing and online, the button comes within 5 seconds, or within 5 of the device waking. It never
+  comes early, whatever the device's clock says.
 - A game that was saved before returns were recorded carries on as if nobody had yet come back in its
   current round.
 - If the last player who is here steps away, they're warned, and the computer finishes the game.

@@ -51,3 +51,53 @@ test "on each of those devices, the button waits for someone who has come back" 
     expect tab.is_visible(button)
   })
 }
+
+// ## Anything that a device can go through
+
+type Seconds = Int where 0 <= it <= 150
+type Minutes = Int where -2_000 <= it <= 2_000
+
+// The line that brings others' changes can die with no sign, as it often has after a sleep.
+type Event = waits(Seconds) | sleeps(Seconds) | hides(Seconds) | line_dies | bo_comes_back
+
+test "whatever a device goes through, it has the button within 5 seconds, and never early" (
+  ahead: Minutes,
+  events: [Event; 4],
+) {
+  set_time_limit(5m)
+  play_with_devices_ahead(1m * ahead, () => {
+    (ann, bo) = (joined("ann"), joined("bo"))
+    id = started_by([copy ann, copy bo, joined("cy")])
+    ann.send(Server.moves.seal(id, 1, :sunlight))
+    tab = ann.open_tab("/games/{id}")
+    var elapsed = 0, returned_at: Int? = none
+    for event in events {
+      match event {
+        :waits(seconds) => wait(1s * seconds)
+        :sleeps(seconds) => sleep_for(1s * seconds)
+        :hides(seconds) => {
+          tab.hide()
+          wait(1s * seconds)
+          tab.show()
+        }
+        :line_dies => {
+          tab.hide()  // so that the page has to open a new line
+          tab.set_network(:late_reply(1h), only: "/_calls/live", optional: true)
+          tab.show()
+        }
+        :bo_comes_back => {
+          bo.send(Server.absence.step_away(id, false))
+          bo.send(Server.absence.come_back(id))
+          if returned_at is none { returned_at = elapsed }
+        }
+      }
+
+      if event is :waits(seconds) | :sleeps(seconds) | :hides(seconds) { elapsed += seconds }
+      overdue = elapsed - (returned_at else 0) - 120
+      wait(5s)
+      elapsed += 5
+      if overdue >= 0 { expect tab.is_visible(button) }
+      if overdue + 5 < 0 { expect not tab.is_visible(button) }
+    }
+  })
+}

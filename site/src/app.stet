@@ -2,6 +2,7 @@
 import calls { CallError }
 import site
 import widgets/dialog
+import widgets/relative_time
 import ../../src/absence
 import ../../src/people
 import ./creature_art { Portrait }
@@ -23,6 +24,9 @@ claim before Server.people.set_role(_, _) { dialog.confirm returned true }
 claim before Server.people.set_disabled(_, is_disabled) {
   if is_disabled { dialog.confirm returned true }
 }
+
+// A device's clock may be wrong, so nothing goes by it but words such as "2 minutes ago".
+claim never uses Clock.now except [relative_time.RelativeTime]
 
 // The page's settings, which an ordinary app leaves as they are.
 const config = site.Config {}
