@@ -1,5 +1,5 @@
 // "Go on without them" comes on time, whatever has happened to a device. The patience is 2 minutes.
-import test_tabs
+import test_tabs { BrowserTab }
 import server/scenarios { move_clock, wait }
 import ./absence
 import ./account { joined }
@@ -13,6 +13,13 @@ const button = "Go on without them"
 
 // The date runs on, and the page's timers don't.
 fn sleep_for(time: Duration) { move_clock(time) }
+
+// The line that brings changes dies with no sign, as it often has after a sleep.
+fn kill_line(tab: BrowserTab) {
+  tab.hide()  // so that the page has to open a new one
+  tab.set_network(:late_reply(1h), only: "/_calls/live", optional: true)
+  tab.show()
+}
 
 // How far ahead each of Ann's devices is, and whether it sleeps from second 15 to 130.
 const devices = [(0s, false), (-1m, false), (3m, false), (0s, true)]
@@ -52,12 +59,24 @@ test "on each of those devices, the button waits for someone who has come back" 
   })
 }
 
+test "the button comes on waking, even if the line that brings changes died in the sleep" {
+  play_with_devices_ahead(0s, () => {
+    (ann, bo) = (joined("ann"), joined("bo"))
+    id = started_by([copy ann, copy bo])
+    tab = ann.open_tab("/games/{id}")
+    kill_line(tab)
+    ann.send(Server.moves.seal(id, 1, :sunlight))  // from another device
+    sleep_for(130s)
+    wait(5s)
+    expect tab.is_visible(button)
+  })
+}
+
 // ## Anything that a device can go through
 
 type Seconds = Int where 0 <= it <= 150
 type Minutes = Int where -2_000 <= it <= 2_000
 
-// The line that brings others' changes can die with no sign, as it often has after a sleep.
 type Event = waits(Seconds) | sleeps(Seconds) | hides(Seconds) | line_dies | bo_comes_back
 
 test "whatever a device goes through, it has the button within 5 seconds, and never early" (
@@ -80,11 +99,7 @@ test "whatever a device goes through, it has the button within 5 seconds, and ne
           wait(1s * seconds)
           tab.show()
         }
-        :line_dies => {
-          tab.hide()  // so that the page has to open a new line
-          tab.set_network(:late_reply(1h), only: "/_calls/live", optional: true)
-          tab.show()
-        }
+        :line_dies => kill_line(tab)
         :bo_comes_back => {
           bo.send(Server.absence.step_away(id, false))
           bo.send(Server.absence.come_back(id))

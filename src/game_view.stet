@@ -1,5 +1,5 @@
 // A game as one of its players sees it.
-import server/backend { User }
+import server/backend { Now, User }
 import ../share/creatures { Creature }
 import ../share/depths { Depth }
 import ../share/round { Round }
@@ -26,11 +26,11 @@ pub data GameView {
   tallies: List<Tally>,
   my_depth: Depth?,         // in the latest round
   awaited: List<Creature>,  // those whose move it is
-  patient_until: Moment,    // when they will all be out of time
+  may_hurry: Bool,          // whether this player can now go on without them
   rematch_code: Text?,
 }
 
-export query show(user: User, db: State, id: Text) -> GameView {
+export query show(user: User, db: State, now: Now, id: Text) -> GameView {
   claim succeeds == (db.games.row(id) is some(saved) and access.is_in(saved, user))
 
   // The page works the standings out from these.
@@ -53,21 +53,24 @@ export query show(user: User, db: State, id: Text) -> GameView {
       })
   }
 
-  // The page offers to hurry from this time, which is just when `hurry` finds everyone out of time.
+  // A hurry is offered just when `hurry` would accept it, by the server's own clock.
   claim if succeeds and db.games.row(id) is some(saved) {
-    every time: Moment {
-      (time >= result.patient_until)
-        == (time >= saved.moved_at + saved.settings.patience.limit
-          and (every creature: Creature {
-            if referee.is_waiting_for(db, id, saved, creature) {
-              not saved.is_just_back(creature, time)
-            }
-          }))
-    }
+    result.may_hurry
+      == ((any creature: Creature { referee.is_waiting_for(db, id, saved, creature) })
+        and saved.seat_of(user.id) is some(mine)
+        and not mine.is_away
+        and not referee.is_waiting_for(db, id, saved, mine.creature)
+        and now >= saved.moved_at + saved.settings.patience.limit
+        and (every creature: Creature {
+          if referee.is_waiting_for(db, id, saved, creature) {
+            not saved.is_just_back(creature, now)
+          }
+        }))
   }
 
   (game, seat) = access.game(db, user, id)
   awaited = referee.awaited(db, id, game)
+  is_waiting = not awaited.is_empty() and not awaited.has(seat.creature) and not seat.is_away
   GameView {
     id,
     code: game.code,
@@ -81,7 +84,7 @@ export query show(user: User, db: State, id: Text) -> GameView {
     tallies: tally.in_game(db, id, game),
     my_depth: access.own_depth(db, user, id, game),
     awaited,
-    patient_until: game.patient_until(awaited),
+    may_hurry: is_waiting and now >= game.patient_until(awaited),
     rematch_code: access.rematch_code(db, user, game),
   }
 }

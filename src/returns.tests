@@ -36,7 +36,7 @@ fn Waiter.expect_refused(self) {
 
 // Presses the button, and returns the names of those who are then away.
 fn Waiter.hurry(self) -> List<Text> {
-  expect becomes_true(500ms, () => @tab.is_visible(button))
+  expect view_of(@player, @id).may_hurry and becomes_true(5s, () => @tab.is_visible(button))
   @tab.click(button)
   @tab.click("Go on")
   @away()

@@ -65,7 +65,7 @@ fn outcome<T, E>(call: fn() -> T fails E) -> Outcome<T, E> {
 pub fn on_screen(case: Case, id: Text) -> Verdict fails nothing {
   claim result
 
-  answers_agree(case, db => game_view.show(case.user, db, id))
+  answers_agree(case, db => game_view.show(case.user, db, case.tx.now, id))
 }
 
 pub fn in_unfinished(case: Case) -> Verdict fails nothing {

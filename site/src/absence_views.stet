@@ -44,19 +44,8 @@ pub view StepAway(game: GameView) {
   </div>
 }
 
-// This shows while everyone who is awaited is out of time. The server checks that by its own clock.
 pub view HurryButton(game: GameView) {
-  var is_due = false
-
-  task wait_out_patience {
-    restart on game.patient_until
-
-    @is_due = game.patient_until <= Clock.now()
-    await sleep(max(game.patient_until - Clock.now(), 0s))
-    @is_due = true
-  }
-
-  if @is_due and not am_away(game) {
+  if game.may_hurry {
     <button on.click={await ask_to_hurry(copy game)}>"Go on without them"</button>
   }
 }

@@ -18,5 +18,16 @@ view GameScreen(id: Text) at "/games/{id}" in PlayerLayout {
     }
   }
 
+  // The line that brings changes can die with no sign, as when the device sleeps, and that would
+  // hold up "Go on without them" for half a minute.
+  task keep_screen_fresh {
+    run while tab.visible and tab.online and not @game.is_over
+
+    loop {
+      await sleep(3s)
+      Server.refresh()
+    }
+  }
+
   if @game.rounds.is_empty() { <LobbyView game={@game}/> } else { <PlayView game={@game}/> }
 }
