@@ -12,6 +12,10 @@ import ./seating
 
 pub fn view_of(player: TestClient, id: Str) -> GameView { player.send(Server.game_view.show(id)) }
 
+pub fn is_seated(player: TestClient, id: Str) -> Bool {
+  player.post_call(Server.game_view.show(id)).status() == 200
+}
+
 // The names of those whom the computer is standing in for.
 pub fn away(game: GameView) -> List<Text> { game.players.filter(it => it.is_away).map(it => it.name) }
 
