@@ -9,7 +9,7 @@ There are none. The owner's answers to the earlier ones are at the end.
 - **Anyone who is signed in** can host a game. With a game's code, they can see who is waiting in it
   and join it, until it starts.
 - **A player** sees the games that they're in, and no others. They choose only their own creature,
-  their own depth and their own piece.
+  their own depth and their own piece. Of another player's account, they learn only the name.
 - **The host** chooses the number of rounds and the weather, adds computer players, removes players
   and starts the game, or cancels it before it starts. Only the host changes the weather. Once the
   game has started, the host is a player like any other. A game's host and its code never change.
@@ -41,8 +41,9 @@ There are none. The owner's answers to the earlier ones are at the end.
   can stall a game for good.
 - Nobody is hurried unless the game is waiting for them. Only a player who is waiting can hurry
   anyone, and nobody comes back for someone else.
-- Starting, removing and hurrying only apply to the people whom the screen named. If it has fallen
-  behind and someone else would be affected, the press is refused.
+- Starting, removing and hurrying only apply to the very people whom the screen showed, whatever
+  they're called. If it has fallen behind and someone else would be affected, the press is refused.
+  A guest who only changes creature doesn't stop a start.
 - A depth that the computer chose for a person never counts as their own in a tally, except in a game
   from the very first version.
 - In a finished game, each player's tally adds up to the number of rounds.

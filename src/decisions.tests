@@ -3,9 +3,9 @@
 import test_tabs { BrowserTab, css }
 import server/scenarios { TestClient, wait }
 import ./absence
-import ./account { joined }
+import ./account { joined, joined_as }
 import ./game_view { GameView }
-import ./helpers { away, hosted_by, started_by, view_of }
+import ./helpers { away, hosted_by, is_seated, started_by, view_of }
 import ./lobby
 import ./main { play }
 import ./moves
@@ -19,7 +19,10 @@ type InGame = seal | step_away | come_back
 
 fn four_players() -> List<TestClient> { ["ann", "bo", "cy", "di"].map(name => joined(name)) }
 
-fn names(game: GameView) -> List<Text> { game.players.map(it => it.name) }
+// The lobby's scenes go by people's accounts, so it's the same to them if everyone is called bo.
+fn four_in_lobby(are_namesakes: Bool) -> List<TestClient> {
+  ["ann", "bo", "cy", "di"].map(it => joined_as(if are_namesakes { "bo" } else { it }, it))
+}
 
 // Returns the game as it was just before the press arrived, and just after.
 fn press(
@@ -45,34 +48,47 @@ fn act_in_lobby(player: TestClient, game: GameView, act: InLobby) {
   }
 }
 
-test "a game only starts with the players whom its host was shown" {
+test "a game only starts with the very people whom its host was shown" {
   acts = [(each(1..=3), InLobby.all[each(0..3)]), (each(1..=3), InLobby.all[each(0..3)])]
+  are_namesakes = each(false, true)
   play(() => {
-    everyone = four_players()
+    everyone = four_in_lobby(are_namesakes)
     id = hosted_by(everyone[0], everyone[1..3])
     (tab, lobby) = (everyone[0].open_tab("/games/{id}"), view_of(everyone[0], id))
-    shown = tab.texts(css(".seats strong"))
-    (before, after) = press(everyone[0], tab, id, "Start the game", () => {
-      for (who, act) in acts { act_in_lobby(everyone[who], lobby, act) }
+    var seated: List<Int> = [0, 1, 2]
+    (_, after) = press(everyone[0], tab, id, "Start the game", () => {
+      for (who, act) in acts {
+        act_in_lobby(everyone[who], lobby, act)
+        if act is :leave { seated.retain(it => it != who) }
+        if act is :join and not seated.has(who) { seated.push(who) }
+      }
     })
 
-    expect after.rounds.size == if names(before) == shown { 1 } else { 0 }
+    expect after.rounds.size == if seated == [0, 1, 2] { 1 } else { 0 }
     expect tab.screen().contains("Someone has just joined or left.") == after.rounds.is_empty()
   })
 }
 
-test "the host only removes the player whom they were asked about" {
+test "the host only removes the very person whom they were asked about" {
   acts = [(each(1..=3), InLobby.all[each(0..3)]), (each(1..=3), InLobby.all[each(0..3)])]
+  are_namesakes = each(false, true)
   play(() => {
-    everyone = four_players()
+    everyone = four_in_lobby(are_namesakes)
     id = hosted_by(everyone[0], everyone[1..3])
     (tab, lobby) = (everyone[0].open_tab("/games/{id}"), view_of(everyone[0], id))
-    tab.click("Remove bo")
+    tab.click(css(".seats .creature-anglerfish button"))
+    var expected = List<Bool>(), is_removed = false
     (before, after) = press(everyone[0], tab, id, "Remove", () => {
       for (who, act) in acts { act_in_lobby(everyone[who], lobby, act) }
+      expected = everyone.map(it => is_seated(it, id))
+      is_removed = expected[1] and view_of(everyone[1], id).me == :anglerfish
     })
 
+    if is_removed { expected[1] = false }
+    expect everyone.map(it => is_seated(it, id)) == expected
     expect after.players == before.players.filter(it => it != lobby.players[1])
+    is_barred = everyone.map(it => it.post_call(Server.lobby.join(lobby.code)).status() != 200)
+    expect is_barred == [false, is_removed, false, false]
   })
 }
 
