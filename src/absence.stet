@@ -12,6 +12,9 @@ import ./state { State }
 // the player has to have agreed that it `may_finish`.
 export mutation step_away(user: User, edit db: State, edit tx: Tx, id: Text, may_finish: Bool) {
   claim if succeeds and (old db).is_valid() { sets_own_seat(old db, db, user, id, true) }
+  claim if succeeds and (old db).is_valid() and old db.games.row(id) is some(was) {
+    db.games.row(id) is some(now) and referee.reveals_as_sealed(db, id, was, now)
+  }
 
   (found, seat) = access.game(db, user, id)
   found.check_under_way()

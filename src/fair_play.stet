@@ -58,6 +58,18 @@ pub fn keeps_removed_out(before: Game?, after: Game?) -> Bool {
   })
 }
 
+// Screens know people by the order that they first came in, so that's only ever added to.
+pub fn keeps_arrivals(before: Game?, after: Game?) -> Bool {
+  was = (before else return true).arrivals()
+  now = (after else return true).arrivals()
+  was.size <= now.size and now[..was.size] == was
+}
+
+pub proof fn arrivals_stay_kept(first: Game, second: Game, third: Game) {
+  require keeps_arrivals(first, second) and keeps_arrivals(second, third)
+  claim keeps_arrivals(first, third)
+}
+
 pub fn keeps_setup(before: Game?, after: Game?) -> Bool {
   was = before else return true
   if not was.has_started() { return true }

@@ -4,7 +4,7 @@ import tasks
 import server/scenarios { TestClient, kill, start, wait }
 import ../share/round { Round }
 import ../share/weather { Snow, Weather }
-import ./account { joined, signed_in }
+import ./account { joined, joined_as, signed_in }
 import ./game_list
 import ./game_view { GameView }
 import ./helpers { finish, hosted_by, play_round, start_game, started_by, view_of }
@@ -125,12 +125,13 @@ test "a change that races the start holds for every round, or else is refused" {
     var statuses = Set<Int>()
     for attempt in 0..8 {
       (id, changer) = (hosted_by(everyone[0], everyone[1..], 4), attempt % 2)
+      shown = Seen.of(view_of(everyone[0], id).players.map(it => it.who))
       replies = tasks.map_index(2, i => {
         everyone[0].post_call(
           if i == changer {
             Server.lobby.set_weather(id, :blizzard)
           } else {
-            Server.moves.start(id, Seen.of(["ann", "bo", "cy", "di"]))
+            Server.moves.start(id, shown)
           }
         )
       })
@@ -210,6 +211,21 @@ test "a running game from before there was weather keeps its seal, and goes on w
     expect view_of(bo, id).rounds[1].depths == [:midnight, :trench]
     finish([copy ann, copy bo], id)
     expect view_of(bo, id).rounds.map(it => it.flakes.size is 2..=5) == [true, true, true, true]
+  })
+}
+
+test "in a waiting game from then, a newcomer isn't mistaken for the guest whose seat they take" {
+  with_older_games((ann, bo) => {
+    id = copy ann.send(Server.game_list.unfinished())[0].id
+    (shown, namesake) = (view_of(ann, id), joined_as("bo", "other-bo"))
+    bo.send(Server.lobby.leave(id))
+    _ = namesake.send(Server.lobby.join(shown.code))
+    starting = Server.moves.start(id, Seen.of(shown.players.map(it => it.who)))
+    expect ann.send(starting) fails e and e.message.starts_with("Someone has just joined or left.")
+
+    namesake.send(Server.lobby.leave(id))
+    _ = bo.send(Server.lobby.join(shown.code))
+    ann.send(starting)
   })
 }
 

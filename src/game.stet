@@ -29,6 +29,7 @@ pub data Game {
   rematch_code: Text? = none,
   returns: Map<Creature, Return> = Map(),  // each player's latest, which may be of an earlier round
   drawn_snow: List<Snow> = [],  // for each round, once a game of Changing weather has started
+  earlier_ids: List<Text> = [],  // the `arrivals` as they were when a seat was last given up
 } where rounds.size <= settings.round_count
 
 pub fn Game.has_started(self) -> Bool { not @rounds.is_empty() }
@@ -155,6 +156,19 @@ pub fn Game.add_seat(edit self, user_id: Text?) {
   @seats.push(Seat { user_id, creature })
 }
 
+// Every person who has had a seat, in the order that they first came.
+pub fn Game.arrivals(self) -> List<Text> {
+  seated_ids = @seats.filter_map(seat => copy seat.user_id)
+  @earlier_ids + seated_ids.filter(id => not @earlier_ids.has(id))
+}
+
+// This has to come before a seat is given up, or its player's place would go to someone else.
+pub fn Game.save_arrivals(edit self) {
+  claim if fair_play.is_sound(old self) { fair_play.is_sound(self) }
+
+  @earlier_ids = @arrivals()
+}
+
 pub fn Game.set_away(edit self, creatures: [Creature], is_away: Bool) {
   claim identical(self, Game { ..old self, seats: @seats }) and @seats.size == (old @seats).size
   claim every i, seat in old @seats {
@@ -162,6 +176,7 @@ pub fn Game.set_away(edit self, creatures: [Creature], is_away: Bool) {
   }
 
   claim if fair_play.is_sound(old self) { fair_play.is_sound(self) }
+  claim @arrivals() == old @arrivals()
 
   for edit seat in @seats {
     if creatures.has(seat.creature) { seat.is_away = is_away }

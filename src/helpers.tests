@@ -17,7 +17,9 @@ pub fn is_seated(player: TestClient, id: Str) -> Bool {
 }
 
 // The names of those whom the computer is standing in for.
-pub fn away(game: GameView) -> List<Text> { game.players.filter(it => it.is_away).map(it => it.name) }
+pub fn away(game: GameView) -> List<Text> {
+  game.players.filter(it => it.is_away).map(it => it.name)
+}
 
 // Returns the id of a game that the guests have joined.
 pub fn hosted_by(
@@ -33,7 +35,7 @@ pub fn hosted_by(
 
 // Presses Start on a screen that's up to date.
 pub fn start_game(player: TestClient, id: Str) {
-  player.send(Server.moves.start(id, Seen.of(view_of(player, id).players.map(it => it.name))))
+  player.send(Server.moves.start(id, Seen.of(view_of(player, id).players.map(it => it.who))))
 }
 
 // Starts a game that the first of the players hosts, and returns its id.

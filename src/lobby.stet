@@ -122,11 +122,14 @@ fn take_seat(edit db: State, user: User, code: Str) -> Text {
 }
 
 export mutation leave(user: User, edit db: State, id: Text) {
+  claim if (old db).is_valid() { db.is_valid() }
+
   var game = access.lobby(db, user, id)
   if access.is_host(user, game) {
     fail calls.invalid("You're the host. Cancel the game instead.")
   }
 
+  game.save_arrivals()
   game.seats.retain(seat => seat.user_id != user.id)
   db.games.put(id, game)
 }

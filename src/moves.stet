@@ -11,11 +11,12 @@ import ../share/settings { min_players }
 import ./access
 import ./fair_play
 import ./players
+import ./players { Who }
 import ./referee
 import ./state { Seal, State }
 
-// People come and go until now, so this checks the names that the host saw, in seating order.
-export mutation start(user: User, edit db: State, edit tx: Tx, id: Text, seen: Seen<List<Text>>) {
+// People come and go until now, so this checks whom the host saw, in seating order.
+export mutation start(user: User, edit db: State, edit tx: Tx, id: Text, seen: Seen<List<Who>>) {
   spec was = old db.games.row(id)
   claim succeeds
     == (was is some(lobby)
@@ -23,12 +24,15 @@ export mutation start(user: User, edit db: State, edit tx: Tx, id: Text, seen: S
       and lobby.seat_of(user.id) is not none
       and lobby.rounds.is_empty()
       and lobby.seats.size >= 2
-      and seen.value == players.names(old db, lobby))
+      and seen.value == players.who_is_in(lobby))
   claim if succeeds { db.games.row(id)?.has_started() == true }
+  claim if succeeds and (old db).is_valid() and old db.games.row(id) is some(lobby) {
+    db.games.row(id) is some(now) and referee.reveals_as_sealed(db, id, lobby, now)
+  }
 
   game = access.hosted_lobby(db, user, id)
   seen.check_unchanged(
-    players.names(db, game),
+    players.who_is_in(game),
     "Someone has just joined or left. Check who is here, and start again.",
   )
   if game.seats.size < min_players {

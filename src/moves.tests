@@ -25,7 +25,7 @@ test "once a game has started, its players can't be changed" {
     id = started_by([copy ann, copy bo])
     game = view_of(ann, id)
     replies = [
-      ann.post_call(Server.moves.start(id, calls.Seen.of(game.players.map(it => it.name)))),
+      ann.post_call(Server.moves.start(id, calls.Seen.of(game.players.map(it => it.who)))),
       ann.post_call(Server.lobby.cancel(id)),
       ann.post_call(Server.seating.add_computer(id)),
       ann.post_call(Server.seating.remove(id, calls.Seen.of(game.players[1]))),

@@ -94,3 +94,11 @@ test "a Sam who only changes creature doesn't stop a start" {
     expect not room.has_started() and becomes_true(5s, () => room.has_started())
   })
 }
+
+test "what tells the Sams apart says nothing of their accounts" {
+  play(() => {
+    room = Room()
+    other = hosted_by(room.ann, room.sams[1..])
+    expect view_of(room.ann, other).players == view_of(room.ann, room.id).players
+  })
+}

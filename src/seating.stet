@@ -32,10 +32,23 @@ export mutation add_computer(user: User, edit db: State, id: Text) {
 
 // Creatures change hands, so this checks that it's still the player whom the host saw.
 export mutation remove(user: User, edit db: State, id: Text, seen: Seen<Player>) {
+  claim if (old db).is_valid() { db.is_valid() }
+
+  // Only the player whom the call names loses their seat, and nobody else is barred.
+  claim if succeeds and old db.games.row(id) is some(was) {
+    db.games.row(id) is some(now)
+      and (any i, seat in was.seats {
+        players.who_has(was, seat) == seen.value.who
+          and now.seats == was.seats[..i] + was.seats[i + 1..]
+          and now.removed_ids.all(it => was.removed_ids.has(it) or seat.user_id == it)
+      })
+  }
+
   var game = access.hosted_lobby(db, user, id)
   position = game.seats.find_where(seat => seat.creature == seen.value.creature)
     else fail calls.invalid("That player has left, or changed creatures.")
   seen.check_unchanged(players.in_seat(db, game, game.seats[position]))
+  game.save_arrivals()
   if game.seats.remove(position).user_id is some(removed_id) {
     if removed_id == user.id {
       fail calls.invalid("You're the host. Cancel the game instead.")

@@ -13,7 +13,7 @@ import ./game_list
 import ./game_view
 import ./lobby
 import ./moves
-import ./players { Player }
+import ./players { Player, Who }
 import ./referee
 import ./seating
 import ./state { Seal, SealKey, State }
@@ -152,7 +152,7 @@ pub fn by_remove(case: Case, id: Text, seen: Seen<Player>) -> Verdict fails noth
   changes_agree(case, (edit db, edit _) => seating.remove(case.user, edit db, id, seen))
 }
 
-pub fn by_start(case: Case, id: Text, seen: Seen<List<Text>>) -> Verdict fails nothing {
+pub fn by_start(case: Case, id: Text, seen: Seen<List<Who>>) -> Verdict fails nothing {
   claim result
 
   changes_agree(case, (edit db, edit tx) => moves.start(case.user, edit db, edit tx, id, seen))

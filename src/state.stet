@@ -286,6 +286,12 @@ fn check_seating(before: State, after: State, edit tx: saved_state.Tx) {
     games.all_changes(before.games, (_, was, now) => fair_play.keeps_removed_out(was, now)),
   )
   proved require kept_removals
+
+  kept_arrivals = tx.keeps_rule(
+    "everyone keeps their place among a game's arrivals",
+    games.all_changes(before.games, (_, was, now) => fair_play.keeps_arrivals(was, now)),
+  )
+  proved require kept_arrivals
 }
 
 fn check_play(before: State, after: State, edit tx: saved_state.Tx) {

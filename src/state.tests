@@ -103,6 +103,7 @@ test "depths are revealed as they were sealed, once everyone has chosen" {
 
 test "only the host starts or cancels a game, or changes another's seat" {
   var without_bo = gathering()
+  without_bo.save_arrivals()
   _ = without_bo.seats.pop()
   expect broken_by_change("bo", gathering(), without_bo) == ""
   expect broken_by_change("ann", gathering(), Game { ..without_bo, removed_ids: ["bo"] }) == ""
@@ -158,11 +159,19 @@ test "someone whom the host has removed stays out" {
   expect broken_by_change("ann", was, gathering()).starts_with("someone whom")
 }
 
+test "everyone keeps their place among a game's arrivals" {
+  now = each(
+    Game { ..gathering(), seats: gathering().seats[..1] },  // so that the next to come would be Bo
+    Game { ..gathering(), earlier_ids: ["bo", "ann"] },
+  )
+  expect broken_by_change("bo", gathering(), now).starts_with("everyone keeps their place")
+}
+
 test "nobody has two seats, the host has one, and nobody plays alone" {
   expect broken_by_change("bo", gathering(), with_seat(gathering(), "bo"))
     .starts_with("nobody has two seats")
-  expect broken_by_change("ann", gathering(), Game { ..gathering(), seats: gathering().seats[1..] })
-    .starts_with("nobody has two seats")
+  without_ann = Game { ..gathering(), seats: gathering().seats[1..], earlier_ids: ["ann"] }
+  expect broken_by_change("ann", gathering(), without_ann).starts_with("nobody has two seats")
 
   alone = Game { ..gathering(), seats: gathering().seats[..1] }
   expect broken_by_change("ann", alone, Game {

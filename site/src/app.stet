@@ -21,6 +21,7 @@ import ./welcome { Welcome }
 claim before Server.absence.hurry(_, _, _) { dialog.confirm returned true }
 claim before Server.people.withdraw(_) { dialog.confirm returned true }
 claim before Server.people.set_role(_, _) { dialog.confirm returned true }
+
 claim before Server.people.set_disabled(_, is_disabled) {
   if is_disabled { dialog.confirm returned true }
 }

@@ -59,8 +59,8 @@ view HostButtons(game: GameView) {
   }
 
   fn start() {
-    // allow(unchecked-edit): the host is watching people arrive, so a new name is no surprise.
-    await Server.moves.start(game.id, calls.Seen.of(game.players.map(it => it.name)))
+    // allow(unchecked-edit): the host is watching people arrive, so a new face is no surprise.
+    await Server.moves.start(game.id, calls.Seen.of(game.players.map(it => it.who)))
   }
 
   <div class="row">
@@ -94,9 +94,10 @@ view Seats(game: GameView) {
 }
 
 view SeatTile(game: GameView, player: Player) {
-  live decision = calls.deciding_on(player)
-
   fn remove() {
+    // allow(unchecked-edit): the seat may change hands under the question, and the server refuses
+    // anyone but the player who had it at the press.
+    seen = calls.Seen.of(player)
     detail = "They won't be able to join this game again."
     if player.is_computer
         or await dialog.confirm(
@@ -105,7 +106,7 @@ view SeatTile(game: GameView, player: Player) {
           accept: "Remove",
           is_destructive: true,
         ) {
-      await Server.seating.remove(game.id, @decision.seen)
+      await Server.seating.remove(game.id, seen)
     }
   }
 

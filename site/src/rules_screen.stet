@@ -75,6 +75,7 @@ view Practice() {
   live feeding = @round.feeding()
   live players = example.order.map(creature => Player {
     creature,
+    who: :computer(creature),
     name: creature.nickname,
     is_computer: true,
     is_host: false,

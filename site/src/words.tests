@@ -5,9 +5,9 @@ with Intl = messages.English {}
 
 fn players() -> List<Player> {
   [
-    Player { creature: :crab, name: "Ann", is_computer: false, is_host: false },
-    Player { creature: :eel, name: "Bo", is_computer: false, is_host: true },
-    Player { creature: :snail, name: "Cy", is_computer: false, is_host: false },
+    Player { creature: :crab, who: :person(0), name: "Ann", is_computer: false, is_host: false },
+    Player { creature: :eel, who: :person(1), name: "Bo", is_computer: false, is_host: true },
+    Player { creature: :snail, who: :person(2), name: "Cy", is_computer: false, is_host: false },
   ]
 }
 
