@@ -48,6 +48,10 @@ There are none. The owner's answers to the earlier ones are at the end.
   from the very first version.
 - In a finished game, each player's tally adds up to the number of rounds.
 
+### Names
+- Wherever a name shows, the words, numbers and other names around it read as they would beside
+  "Ann". A Hebrew or Arabic name still reads from right to left.
+
 ## Other rules
 - A game has 2 to 8 players, each a different creature, and 1 to 12 rounds. There are five depths.
 - Each round has one kind of snow. A Light row has one flake for each player, a Heavy row two and a

@@ -2,10 +2,12 @@
 import test_tabs { css }
 import server/scenarios { TestClient, wait }
 import ./absence
+import ./account
 import ./account { joined, joined_as, signed_in }
 import ./helpers { started_by, view_of }
 import ./main { play }
 import ./moves
+import ./state { State }
 
 with scenarios, test_tabs
 
@@ -59,5 +61,68 @@ fn game_in_which_only_first_feasts(first: TestClient, second: TestClient) -> (Te
     }
 
     return (id, most)
+  }
+}
+
+// ## Any name
+// This is a plain model of how a line is laid out (UAX #9). It shares nothing with
+// share/names.stet.
+
+type Kind = plain | right_to_left | embeds | isolates | ends_isolate | ends_paragraph
+
+table kind_of(c: Char) -> Kind {
+  'א' or 'م' or '٣' or 'ܐ' or 'ߊ' or '\u{8A0}' or '\u{FB2A}' or '\u{FEFB}' => :right_to_left
+  '\u{10900}' or '\u{1E900}' or '\u{200F}' or '\u{61C}' => :right_to_left
+  '\u{202A}' or '\u{202B}' or '\u{202C}' or '\u{202D}' or '\u{202E}' => :embeds
+  '\u{2066}' or '\u{2067}' or '\u{2068}' => :isolates
+  '\u{2069}'                             => :ends_isolate
+  '\n' or '\r' or '\u{1C}' or '\u{1D}' or '\u{1E}' or '\u{85}' or '\u{2029}' => :ends_paragraph
+  else                                   => :plain
+}
+
+// One of each kind of letter, and every character that steers a line.
+const characters =
+  "E3 (é李🦀\u{200D}\u{200E}אم٣ܐߊ\u{8A0}\u{FB2A}\u{FEFB}\u{10900}\u{1E900}\u{200F}\u{61C}"
+    + "\u{202A}\u{202B}\u{202C}\u{202D}\u{202E}\u{2066}\u{2067}\u{2068}\u{2069}"
+    + "\n\r\u{1C}\u{1D}\u{1E}\u{85}\u{2029}"
+
+fn leaves_line_alone(shown: Str) -> Bool {
+  var depth = 0
+  for c in shown.chars {
+    match kind_of(c) {
+      :plain => {}
+      :right_to_left | :embeds => if depth == 0 { return false }
+      :isolates => depth += 1
+      :ends_isolate => if depth == 0 { return false } else { depth -= 1 }
+      :ends_paragraph => return false
+    }
+  }
+
+  depth == 0
+}
+
+fn letters(text: Str) -> List<Char> {
+  var found = List<Char>()
+  for c in text.chars {
+    if c != ' ' and kind_of(c) is :plain | :right_to_left { found.push(c) }
+  }
+
+  found
+}
+
+test "any saved name is shown with all its letters, and leaves the rest of its line alone" {
+  var all = List<Char>()
+  for c in characters.chars { all.push(c) }
+  for first in all {
+    for second in all {
+      for third in all {
+        var db = State {}
+        saved = state.UserName.of("{first}{second}{third}") else continue
+        db.names.insert("eve", saved)
+        shown = account.name_of(db, "eve")
+        expect leaves_line_alone(shown) and letters(shown) == letters(saved)
+        if saved.chars.all(c => kind_of(c) is :plain) { expect shown == saved }
+      }
+    }
   }
 }

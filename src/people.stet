@@ -8,6 +8,7 @@ import calls
 import server/backend { After, Staff, Tx }
 import server/members
 import server/password_reset
+import ../share/names { ShownName }
 import ./account
 import ./account { UserName }
 import ./account_mail
@@ -29,7 +30,7 @@ pub fn add_first_admin() {
 
 pub data Person {
   key id: Text,
-  name: Text,
+  name: ShownName,
   email: Text,
   role: Role,
   is_invited: Bool,

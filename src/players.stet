@@ -1,5 +1,6 @@
 // What's shown of the players in a game. Their account ids stay on the server.
 import ../share/creatures { Creature }
+import ../share/names { ShownName }
 import ./account
 import ./fair_play
 import ./game { Game, Seat }
@@ -12,7 +13,7 @@ pub type Who = person(arrival: Int) | computer(Creature)
 pub data Player {
   key creature: Creature,
   who: Who,
-  name: Text,
+  name: ShownName,
   is_computer: Bool,
   is_host: Bool,
   is_away: Bool = false,
