@@ -8,6 +8,16 @@ const isolate_end = "\u{2069}"
 // A name that can go anywhere in a line, without changing how the rest of it reads.
 pub type ShownName = Text where keeps_to_itself(it)
 
+// Most names come back just as they are.
+pub fn shown(saved: Str) -> ShownName {
+  var name = ""
+  for c in saved.chars {
+    if ends_paragraph(c) { name.push(' ') } else if not sets_direction(c) { name.push_char(c) }
+  }
+
+  if name.chars.any(is_right_to_left) { "{isolate_start}{name}{isolate_end}" } else { name }
+}
+
 fn keeps_to_itself(name: Str) -> Bool {
   if name.strip_prefix(isolate_start)?.strip_suffix(isolate_end) is some(isolated) {
     return not isolated.chars.any(c => sets_direction(c) or ends_paragraph(c))

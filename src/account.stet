@@ -2,6 +2,7 @@
 import calls
 import server/backend { Password, Session, User }
 import ../share/joining { anyone_may_join }
+import ../share/names
 import ../share/names { ShownName }
 import ./account_mail
 import ./roles { Role }
@@ -9,7 +10,7 @@ import ./state { database, State }
 
 pub type UserName = state.UserName
 
-pub fn name_of(db: State, user_id: Str) -> ShownName { db.names.get(user_id) else "" }
+pub fn name_of(db: State, user_id: Str) -> ShownName { names.shown(db.names.get(user_id) else "") }
 
 export query my_name(user: User, db: State) -> ShownName { name_of(db, user.id) }
 
