@@ -1,0 +1,47 @@
+// Each click or tap on "Add a computer player" adds one, until the game has 8.
+import test_tabs { BrowserTab, css }
+import server/scenarios { becomes_true, wait }
+import ./account { joined }
+import ./helpers { hosted_by, view_of }
+import ./main { play }
+
+with scenarios, test_tabs
+
+const add = "Add a computer player"
+
+fn seat_count(tab: BrowserTab) -> Int { tab.count(css(".seats li")) }
+
+// `click` would wait for a button that's busy, and a person doesn't.
+fn click_at_once(tab: BrowserTab) {
+  tab.pointer_down()
+  tab.pointer_up()
+}
+
+test "quick clicks each add a computer player, and one whose reply is lost adds only one" {
+  play(() => {
+    ann = joined("ann")
+    id = hosted_by(ann)
+    tab = ann.open_tab("/games/{id}")
+    tab.hover(add)
+    for _ in 0..3 {
+      click_at_once(tab)
+      wait(300ms)
+    }
+
+    expect seat_count(tab) == 4
+    tab.set_network(:lost_reply(1))
+    click_at_once(tab)
+    wait(10s)
+    expect seat_count(tab) == 5
+
+    for _ in 0..5 {
+      tab.set_network(:late_reply(1s), optional: true)
+      if tab.is_visible(add) { click_at_once(tab) }
+      wait(300ms)
+    }
+
+    wait(10s)
+    expect seat_count(tab) == 8 and view_of(ann, id).players.size == 8
+    expect not tab.is_visible(add) and not tab.screen().contains("That game is full")
+  })
+}
