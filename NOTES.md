@@ -100,6 +100,8 @@ There are none. The owner's answers to the earlier ones are at the end.
   current round.
 - If the last player who is here steps away, they're warned, and the computer finishes the game.
 - The computer guesses at the others' depths to choose its own, and always takes the biggest piece.
+- Each click or tap on "Add a computer player" adds one, however quick, until the game has 8. Any
+  more do nothing. A press whose reply is lost adds only one. The button stays put as the seats fill.
 - Someone whom the host has removed can't join that game again.
 - Any player of a finished game may host a rematch, with the same settings and computer players, and
   a forecast of its own. The others are offered it, and nobody is seated without asking.

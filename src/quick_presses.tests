@@ -1,5 +1,5 @@
 // Each click or tap on "Add a computer player" adds one, until the game has 8.
-import test_tabs { BrowserTab, css }
+import test_tabs { BrowserTab, css, role }
 import server/scenarios { becomes_true, wait }
 import ./account { joined }
 import ./helpers { hosted_by, view_of }
@@ -44,4 +44,35 @@ test "quick clicks each add a computer player, and one whose reply is lost adds 
     expect seat_count(tab) == 8 and view_of(ann, id).players.size == 8
     expect not tab.is_visible(add) and not tab.screen().contains("That game is full")
   })
+}
+
+test "however fast one spot is pressed, each press adds a player and nothing else happens" {
+  set_time_limit(2m)
+  (width, by_finger) = each((1280, false), (390, false), (390, true))
+  (gap, delay) = each((100ms, 0s), (300ms, 1s), (700ms, 0s), (700ms, 1s))
+  play(() => {
+    ann = joined("ann")
+    id = hosted_by(ann)
+    tab = ann.open_tab("/games/{id}")
+    tab.resize(width, 844)
+    tab.hover(add)
+    spot = tab.bounding_box(add)
+    for _ in 0..7 {
+      expect tab.bounding_box(add) == spot
+      if delay > 0s { tab.set_network(:late_reply(delay), optional: true) }
+      if by_finger { tap_at_once(tab) } else { click_at_once(tab) }
+      wait(gap)
+    }
+
+    expect becomes_true(15s, () => seat_count(tab) == 8)
+    expect view_of(ann, id).me == :jellyfish and tab.texts(role(:alert)) == []
+
+    // A press too many finds nothing there.
+    expect not tab.bounding_boxes(css("main button")).any(box => box.overlaps(spot))
+  })
+}
+
+fn tap_at_once(tab: BrowserTab) {
+  tab.finger_down(add, 20.0, 10.0)
+  tab.finger_up()
 }
