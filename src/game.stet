@@ -151,8 +151,11 @@ pub fn Game.is_full(self) -> Bool { Creature.all.all(creature => @is_taken(creat
 
 // Seats a person, or else a computer player, as the first creature that's free.
 pub fn Game.add_seat(edit self, user_id: Text?) {
-  creature = Creature.all.first_where(it => not @is_taken(it))
-    else fail calls.invalid("That game is full. It has room for {Creature.all.size} players.")
+  creature = Creature.all.first_where(it => not @is_taken(it)) else {
+    message = "That game is full. It has room for {Creature.all.size} players."
+    fail calls.invalid(message).with_code("game-full")
+  }
+
   @seats.push(Seat { user_id, creature })
 }
 

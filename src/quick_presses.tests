@@ -4,6 +4,7 @@ import server/scenarios { becomes_true, wait }
 import ./account { joined }
 import ./helpers { hosted_by, view_of }
 import ./main { play }
+import ./seating
 
 with scenarios, test_tabs
 
@@ -43,6 +44,23 @@ test "quick clicks each add a computer player, and one whose reply is lost adds 
     wait(10s)
     expect seat_count(tab) == 8 and view_of(ann, id).players.size == 8
     expect not tab.is_visible(add) and not tab.screen().contains("That game is full")
+  })
+}
+
+test "presses that were too many don't refill a seat that the host then frees" {
+  play(() => {
+    ann = joined("ann")
+    id = hosted_by(ann)
+    for _ in 0..6 { ann.send(Server.seating.add_computer(id)) }
+    tab = ann.open_tab("/games/{id}")
+    tab.hover(add)
+    tab.set_network(:late_reply(1s))
+    for _ in 0..6 { click_at_once(tab) }
+    tab.set_network(:late_reply(1s))
+    expect becomes_true(5s, () => seat_count(tab) == 8)
+    tab.click("Remove Pinch")
+    wait(10s)
+    expect seat_count(tab) == 7 and tab.texts(role(:alert)) == []
   })
 }
 

@@ -1,3 +1,8 @@
+/* The button stays under the pointer as the seats fill, and no seat takes its place when it goes. */
+.seats-heading { display: flex; align-items: center; justify-content: space-between; gap: 0.5rem; min-height: 2.75rem }
+.seats-heading h2 { margin: 0 }
+.seats-heading button { flex: none }
+
 .seats { display: grid; grid-template-columns: repeat(auto-fill, minmax(min(9.5rem, 45%), 1fr)); gap: 0.75rem; margin: 0; padding: 0; list-style: none }
 .seats li { --portrait-size: 4rem; position: relative; display: grid; justify-items: center; align-content: start; margin: 0; padding: 1rem 0.5rem 0.75rem; border-radius: var(--radius); background: radial-gradient(circle at 50% 35%, color-mix(in srgb, var(--creature) 22%, transparent), transparent 60%), var(--background); text-align: center; overflow-wrap: anywhere }
 .seats strong { margin-top: 0.4rem }

@@ -72,8 +72,23 @@ view HostButtons(game: GameView) {
 }
 
 view Seats(game: GameView) {
+  // A button that awaited the call itself would drop quick presses.
+  action add_computer() {
+    queue if running
+
+    await Server.seating.add_computer(game.id) catch error {
+      if error.code != "game-full" { fail error }
+      add_computer.stop()  // Any presses that are still waiting are too many as well.
+    }
+  }
+
   <div class="card stack">
-    <h2>"Players " <small class="muted">"{game.players.size} of {Creature.all.size}"</small></h2>
+    <div class="seats-heading">
+      <h2>"Players " <small class="muted">"{game.players.size} of {Creature.all.size}"</small></h2>
+      if game.is_host and game.players.size < Creature.all.size {
+        <button on.click={add_computer()}><Icon name={icons.bot}/>"Add a computer player"</button>
+      }
+    </div>
     <ul class="seats" tabindex="-1">
       for player in game.players { <SeatTile game={game} player={player}/> }
     </ul>
@@ -81,14 +96,6 @@ view Seats(game: GameView) {
       <p class="muted">"The host will start the game when everyone is here."</p>
     } else if game.players.size < 3 {
       <p class="muted">"It takes two to play, and it's best with three or more."</p>
-    }
-    if game.is_host and game.players.size < Creature.all.size {
-      <div class="row">
-        <button on.click={await Server.seating.add_computer(game.id)}>
-          <Icon name={icons.bot}/>
-          "Add a computer player"
-        </button>
-      </div>
     }
   </div>
 }
