@@ -33,7 +33,7 @@ main > form.card { max-width: 28rem }
 }
 
 /* A heading may have a name in it, which needn't have a space to break at. */
-h1 { overflow-wrap: anywhere }
+h1, dialog h2 { overflow-wrap: anywhere }
 
 .sign-in { width: 100%; max-width: 24rem; margin-inline: auto }
 .signed-out { visibility: hidden }

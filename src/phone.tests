@@ -32,11 +32,14 @@ test "every screen fits a phone, with the most players and rounds and the widest
     office = signed_in("admin").open_tab("/")
     measure(edit too_wide, "invitation", office, "/join/{view_of(everyone[0], id).code}")
     measure(edit too_wide, "people", office, "/people")
+    measure_question(edit too_wide, office, "Disable {"W".repeat(29)}0@example.com")
     measure(edit too_wide, "lobby", tab, "/games/{id}")
     start_game(everyone[0], id)
     measure(edit too_wide, "choosing", tab, "/games/{id}")
     everyone[0].send(Server.moves.seal(id, 1, :trench))
     measure(edit too_wide, "waiting", tab, "/games/{id}")
+    wait(125s)
+    measure_question(edit too_wide, tab, "Go on without them")
     for i in 1..8 { everyone[i].send(Server.moves.seal(id, 1, :sunlight)) }
     measure(edit too_wide, "feeding", tab, "/games/{id}")
     finish(everyone, id)
@@ -51,6 +54,18 @@ fn measure(edit too_wide: List<Text>, screen: Str, tab: BrowserTab, address: Str
   tab.visit(address)
   expect tab.screen().contains("WWW")
   if tab.overflows_horizontally(css("html")) { too_wide.push(screen) }
+}
+
+fn measure_question(edit too_wide: List<Text>, tab: BrowserTab, button: Str) {
+  tab.click(button)
+  expect tab.has_text(css("dialog"), "WWW")
+  window = BoundingBox { x: 0.0, y: 0.0, width: 360.0, height: 740.0 }
+  if tab.overflows_horizontally(css("dialog"))
+      or not tab.bounding_boxes(css("dialog button")).all(box => is_inside(box, window)) {
+    too_wide.push(button)
+  }
+
+  tab.press("escape")
 }
 
 // ## Long rows
