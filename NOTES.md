@@ -110,8 +110,8 @@ There are none. The owner's answers to the earlier ones are at the end.
 - A game's tab says "Your move" in its title. In the background it looks every 15 seconds, though a
   browser may slow that to once a minute, and a phone may stop it.
 - A player's name has up to 30 characters, and needn't be unique. Their creature tells them apart.
-- A name is saved as it was typed. It's shown without any characters that set the direction of text,
-  such as U+202E, and with a space for each line break.
+- A name is saved as it was typed. It's shown without any characters that override the direction of
+  text, such as U+202E, and with a space for each line break.
 - Inviting an address again with another role asks first, as any change of role does. Enabling an
   account doesn't ask.
 - Finished games are listed by when they were hosted, newest first, and not by when they ended.

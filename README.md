@@ -24,7 +24,7 @@ It's a game among friends, so its owner accepts these:
 ## What's proved, and what's tested
 A player is *here* unless the computer is standing in for them. A game's *patience* is the time that each move may take. After that, a player who is waiting may *hurry* those who are late, which has the computer stand in for them.
 
-The proofs are about the rules, and about what the server saves and sends. Everything that the page shows or sends is only tested, and REVIEWS.md lists bugs that the tests missed.
+The proofs are about the rules, and about what the server saves and sends. Apart from two things that are proved about the page, all that it shows or sends is only tested.
 
 **Proved about a round and its scores,** against share/as_told.stet, which works them out from the saved moves as the brief tells it:
 - The shallowest creature eats first, and those at one depth keep the posted order. Each gets the piece that was picked for it. Nobody goes hungry while a piece is left.
@@ -41,6 +41,7 @@ The proofs are about the rules, and about what the server saves and sends. Every
 - Every row has as many flakes as the forecast's kind of snow gives for its round. In Light, Heavy or Blizzard weather, that's the same kind throughout. A Changing forecast covers every round, with no kind twice in rounds 1 to 3, or in 4 to 6, and so on.
 - A game keeps its host and its code. Once it has started, it also keeps its players, its number of rounds, its patience, its weather and its forecast.
 - Only the host changes the weather, starts or cancels the game, adds a computer or removes someone, who then stays out. Nobody is seated or given a creature by someone else.
+- Screens know a person by the order in which people first came to that game. Everyone keeps their place in it, even if they leave, and no two people share one, whatever they're called.
 - Only a player who is here and waiting can hurry anyone, and only those whom the game is waiting for. Nobody comes back for someone else.
 - Nobody is hurried before they've had the whole patience, from the start of the round or of their turn to eat. Someone who comes back with a depth still to choose gets it afresh, but only once in a round.
 
@@ -49,12 +50,18 @@ Some of those proofs rest on the saved games being well formed, which a new rele
 **Proved about today's calls**
 - Starting, sealing, eating, hurrying, coming back and changing the weather are accepted exactly when the rules allow them. That stepping away and the lobby's other calls are accepted is only tested.
 - The depth or the piece that's saved is the one that was asked for, in the round that it was meant for. A change of weather saves that weather, and changes nothing else.
-- Starting, removing and hurrying should only apply to the people whom the screen showed. It's proved that a hurry only sends away the players that its call lists. For a start, it's only proved that the players' names match the list, and two people can have the same name. That a removal takes the right person is only tested. REVIEWS.md shows both of those going wrong.
+- A game only starts with the very people that the call lists. A removal unseats and bars nobody but the person that it gives, and a hurry only sends away the players that it lists. That a call has the people whom the screen showed is only tested.
 - Coming back takes no time from anyone, and gives none to anyone else.
 - The server plays on by itself until the game is over, or a person who is here has a choice to make.
-- A game's screen is sent to exactly its players, whatever their role. It has the settings, the whole forecast and the rounds as they were saved, and the time from which the late players can be hurried.
+- A game's screen is sent to exactly its players, whatever their role. It has the settings, the whole forecast and the rounds as they were saved. It offers a hurry exactly when one would be accepted, by the server's clock. That an open screen hears of that within 5 seconds is only tested.
 - A player's lists have only their own games.
 - A code finds only the game that has it. A newcomer can use it only before the game starts, and not if they've been removed. That every way to join goes by the code is only tested.
+
+**Proved about the page**
+- It only hurries anyone, deletes an invitation, disables an account or calls for a change of role after a yes to a question. That the question names the right people, and that a second invitation can't change a role without one, are only tested.
+- The compiler checks that its own code doesn't read the date from the device's clock, except for words such as "2 minutes ago".
+
+**Checked on every call:** a name that's sent to a screen has nothing that could change the direction of the words around it. That the check knows every such character is only tested.
 
 **Proved about tallies**
 - Every player's screen is sent the same tallies, one for each player. A revealed round counts once in each: for that player's depth, or as a stand-in if they're a person who sealed none. In a finished game, each tally adds up to the number of rounds.
@@ -74,9 +81,10 @@ All the proofs are about calls that return, and take Stet's store on trust. Repl
 - that a game starts with the number of rounds, the patience and the weather that its host chose, how long each patience is, and that older games are Light
 - whose move a screen or a list says it is, the order and paging of the lists, and the limit of 30 games
 - the odds of the snowfall, of a Changing forecast and of the first posted order, and how well the computer chooses a depth
+- that each press of "Add a computer player" adds one
 - rematches, the warning before the last player steps away, and accounts
 
-Whole games are played against a plain model of NOTES.md, in src/play_model.tests. The tests also include several people acting at once, screens that are out of date, hidden or narrow, lost replies, restarts, strangers, rows of 27 and the longest tally on a phone and a desktop, and data folders from before there were returns, weather or tallies.
+Whole games are played against a plain model of NOTES.md, in src/play_model.tests. The tests also include several people acting at once, screens that are out of date, hidden or narrow, repeated presses, devices that sleep or have the wrong time, namesakes, names that read from right to left, lost replies, restarts, strangers, rows of 27 and the longest tally on a phone and a desktop, and data folders from before there were returns, weather or tallies.
 
 ## Where things are
 - share/ has the game's rules, which the server and the page both use. Start at feeding.stet.
