@@ -37,10 +37,6 @@ fn ends_paragraph(c: Char) -> Bool {
 // The right-to-left mark, and the blocks that Unicode sets aside for scripts such as Hebrew and
 // Arabic, including any that it has yet to add.
 fn is_right_to_left(c: Char) -> Bool {
-  c is '\u{200F}'
-    | '\u{590}'..='\u{8FF}'
-    | '\u{FB1D}'..='\u{FDFF}'
-    | '\u{FE70}'..='\u{FEFF}'
-    | '\u{10800}'..='\u{10FFF}'
-    | '\u{1E800}'..='\u{1EFFF}'
+  c is '\u{200F}' | '\u{590}'..='\u{8FF}' | '\u{FB1D}'..='\u{FDFF}' | '\u{FE70}'..='\u{FEFF}'
+    | '\u{10800}'..='\u{10FFF}' | '\u{1E800}'..='\u{1EFFF}'
 }
