@@ -1,11 +1,11 @@
 import tasks
 import test_tabs { css }
-import server/scenarios { becomes_true, kill, start, wait }
+import server/scenarios { becomes_true, wait }
 import ../share/depths { Depth }
 import ../share/feeding { Diver }
 import ../share/settings { Patience, Settings }
 import ./account { joined, signed_in }
-import ./helpers { hosted_by, play_round, start_game, started_by, view_of }
+import ./helpers { hosted_by, play_round, restart, start_game, started_by, view_of }
 import ./lobby
 import ./main { play }
 import ./moves
@@ -22,8 +22,7 @@ test "a late player can be hurried once the patience has run out, and not before
     expect bo.send(Server.absence.hurry(id, 1, [:jellyfish])) fails e
       and e.message == "They still have time. Each move may take 2 minutes."
 
-    kill()
-    start([])
+    restart()
     wait(5s)
     expect ann.send(Server.absence.hurry(id, 1, [:jellyfish])) fails e
       and e.message.contains("waiting for you")

@@ -1,11 +1,10 @@
-import calls { Seen }
 import server/access_test { Customer }
 import server/request_search
 import server/scenarios { TestClient, anonymous, wait }
 import server/two_worlds
 import ./account { joined, signed_in }
 import ./absence
-import ./helpers { finish, hosted_by, started_by, view_of }
+import ./helpers { finish, hosted_by, remove_player, started_by }
 import ./lobby
 import ./seating
 import ./main { play }
@@ -98,7 +97,7 @@ fn make_every_move(host: TestClient, friend: TestClient) {
   gathering = hosted_by(host, [copy friend])
   host.send(Server.lobby.set_weather(gathering, :changing))
   for _ in 0..2 { host.send(Server.seating.add_computer(gathering)) }
-  host.send(Server.seating.remove(gathering, Seen.of(view_of(host, gathering).players[2])))
+  remove_player(host, gathering, 2)
   friend.send(Server.lobby.leave(hosted_by(host, [copy friend])))
 
   // Nothing here reads a game that has started, since its row differs each time that this is run.

@@ -1,16 +1,18 @@
 // A game's weather gives it a forecast, and the forecast gives each round its kind of snow.
-import calls { Seen }
 import tasks
-import server/scenarios { TestClient, kill, start, wait }
+import server/scenarios { wait }
 import ../share/round { Round }
 import ../share/weather { Snow, Weather }
 import ./account { joined, joined_as, signed_in }
 import ./game_list
 import ./game_view { GameView }
-import ./helpers { finish, hosted_by, play_round, start_game, started_by, view_of }
+import ./helpers {
+  finish, hosted_by, play_round, restart, start_game, started_by, view_of, who_is_shown,
+}
 import ./lobby
-import ./main { play, play_with_files }
+import ./main { play }
 import ./moves
+import ./older_data { before_weather, play_with_data }
 
 with scenarios
 
@@ -46,10 +48,7 @@ test "everyone gets one Changing forecast at the start, which comes true despite
     forecast = copy view_of(everyone[0], id).forecast
     expect forecast.chunks(3).map(three => Set.of(three).size) == [3, 3, 2] and forecast.size == 8
     for number in 1..=8 {
-      if number == 2 {
-        kill()
-        start([])
-      }
+      if number == 2 { restart() }
 
       expect everyone.all(player => view_of(player, id).forecast == forecast)
       expect fallen_on_four(view_of(everyone[0], id)) == forecast[..number]
@@ -125,7 +124,7 @@ test "a change that races the start holds for every round, or else is refused" {
     var statuses = Set<Int>()
     for attempt in 0..8 {
       (id, changer) = (hosted_by(everyone[0], everyone[1..], 4), attempt % 2)
-      shown = Seen.of(view_of(everyone[0], id).players.map(it => it.who))
+      shown = who_is_shown(view_of(everyone[0], id))
       replies = tasks.map_index(2, i => {
         everyone[0].post_call(
           if i == changer {
@@ -150,28 +149,8 @@ test "a change that races the start holds for every round, or else is refused" {
 
 // ## Older games
 
-// The data folder that a scene left on the last version that had no weather. Ann hosted three games
-// for herself and Bo. One is finished, one is in round 2 with her depth sealed, and one is waiting.
-const old_state_0: [u8] = embed "../test/before_weather/state.0"
-const old_state_1: [u8] = embed "../test/before_weather/state.1"
-const old_state_end: [u8] = embed "../test/before_weather/state.end"
-
-fn with_older_games(scene: fn(TestClient, TestClient)) {
-  files: [(Str, [u8])] = [
-    ("data/state.0", old_state_0),
-    ("data/state.1", old_state_1),
-    ("data/state.end", old_state_end),
-  ]
-
-  play_with_files(files, () => {
-    // Every scene uses the same idempotency keys, and the folder remembers its own for a day.
-    wait(48h)
-    scene(signed_in("ann"), signed_in("bo"))
-  })
-}
-
 test "a finished game from before there was weather is Light, and so is its rematch" {
-  with_older_games((ann, bo) => {
+  play_with_data(before_weather, (ann, bo) => {
     histories = [ann.send(Server.game_list.history(none)), bo.send(Server.game_list.history(none))]
     expect histories.map(it => (it.played, it.won)) == [(1, 0), (1, 1)]
     expect histories.map(it => it.games[0].progress) == [:finished(2, 5), :finished(1, 16)]
@@ -191,7 +170,7 @@ test "a finished game from before there was weather is Light, and so is its rema
 }
 
 test "a running game from before there was weather keeps its seal, and goes on with Light rows" {
-  with_older_games((ann, bo) => {
+  play_with_data(before_weather, (ann, bo) => {
     id = copy ann.send(Server.game_list.unfinished())[1].id
     game = view_of(ann, id)
     expect game.settings.weather == :light and game.forecast == List.filled(4, Snow.light)
@@ -215,12 +194,12 @@ test "a running game from before there was weather keeps its seal, and goes on w
 }
 
 test "in a waiting game from then, a newcomer isn't mistaken for the guest whose seat they take" {
-  with_older_games((ann, bo) => {
+  play_with_data(before_weather, (ann, bo) => {
     id = copy ann.send(Server.game_list.unfinished())[0].id
     (shown, namesake) = (view_of(ann, id), joined_as("bo", "other-bo"))
     bo.send(Server.lobby.leave(id))
     _ = namesake.send(Server.lobby.join(shown.code))
-    starting = Server.moves.start(id, Seen.of(shown.players.map(it => it.who)))
+    starting = Server.moves.start(id, who_is_shown(shown))
     expect ann.send(starting) fails e and e.message.starts_with("Someone has just joined or left.")
 
     namesake.send(Server.lobby.leave(id))
@@ -230,7 +209,7 @@ test "in a waiting game from then, a newcomer isn't mistaken for the guest whose
 }
 
 test "a waiting game from before there was weather is Light, until its host changes that" {
-  with_older_games((ann, bo) => {
+  play_with_data(before_weather, (ann, bo) => {
     id = copy ann.send(Server.game_list.unfinished())[0].id
     expect view_of(bo, id).settings.weather == :light
     ann.send(Server.lobby.set_weather(id, :changing))

@@ -1,6 +1,6 @@
 // Steps that many scenes take.
 import calls { Seen }
-import server/scenarios { TestClient }
+import server/scenarios { TestClient, kill, start }
 import ../share/depths { Depth }
 import ../share/settings { RoundCount, Settings }
 import ../share/weather { Weather }
@@ -8,7 +8,13 @@ import ./absence
 import ./game_view { GameView }
 import ./lobby
 import ./moves
+import ./players { Who }
 import ./seating
+
+pub fn restart() {
+  kill()
+  start([])
+}
 
 pub fn view_of(player: TestClient, id: Str) -> GameView { player.send(Server.game_view.show(id)) }
 
@@ -33,9 +39,17 @@ pub fn hosted_by(
   id
 }
 
+// Removes whoever is in this seat, counting from 0, on a screen that's up to date.
+pub fn remove_player(host: TestClient, id: Str, seat: Int) {
+  host.send(Server.seating.remove(id, Seen.of(view_of(host, id).players[seat])))
+}
+
+// What Start sends from a screen that shows this game.
+pub fn who_is_shown(game: GameView) -> Seen<List<Who>> { Seen.of(game.players.map(it => it.who)) }
+
 // Presses Start on a screen that's up to date.
 pub fn start_game(player: TestClient, id: Str) {
-  player.send(Server.moves.start(id, Seen.of(view_of(player, id).players.map(it => it.who))))
+  player.send(Server.moves.start(id, who_is_shown(view_of(player, id))))
 }
 
 // Starts a game that the first of the players hosts, and returns its id.

@@ -1,10 +1,9 @@
-import calls { Seen }
 import tasks
 import test_tabs { css, open_tab }
-import server/scenarios { anonymous, becomes_true, kill, start }
+import server/scenarios { anonymous, becomes_true }
 import ./account { join_by_form, joined }
 import ./game_list
-import ./helpers { finish, hosted_by, start_game, started_by, view_of }
+import ./helpers { finish, hosted_by, remove_player, restart, start_game, started_by, view_of }
 import ./main { play }
 import ../share/creatures
 import ./seating
@@ -16,8 +15,7 @@ test "a game is hosted once, even if the call is sent again after a restart" {
     ann = joined("ann")
     same_call = ann.with_header("idempotency-key", "k1")
     id = same_call.send(Server.lobby.host(Settings { round_count: 3 }))
-    kill()
-    start([])
+    restart()
     expect same_call.send(Server.lobby.host(Settings { round_count: 3 })) == id
     expect ann.send(Server.game_list.unfinished()).map(game => game.id) == [id]
     expect joined("bo").send(Server.game_list.unfinished()).is_empty()
@@ -115,7 +113,7 @@ test "someone who was removed from a rematch can host their own, and the first i
     finish(everyone, id)
     anns = ann.send(Server.lobby.play_again(id))
     _ = bo.send(Server.lobby.play_again(id))
-    ann.send(Server.seating.remove(anns, Seen.of(view_of(ann, anns).players[1])))
+    remove_player(ann, anns, 1)
     expect view_of(bo, bo.send(Server.lobby.play_again(id))).is_host
     expect cy.send(Server.lobby.play_again(id)) == anns
   })
@@ -226,9 +224,7 @@ test "whatever has become of a rematch, a finished game's button leads to a seat
     anns = ann.send(Server.lobby.play_again(id))
     if rematch is not :waiting { _ = bo.send(Server.lobby.play_again(id)) }
     if rematch is :bo_left { bo.send(Server.lobby.leave(anns)) }
-    if rematch is :bo_removed {
-      ann.send(Server.seating.remove(anns, Seen.of(view_of(ann, anns).players[1])))
-    }
+    if rematch is :bo_removed { remove_player(ann, anns, 1) }
 
     size = if afterwards is :filled { 8 } else { 3 }
     while view_of(ann, anns).players.size < size { ann.send(Server.seating.add_computer(anns)) }

@@ -1,7 +1,7 @@
 import tasks
-import server/scenarios { kill, start }
+import server/scenarios
 import ./account { joined, signed_in }
-import ./helpers { hosted_by, play_round, start_game, started_by, view_of }
+import ./helpers { hosted_by, play_round, restart, start_game, started_by, view_of, who_is_shown }
 import ./lobby
 import ./main { play }
 import ./seating
@@ -25,7 +25,7 @@ test "once a game has started, its players can't be changed" {
     id = started_by([copy ann, copy bo])
     game = view_of(ann, id)
     replies = [
-      ann.post_call(Server.moves.start(id, calls.Seen.of(game.players.map(it => it.who)))),
+      ann.post_call(Server.moves.start(id, who_is_shown(game))),
       ann.post_call(Server.lobby.cancel(id)),
       ann.post_call(Server.seating.add_computer(id)),
       ann.post_call(Server.seating.remove(id, calls.Seen.of(game.players[1]))),
@@ -44,8 +44,7 @@ test "depths stay sealed through a restart, until the last player has chosen" {
     (ann, bo) = (joined("ann"), joined("bo"))
     id = started_by([copy ann, copy bo])
     ann.send(Server.moves.seal(id, 1, :trench))
-    kill()
-    start([])
+    restart()
     expect view_of(ann, id).my_depth == :trench
     waiting = view_of(bo, id)
     expect waiting.my_depth is none
@@ -149,8 +148,7 @@ test "a move whose reply was lost counts once, even if it's sent again in the ne
     game = view_of(ann, id)
     expect game.rounds.size == 2 and game.my_depth is none
 
-    kill()
-    start([])
+    restart()
     sealing.send(Server.moves.seal(id, 1, :sunlight))
     eating.send(Server.moves.eat(id, 1, 1))
     expect view_of(ann, id) == game

@@ -1,7 +1,7 @@
 // Plays generated games on the real server and on a plain model of NOTES.md, and compares them
 // after every move. The model takes only what's left to chance from the server, and shares no code
 // with it.
-import server/scenarios { Reply, TestClient, kill, start, wait }
+import server/scenarios { Reply, TestClient, wait }
 import ../share/creatures { Creature }
 import ../share/depths { Depth }
 import ../share/round { Round }
@@ -10,7 +10,7 @@ import ../share/weather { Snow, Weather }
 import ./absence
 import ./account { joined }
 import ./game_list
-import ./helpers { hosted_by, start_game, view_of }
+import ./helpers { hosted_by, restart, start_game, view_of }
 import ./main { play }
 import ./moves
 import ./seating
@@ -234,10 +234,7 @@ fn play_against_model(actions: [Action], weather: Weather = :light) {
           wait(70s)
           model.dawdle()
         }
-        :restart => {
-          kill()
-          start([])
-        }
+        :restart => restart()
       }
     }
 

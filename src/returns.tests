@@ -2,14 +2,15 @@
 // such as 3:00 is the time since the round began. Ann keeps one screen open throughout.
 import tasks
 import test_tabs { BrowserTab }
-import server/scenarios { TestClient, becomes_true, kill, start, wait }
+import server/scenarios { TestClient, becomes_true, wait }
 import ../share/scores
 import ./absence
-import ./account { joined, signed_in }
+import ./account { joined }
 import ./game_list
-import ./helpers { started_by, view_of }
-import ./main { play, play_with_files }
+import ./helpers { away, restart, started_by, view_of }
+import ./main { play }
 import ./moves
+import ./older_data { before_returns, play_with_data }
 
 with scenarios, test_tabs
 
@@ -20,10 +21,6 @@ type Waiter { player: TestClient, id: Text, tab: BrowserTab }
 
 fn Waiter.new(player: TestClient, id: Str) -> Waiter {
   Waiter { player, id, tab: player.open_tab("/games/{id}") }
-}
-
-fn Waiter.away(self) -> List<Text> {
-  view_of(@player, @id).players.filter(it => it.is_away).map(it => it.name)
 }
 
 fn Waiter.expect_refused(self) {
@@ -39,7 +36,7 @@ fn Waiter.hurry(self) -> List<Text> {
   expect view_of(@player, @id).may_hurry and becomes_true(5s, () => @tab.is_visible(button))
   @tab.click(button)
   @tab.click("Go on")
-  @away()
+  away(view_of(@player, @id))
 }
 
 // Expects the time to run out just as this wait ends.
@@ -53,11 +50,6 @@ fn Waiter.hurry_after(self, time: Duration) -> List<Text> {
 fn step_away(player: TestClient, id: Str) { player.send(Server.absence.step_away(id, false)) }
 
 fn come_back(player: TestClient, id: Str) { player.send(Server.absence.come_back(id)) }
-
-fn restart() {
-  kill()
-  start([])
-}
 
 test "someone who comes back has the whole patience, in each round and across a restart" {
   restarts = each(false, true)
@@ -218,21 +210,8 @@ test "when a player comes back just as they're hurried, they aren't sent away" {
   })
 }
 
-// The data folder that a scene left on the last version that didn't save returns. Ann and Bo played
-// round 1, and Bo stepped away as round 2 began, which was at the time when every scene starts.
-const old_state_0: [u8] = embed "../test/before_returns/state.0"
-const old_state_1: [u8] = embed "../test/before_returns/state.1"
-const old_state_end: [u8] = embed "../test/before_returns/state.end"
-
 test "a game from before this rule carries on, as if nobody had come back in its round" {
-  files: [(Str, [u8])] = [
-    ("data/state.0", old_state_0),
-    ("data/state.1", old_state_1),
-    ("data/state.end", old_state_end),
-  ]
-
-  play_with_files(files, () => {
-    (ann, bo) = (signed_in("ann"), signed_in("bo"))
+  play_with_data(before_returns, after: 0s, (ann, bo) => {
     id = copy ann.send(Server.game_list.unfinished())[0].id
     game = view_of(ann, id)
     expect game.rounds.map(it => it.flakes) == [[2, 2, 3, 4, 3], [7, 1, 3, 5]]

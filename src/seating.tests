@@ -2,7 +2,7 @@ import tasks
 import test_tabs { css }
 import server/scenarios { TestClient, becomes_true }
 import ./account { joined }
-import ./helpers { hosted_by, view_of }
+import ./helpers { hosted_by, remove_player, view_of }
 import ./lobby
 import ./main { play }
 
@@ -33,8 +33,7 @@ test "only the host adds computer players and removes anyone" {
     removing = Server.seating.remove(id, Seen.of(view_of(ann, id).players[2]))
     expect bo.send(removing) fails e and e.kind is :forbidden
     ann.send(removing)
-    expect ann.send(Server.seating.remove(id, Seen.of(view_of(ann, id).players[0]))) fails e
-      and e.message.contains("Cancel the game")
+    expect remove_player(ann, id, 0) fails e and e.message.contains("Cancel the game")
     expect names_in(bo, id) == ["ann", "bo"]
   })
 }

@@ -1,15 +1,16 @@
 // Scenes that read each player's tally back from the page.
 import test_tabs { BrowserTab, css, role }
-import server/scenarios { becomes_true, kill, start, wait }
+import server/scenarios { becomes_true, wait }
 import ./absence
-import ./account { joined, signed_in }
+import ./account { joined }
 import ./game_list
 import ./helpers {
-  finish, picker, play_round, start_game, started_by, started_with_computers, view_of,
+  finish, picker, play_round, restart, start_game, started_by, started_with_computers, view_of,
 }
 import ./lobby
-import ./main { play, play_with_files }
+import ./main { play }
 import ./moves
+import ./older_data { before_tallies, play_with_data }
 
 with scenarios, test_tabs
 
@@ -37,8 +38,7 @@ test "open screens keep up with the tallies, which are the same on any tab and a
       }
     }
 
-    kill()
-    start([])
+    restart()
     for tab in tabs {
       tab.reload()
       expect shown(tab) == expected
@@ -152,21 +152,8 @@ test "a computer player's tally has its depths from every round's tab, and no st
   })
 }
 
-// The data folder that a scene left on the last version that had no tallies. In a game of 3 rounds,
-// Ann sealed Abyss and stepped away. Then Bo stepped away too, so the computer finished it.
-const old_state_0: [u8] = embed "../test/before_tallies/state.0"
-const old_state_1: [u8] = embed "../test/before_tallies/state.1"
-const old_state_end: [u8] = embed "../test/before_tallies/state.end"
-
 test "a game from before there were tallies has them too" {
-  files: [(Str, [u8])] = [
-    ("data/state.0", old_state_0),
-    ("data/state.1", old_state_1),
-    ("data/state.end", old_state_end),
-  ]
-
-  play_with_files(files, () => {
-    bo = signed_in("bo")
+  play_with_data(before_tallies, (_, bo) => {
     id = copy bo.send(Server.game_list.history(none)).games[0].id
     expect shown(bo.open_tab("/games/{id}")) == ["Abyss 1 · Stand-in 2", "Stand-in 3"]
   })
