@@ -92,7 +92,7 @@ Whole games are played against a plain model of NOTES.md, in src/play_model.test
 - site/ is the page, which starts in site/src/app.stet. It uses Stet's look, dialogs, toasts, tabs, relative times and data table. Players are drawn as their creatures, so it doesn't use `avatar`.
 - proofs/ keeps the proofs that took a long search. Commit what `stet prove` puts there.
 - saved/ records the layout of the stored types. Run `stet accept` after changing one.
-- test/before_returns/, test/before_weather/ and test/before_tallies/ are simulated data folders that earlier versions wrote, which src/returns.tests, src/forecast.tests and src/tally.tests open. Their accounts are the tests' own.
+- test/before_returns/, test/before_weather/ and test/before_tallies/ are simulated data folders that earlier versions wrote, which src/older_data.tests describes. Their accounts are the tests' own.
 
 ## Putting it online
 Stet's pages are experimental.

@@ -1,6 +1,7 @@
 // Steps that many scenes take.
 import calls { Seen }
-import server/scenarios { TestClient, kill, start }
+import test_tabs { BrowserTab, css }
+import server/scenarios { TestClient, kill, start, wait }
 import ../share/depths { Depth }
 import ../share/settings { RoundCount, Settings }
 import ../share/weather { Weather }
@@ -87,4 +88,38 @@ pub fn play_round(players: [TestClient], id: Str, depths: [Depth]) {
 // Everyone steps away, so the computer plays what's left.
 pub fn finish(players: [TestClient], id: Str) {
   for player in players { player.send(Server.absence.step_away(id, true)) }
+}
+
+// ## Through the page
+
+pub const hurry_button = "Go on without them"
+
+// The question that's open, if there is one.
+pub fn asked(tab: BrowserTab) -> List<Text> { tab.texts(css("dialog h2")) }
+
+// Presses a button, and then whatever is at the same spot 0.6 seconds later.
+pub fn press_twice(tab: BrowserTab, button: Str) {
+  tab.hover(button)
+  for _ in 0..2 {
+    tab.pointer_down()
+    tab.pointer_up()
+    wait(600ms)
+  }
+}
+
+// Presses a button, and has others act while that is on its way. Returns the game as it was just
+// before the press arrived, and just after.
+pub fn press_late(
+  player: TestClient,
+  tab: BrowserTab,
+  id: Str,
+  button: Str,
+  meanwhile: fn(),
+) -> (GameView, GameView) {
+  tab.set_network(:late_request(1s))
+  tab.click(button)
+  meanwhile()
+  before = view_of(player, id)
+  wait(5s)
+  (before, view_of(player, id))
 }

@@ -1,8 +1,9 @@
 import tasks
 import test_tabs { css }
 import server/scenarios { TestClient, becomes_true }
-import ./account { joined }
-import ./helpers { hosted_by, remove_player, view_of }
+import ./account { joined, joined_as }
+import ./game_view { GameView }
+import ./helpers { hosted_by, is_seated, press_late, remove_player, view_of }
 import ./lobby
 import ./main { play }
 
@@ -93,5 +94,72 @@ test "a guest leaves, and then the host cancels the game" with test_tabs {
     host.click("Cancel game")
     host.click("Cancel it")
     expect host.address() == "/" and host.count(css(".games li")) == 0
+  })
+}
+
+// ## While the host's press is on its way
+// Start and Remove decide about other people, and can't be undone. Ann presses one, and each test
+// tries every pair of these acts, by any of the other three.
+
+type Act = leave | join | change_creature
+
+fn any_two_acts() -> [(Int, Act); 2] {
+  [(each(1..=3), Act.all[each(0..3)]), (each(1..=3), Act.all[each(0..3)])]
+}
+
+// These scenes go by people's accounts, so it's the same to them if everyone is called bo.
+fn four_in_lobby(are_namesakes: Bool) -> List<TestClient> {
+  ["ann", "bo", "cy", "di"].map(it => joined_as(if are_namesakes { "bo" } else { it }, it))
+}
+
+fn act_in_lobby(player: TestClient, game: GameView, act: Act) {
+  match act {
+    :leave => _ = player.post_call(Server.lobby.leave(game.id))
+    :join => _ = player.post_call(Server.lobby.join(game.code))
+    :change_creature => _ = player.post_call(Server.seating.choose_creature(game.id, :snail))
+  }
+}
+
+test "a game only starts with the very people whom its host was shown" with test_tabs {
+  acts = any_two_acts()
+  are_namesakes = each(false, true)
+  play(() => {
+    everyone = four_in_lobby(are_namesakes)
+    id = hosted_by(everyone[0], everyone[1..3])
+    (tab, lobby) = (everyone[0].open_tab("/games/{id}"), view_of(everyone[0], id))
+    var seated: List<Int> = [0, 1, 2]
+    (_, after) = press_late(everyone[0], tab, id, "Start the game", () => {
+      for (who, act) in acts {
+        act_in_lobby(everyone[who], lobby, act)
+        if act is :leave { seated.retain(it => it != who) }
+        if act is :join and not seated.has(who) { seated.push(who) }
+      }
+    })
+
+    expect after.rounds.size == if seated == [0, 1, 2] { 1 } else { 0 }
+    expect tab.screen().contains("Someone has just joined or left.") == after.rounds.is_empty()
+  })
+}
+
+test "the host only removes the very person whom they were asked about" with test_tabs {
+  acts = any_two_acts()
+  are_namesakes = each(false, true)
+  play(() => {
+    everyone = four_in_lobby(are_namesakes)
+    id = hosted_by(everyone[0], everyone[1..3])
+    (tab, lobby) = (everyone[0].open_tab("/games/{id}"), view_of(everyone[0], id))
+    tab.click(css(".seats .creature-anglerfish button"))
+    var expected = List<Bool>(), is_removed = false
+    (before, after) = press_late(everyone[0], tab, id, "Remove", () => {
+      for (who, act) in acts { act_in_lobby(everyone[who], lobby, act) }
+      expected = everyone.map(it => is_seated(it, id))
+      is_removed = expected[1] and view_of(everyone[1], id).me == :anglerfish
+    })
+
+    if is_removed { expected[1] = false }
+    expect everyone.map(it => is_seated(it, id)) == expected
+    expect after.players == before.players.filter(it => it != lobby.players[1])
+    is_barred = everyone.map(it => it.post_call(Server.lobby.join(lobby.code)).status() != 200)
+    expect is_barred == [false, is_removed, false, false]
   })
 }

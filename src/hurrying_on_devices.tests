@@ -3,13 +3,11 @@ import test_tabs { BrowserTab }
 import server/scenarios { move_clock, wait }
 import ./absence
 import ./account { joined }
-import ./helpers { started_by }
+import ./helpers { hurry_button, started_by }
 import ./main { play_with_devices_ahead }
 import ./moves
 
 with scenarios, test_tabs
-
-const button = "Go on without them"
 
 // The date runs on, and the page's timers don't.
 fn sleep_for(time: Duration) { move_clock(time) }
@@ -33,10 +31,10 @@ test "the button comes on time on a device that's right, slow, fast or has slept
     tab = ann.open_tab("/games/{id}")
     wait(15s)
     if sleeps { sleep_for(100s) } else { wait(100s) }  // 1:55
-    expect not tab.is_visible(button)
+    expect not tab.is_visible(hurry_button)
     if sleeps { sleep_for(15s) } else { wait(5s) }
     wait(5s)  // 2:05, or 2:15
-    expect tab.is_visible(button)
+    expect tab.is_visible(hurry_button)
   })
 }
 
@@ -53,9 +51,9 @@ test "on each of those devices, the button waits for someone who has come back" 
     for player in [ann, cy] { player.send(Server.moves.seal(id, 1, :sunlight)) }
     if sleeps { sleep_for(70s) } else { wait(70s) }  // 2:10
     wait(45s)                                        // 2:55
-    expect tab.is_visible("Waiting for bo") and not tab.is_visible(button)
+    expect tab.is_visible("Waiting for bo") and not tab.is_visible(hurry_button)
     wait(10s)  // 3:05
-    expect tab.is_visible(button)
+    expect tab.is_visible(hurry_button)
   })
 }
 
@@ -68,7 +66,7 @@ test "the button comes on waking, even if the line that brings changes died in t
     ann.send(Server.moves.seal(id, 1, :sunlight))  // from another device
     sleep_for(130s)
     wait(5s)
-    expect tab.is_visible(button)
+    expect tab.is_visible(hurry_button)
   })
 }
 
@@ -111,8 +109,8 @@ test "whatever a device goes through, it has the button within 5 seconds, and ne
       overdue = elapsed - (returned_at else 0) - 120
       wait(5s)
       elapsed += 5
-      if overdue >= 0 { expect tab.is_visible(button) }
-      if overdue + 5 < 0 { expect not tab.is_visible(button) }
+      if overdue >= 0 { expect tab.is_visible(hurry_button) }
+      if overdue + 5 < 0 { expect not tab.is_visible(hurry_button) }
     }
   })
 }

@@ -7,14 +7,12 @@ import ../share/scores
 import ./absence
 import ./account { joined }
 import ./game_list
-import ./helpers { away, restart, started_by, view_of }
+import ./helpers { away, hurry_button, restart, started_by, view_of }
 import ./main { play }
 import ./moves
 import ./older_data { before_returns, play_with_data }
 
 with scenarios, test_tabs
-
-const button = "Go on without them"
 
 // A game, as the player who is kept waiting sees it.
 type Waiter { player: TestClient, id: Text, tab: BrowserTab }
@@ -24,7 +22,7 @@ fn Waiter.new(player: TestClient, id: Str) -> Waiter {
 }
 
 fn Waiter.expect_refused(self) {
-  expect not @tab.is_visible(button)
+  expect not @tab.is_visible(hurry_button)
   game = view_of(@player, @id)
   expect @player.send(Server.absence.hurry(@id, game.rounds.size, game.awaited)) fails e
     and e.message == "They still have time. Each move may take 2 minutes."
@@ -33,8 +31,8 @@ fn Waiter.expect_refused(self) {
 
 // Presses the button, and returns the names of those who are then away.
 fn Waiter.hurry(self) -> List<Text> {
-  expect view_of(@player, @id).may_hurry and becomes_true(5s, () => @tab.is_visible(button))
-  @tab.click(button)
+  expect view_of(@player, @id).may_hurry and becomes_true(5s, () => @tab.is_visible(hurry_button))
+  @tab.click(hurry_button)
   @tab.click("Go on")
   away(view_of(@player, @id))
 }
@@ -88,10 +86,10 @@ test "a return holds up every hurry, but only until that player has sealed or is
     wait(10s)
     ann.send(Server.moves.seal(id, 1, :trench))
     wait(110s)  // 2:00
-    expect becomes_true(500ms, () => waiter.tab.is_visible(button))
+    expect becomes_true(500ms, () => waiter.tab.is_visible(hurry_button))
     wait(1m)  // 3:00
     come_back(bo, id)
-    expect becomes_true(500ms, () => not waiter.tab.is_visible(button))
+    expect becomes_true(500ms, () => not waiter.tab.is_visible(hurry_button))
     wait(10s)  // 3:10
     expect waiter.tab.is_visible("Waiting for bo and cy")
     waiter.expect_refused()
