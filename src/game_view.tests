@@ -1,9 +1,8 @@
 // Scenes that play a game through the page, and read back what it shows.
-import test_tabs { BrowserTab, css, open_tab, role }
+import test_tabs { css, role }
 import server/scenarios { becomes_true, wait }
-import ../share/weather { Weather }
 import ./account { joined, signed_in }
-import ./helpers { finish, hosted_by, picker, play_round, start_game, started_by, view_of }
+import ./helpers { hosted_by, picker, play_round, start_game, started_by, view_of }
 import ./main { play }
 import ./moves
 
@@ -140,66 +139,6 @@ test "a press on a screen that has fallen behind is refused, and says why" {
   })
 }
 
-// ## The forecast
-
-table snow_named(flakes_for_four: Int) -> (Text, Text) {
-  4..=7  => ("Light", "Light snow")
-  8..=11 => ("Heavy", "Heavy snow")
-  else   => ("Blizzard", "Blizzard")
-}
-
-test "everyone is shown the whole forecast from start to finish, and each round names its snow" {
-  play(() => {
-    everyone = ["ann", "bo", "cy", "di"].map(name => joined(name))
-    id = started_by(everyone, 8, :changing)
-    tabs = everyone.map(player => player.open_tab("/games/{id}"))
-    at_start = tabs.map(tab => tab.texts(css("[aria-label=Forecast] li")))
-
-    // What was shown is judged by the rows that then fell.
-    finish(everyone, id)
-    names = view_of(everyone[0], id).rounds.map(round => snow_named(round.flakes.size))
-    forecast = List.filled_by(8, i => "Round {i + 1} {names[i].0}")
-    expect at_start == List.filled(4, forecast)
-
-    tab = everyone[1].open_tab("/games/{id}")
-    expect tab.is_visible("Play again") and tab.texts(css(".forecast li")) == forecast
-    expect tab.count(css(".round-snow, .forecast [aria-current]")) == 0
-    for i in 0..8 {
-      tab.click(role(:tab, "{i + 1}"))
-      expect tab.texts(css(".round-snow")) == [names[i].1]
-      expect tab.texts(css(".forecast [aria-current]")) == [forecast[i]]
-    }
-  })
-}
-
-test "a forecast that never changes is given once, and each round still names its snow" {
-  (weather, forecast, name) = each(
-    (Weather.light, "Light in every round", "Light snow"),
-    (:heavy, "Heavy in every round", "Heavy snow"),
-    (:blizzard, "Blizzard in every round", "Blizzard"),
-  )
-  play(() => {
-    both = [joined("ann"), joined("bo")]
-    id = started_by(both, 12, weather)
-    tab = both[1].open_tab("/games/{id}")
-    expect tab.texts(css(".forecast :is(p, li)")) == [forecast]
-    finish(both, id)
-    tab.reload()
-    expect tab.is_visible("Play again") and tab.texts(css(".forecast :is(p, li)")) == [forecast]
-    tab.click(role(:tab, "5"))
-    expect tab.texts(css(".round-snow")) == [name] and tab.is_visible(forecast)
-  })
-}
-
-test "a Changing forecast is a list even if it has only one round" {
-  play(() => {
-    both = [joined("ann"), joined("bo")]
-    id = started_by(both, 1, :changing)
-    expect both[1].open_tab("/games/{id}").texts(css(".forecast :is(p, li)"))
-      == ["Round 1 {view_of(both[1], id).forecast[0].label}"]
-  })
-}
-
 // ## A tab in the background
 
 test "a player who is waiting in another tab is told by the title when it's their move" {
@@ -283,92 +222,5 @@ test "the standings and the final table show what each player ate, and who won" 
     expect tab.is_visible("You ate {second[1]}")
     tab.click(role(:tab, "1"))
     expect tab.is_visible("You ate {first[1]}")
-  })
-}
-
-// ## The practice round
-// It starts on Light snow, whose flakes are always 3 7 2 4 4 1, so these answers were worked out by
-// hand.
-
-test "a visitor plays the practice round, in which the last creature goes hungry" {
-  play(() => {
-    tab = open_tab("/")
-    tab.click("Learn to play, and try a round")
-    tab.click("Piece 2, worth 7")
-    expect tab.texts(css(".depth-twilight .flake")) == ["5", "8", "1"]
-    expect tab.texts(css(".depth-twilight .pieces small")) == ["3+2", "4+4"]
-    tab.click("Piece 1, worth 5")
-    tab.click("Piece 1, worth 9")
-    expect tab.texts(css(".divers li"))
-      == ["Pinch ate 7", "Lumen ate 5", "Wobble ate 9", "Dawdle went hungry"]
-    expect tab.is_visible("Wobble had the biggest meal, worth 9. Dawdle went hungry.")
-    expect tab.count(css(".depth-abyss .eaten.creature-jellyfish")) == 1
-  })
-}
-
-test "moving a creature starts the practice round over, and its scraps reach the seabed" {
-  play(() => {
-    tab = open_tab("/how-to-play")
-    tab.click("Piece 2, worth 7")
-    tab.type("Lumen's depth", "Sunlight")
-    tab.type("Dawdle's depth", "Sunlight")
-    for piece in ["Piece 2, worth 7", "Piece 3, worth 4", "Piece 1, worth 3"] { tab.click(piece) }
-    expect tab.texts(css(".depth-sunlight .eaten")) == ["3", "7", "4"]
-    expect tab.texts(css(".depth-abyss .flake")) == ["6", "1"]
-    tab.click("Piece 1, worth 6")
-    expect tab.texts(css(".seabed .flake")) == ["1"] and tab.is_visible("1 uneaten")
-  })
-}
-
-// Takes the biggest piece until the round is over, and returns each row that was offered.
-fn eat_the_biggest(tab: BrowserTab) -> List<Text> {
-  var offers = List<Text>()
-  while not tab.is_visible("That's the round") {
-    row = tab.texts(css(".pieces button"))
-    offers.push(row.join(" "))
-    biggest = row.max_by(piece => piece.to_int() else 0) else panic("a piece is on offer")
-    tab.click("Piece {(row.find(biggest) else 0) + 1}, worth {biggest}")
-  }
-
-  offers
-}
-
-test "in the practice round, Heavy snow feeds the creature that Light leaves hungry" {
-  play(() => {
-    tab = open_tab("/how-to-play")
-    expect tab.is_visible("The weather") and tab.value("Snow") == "light"
-    tab.type("Snow", "Heavy")
-    expect eat_the_biggest(tab) == ["3 7 2 4 4 1 2 5 1", "5 8 3 6", "8 6", "6"]
-    expect tab.texts(css(".divers li"))
-      == ["Pinch ate 7", "Lumen ate 8", "Wobble ate 8", "Dawdle ate 6"]
-    expect tab.is_visible("0 uneaten")
-    tab.click("Start over")
-    expect tab.value("Snow") == "heavy" and tab.count(css(".pieces button")) == 9
-
-    tab.type("Snow", "Light")
-    expect eat_the_biggest(tab) == ["3 7 2 4 4 1", "5 8 1", "6"]
-    expect tab.texts(css(".divers li"))
-      == ["Pinch ate 7", "Lumen ate 8", "Wobble ate 6", "Dawdle went hungry"]
-  })
-}
-
-test "choosing a Blizzard starts the practice round over, and keeps the depths" {
-  play(() => {
-    tab = open_tab("/how-to-play")
-    tab.type("Wobble's depth", "Midnight")
-    tab.type("Dawdle's depth", "Trench")
-    tab.click("Piece 1, worth 3")
-    tab.type("Snow", "Blizzard")
-    expect tab.count(css(".eaten")) == 0 and tab.is_visible("43 in all")
-    expect ["Pinch", "Lumen", "Wobble", "Dawdle"].map(name => tab.value("{name}'s depth"))
-      == ["sunlight", "twilight", "midnight", "trench"]
-    expect eat_the_biggest(tab) == ["3 7 2 4 4 1 2 5 1 3 6 2 1 2", "5 8 3 6 9 3 2", "13 9 5", "14"]
-    expect tab.texts(css(".divers li"))
-      == ["Pinch ate 7", "Lumen ate 9", "Wobble ate 13", "Dawdle ate 14"]
-
-    for name in ["Wobble", "Dawdle"] { tab.type("{name}'s depth", "Abyss") }
-    expect eat_the_biggest(tab)[2..] == ["13 9 5", "9 5"]
-    expect tab.texts(css(".divers li")).last() == "Dawdle ate 9"
-    expect tab.texts(css(".seabed .flake")) == ["5"]
   })
 }

@@ -1,15 +1,19 @@
-// Two accounts are both named Sam, and the first is in Ann's lobby as the anglerfish.
+// Start and Remove tell apart people who have the same name.
 import test_tabs { BrowserTab, css }
 import server/scenarios { TestClient, becomes_true, wait }
 import ../share/creatures { Creature }
 import ./account { joined, joined_as }
-import ./helpers { hosted_by, is_seated, view_of }
+import ./game_list
+import ./helpers { hosted_by, is_seated, view_of, who_is_shown }
 import ./lobby
 import ./main { play }
+import ./moves
+import ./older_data { before_weather, play_with_data }
 import ./seating
 
 with scenarios, test_tabs
 
+// Two accounts are both named Sam, and the first is in Ann's lobby as the anglerfish.
 type Room { ann: TestClient, sams: [TestClient; 2], id: Text, code: Text, tab: BrowserTab }
 
 fn Room.new() -> Room {
@@ -100,5 +104,20 @@ test "what tells the Sams apart says nothing of their accounts" {
     room = Room()
     other = hosted_by(room.ann, room.sams[1..])
     expect view_of(room.ann, other).players == view_of(room.ann, room.id).players
+  })
+}
+
+test "in a lobby that an older version saved, a newcomer isn't mistaken for the guest whose seat they take" {
+  play_with_data(before_weather, (ann, bo) => {
+    id = copy ann.send(Server.game_list.unfinished())[0].id
+    (shown, namesake) = (view_of(ann, id), joined_as("bo", "other-bo"))
+    bo.send(Server.lobby.leave(id))
+    _ = namesake.send(Server.lobby.join(shown.code))
+    starting = Server.moves.start(id, who_is_shown(shown))
+    expect ann.send(starting) fails e and e.message.starts_with("Someone has just joined or left.")
+
+    namesake.send(Server.lobby.leave(id))
+    _ = bo.send(Server.lobby.join(shown.code))
+    ann.send(starting)
   })
 }

@@ -1,4 +1,4 @@
-// Scenes that lay the page out on a narrow phone. They run in Chromium.
+// Scenes that measure the page on a phone and on a desktop. They run in Chromium.
 import test_tabs { BoundingBox, BrowserTab, css }
 import server/scenarios { TestClient, becomes_true, wait }
 import ../share/depths { Depth }

@@ -1,9 +1,10 @@
 // A game's weather gives it a forecast, and the forecast gives each round its kind of snow.
 import tasks
-import server/scenarios { wait }
+import test_tabs { css, role }
+import server/scenarios { becomes_true, wait }
 import ../share/round { Round }
 import ../share/weather { Snow, Weather }
-import ./account { joined, joined_as, signed_in }
+import ./account { joined, signed_in }
 import ./game_list
 import ./game_view { GameView }
 import ./helpers {
@@ -85,6 +86,69 @@ test "a request to host that names no weather gets Light" {
   })
 }
 
+// ## The forecast on the page
+
+// In the forecast, and on its round's screen.
+table snow_named(snow: Snow) -> (Text, Text) {
+  :light    => ("Light", "Light snow")
+  :heavy    => ("Heavy", "Heavy snow")
+  :blizzard => ("Blizzard", "Blizzard")
+}
+
+test "everyone is shown the whole forecast from start to finish, and each round names its snow"
+    with test_tabs {
+  play(() => {
+    everyone = ["ann", "bo", "cy", "di"].map(name => joined(name))
+    id = started_by(everyone, 8, :changing)
+    tabs = everyone.map(player => player.open_tab("/games/{id}"))
+    at_start = tabs.map(tab => tab.texts(css("[aria-label=Forecast] li")))
+
+    // What was shown is judged by the rows that then fell.
+    finish(everyone, id)
+    names = fallen_on_four(view_of(everyone[0], id)).map(snow => snow_named(snow))
+    forecast = List.filled_by(8, i => "Round {i + 1} {names[i].0}")
+    expect at_start == List.filled(4, forecast)
+
+    tab = everyone[1].open_tab("/games/{id}")
+    expect tab.is_visible("Play again") and tab.texts(css(".forecast li")) == forecast
+    expect tab.count(css(".round-snow, .forecast [aria-current]")) == 0
+    for i in 0..8 {
+      tab.click(role(:tab, "{i + 1}"))
+      expect tab.texts(css(".round-snow")) == [names[i].1]
+      expect tab.texts(css(".forecast [aria-current]")) == [forecast[i]]
+    }
+  })
+}
+
+test "a forecast that never changes is given once, and each round still names its snow"
+    with test_tabs {
+  (weather, forecast, name) = each(
+    (Weather.light, "Light in every round", "Light snow"),
+    (:heavy, "Heavy in every round", "Heavy snow"),
+    (:blizzard, "Blizzard in every round", "Blizzard"),
+  )
+  play(() => {
+    both = [joined("ann"), joined("bo")]
+    id = started_by(both, 12, weather)
+    tab = both[1].open_tab("/games/{id}")
+    expect tab.texts(css(".forecast :is(p, li)")) == [forecast]
+    finish(both, id)
+    tab.reload()
+    expect tab.is_visible("Play again") and tab.texts(css(".forecast :is(p, li)")) == [forecast]
+    tab.click(role(:tab, "5"))
+    expect tab.texts(css(".round-snow")) == [name] and tab.is_visible(forecast)
+  })
+}
+
+test "a Changing forecast is a list even if it has only one round" with test_tabs {
+  play(() => {
+    both = [joined("ann"), joined("bo")]
+    id = started_by(both, 1, :changing)
+    expect both[1].open_tab("/games/{id}").texts(css(".forecast :is(p, li)"))
+      == ["Round 1 {view_of(both[1], id).forecast[0].label}"]
+  })
+}
+
 // ## Changing the weather
 
 test "only the host changes the weather, until the game starts, and nothing else changes with it" {
@@ -147,6 +211,27 @@ test "a change that races the start holds for every round, or else is refused" {
   })
 }
 
+test "when the host changes the weather, an open lobby and an open invitation follow"
+    with test_tabs {
+  play(() => {
+    (ann, bo) = (joined("ann"), joined("bo"))
+    id = hosted_by(ann, [copy bo], weather: :changing)
+    (host, guest) = (ann.open_tab("/games/{id}"), bo.open_tab("/games/{id}"))
+    invitee = joined("cy").open_tab("/join/{view_of(ann, id).code}")
+    shown = [guest.screen(), invitee.screen()]
+    expect shown.all(screen => screen.contains("Changing weather"))
+    expect host.texts(css("[aria-label=Weather] [aria-pressed=true]")) == ["Changing"]
+    expect not guest.is_visible("Blizzard")
+
+    host.click("Blizzard")
+    expected = shown.map(screen => screen.replace("Changing weather", "Blizzard weather"))
+    expect becomes_true(5s, () => [guest.screen(), invitee.screen()] == expected)
+    expect host.texts(css("[aria-label=Weather] [aria-pressed=true]")) == ["Blizzard"]
+    host.click("Start the game")
+    expect becomes_true(5s, () => guest.count(css(".surface .flake")) is 6..=9)
+  })
+}
+
 // ## Older games
 
 test "a finished game from before there was weather is Light, and so is its rematch" {
@@ -190,21 +275,6 @@ test "a running game from before there was weather keeps its seal, and goes on w
     expect view_of(bo, id).rounds[1].depths == [:midnight, :trench]
     finish([copy ann, copy bo], id)
     expect view_of(bo, id).rounds.map(it => it.flakes.size is 2..=5) == [true, true, true, true]
-  })
-}
-
-test "in a waiting game from then, a newcomer isn't mistaken for the guest whose seat they take" {
-  play_with_data(before_weather, (ann, bo) => {
-    id = copy ann.send(Server.game_list.unfinished())[0].id
-    (shown, namesake) = (view_of(ann, id), joined_as("bo", "other-bo"))
-    bo.send(Server.lobby.leave(id))
-    _ = namesake.send(Server.lobby.join(shown.code))
-    starting = Server.moves.start(id, who_is_shown(shown))
-    expect ann.send(starting) fails e and e.message.starts_with("Someone has just joined or left.")
-
-    namesake.send(Server.lobby.leave(id))
-    _ = bo.send(Server.lobby.join(shown.code))
-    ann.send(starting)
   })
 }
 
