@@ -2,7 +2,7 @@
 import test_tabs { css, role }
 import server/scenarios { becomes_true, wait }
 import ./account { joined, signed_in }
-import ./helpers { hosted_by, picker, play_round, start_game, started_by, view_of }
+import ./helpers { hosted_by, picker, play_round, restart, start_game, started_by, view_of }
 import ./main { play }
 import ./moves
 
@@ -47,6 +47,21 @@ test "a depth can be tried before it's sealed, and the others see only that it h
     expect becomes_true(5s, () => theirs.texts(css(".posted-order li:has(.sealed)")) == ["ann"])
     expect theirs.count(css("[aria-pressed=true]")) == 0
     expect not theirs.received_text().contains(`"abyss"`)
+  })
+}
+
+test "a depth that's picked but not sealed is still picked after the server has stopped" {
+  play(() => {
+    ann = joined("ann")
+    id = started_by([copy ann, joined("bo")])
+    tab = ann.open_tab("/games/{id}")
+    tab.click("Abyss")
+    restart(stopped_for: 10s)
+    wait(each(0s, 1m))
+    expect tab.attribute("Abyss", "aria-pressed") == "true" and view_of(ann, id).my_depth is none
+    tab.click("Seal it")
+    expect becomes_true(10s, () => tab.is_visible("Waiting for bo"))
+    expect view_of(ann, id).my_depth == :abyss
   })
 }
 

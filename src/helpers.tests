@@ -12,8 +12,9 @@ import ./moves
 import ./players { Who }
 import ./seating
 
-pub fn restart() {
+pub fn restart(stopped_for: Duration = 0s) {
   kill()
+  if stopped_for > 0s { wait(stopped_for) }
   start([])
 }
 

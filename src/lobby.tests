@@ -1,9 +1,10 @@
 import tasks
 import test_tabs { css, open_tab }
-import server/scenarios { anonymous }
-import ./account { join_by_form, joined }
+import server/scenarios { anonymous, becomes_true }
+import ./absence
+import ./account { join_by_form, joined, joined_as }
 import ./game_list
-import ./helpers { hosted_by, restart, view_of }
+import ./helpers { asked, away, hosted_by, restart, view_of }
 import ./main { play }
 import ../share/creatures
 
@@ -130,5 +131,33 @@ test "a wrong code is explained, and the one that the host reads out works" with
     guest.type("Game code", ann.open_tab("/games/{id}").texts(css(".code"))[0])
     guest.click("Join")
     expect guest.address() == "/games/{id}"
+  })
+}
+
+test "declining to remove a guest, cancel the game or end it changes nothing" with test_tabs {
+  play(() => {
+    (ann, bo) = (joined_as("Ann", "ann"), joined_as("Bo", "bo"))
+    id = hosted_by(ann, [copy bo])
+    (tab, gathering) = (ann.open_tab("/games/{id}"), view_of(ann, id))
+    for (button, question, answer) in [
+      ("Remove Bo", "Remove Bo?", "Cancel"),
+      ("Cancel game", "Cancel this game?", "Keep it"),
+    ] {
+      tab.click(button)
+      expect asked(tab) == [question]
+      tab.click(answer)
+      expect asked(tab) == [] and view_of(ann, id) == gathering
+    }
+
+    tab.click("Start the game")
+    bo.send(Server.absence.step_away(id, false))
+    expect becomes_true(5s, () => tab.texts(css(".standings small")).has("away"))
+    started = view_of(ann, id)
+    tab.click("Let it play for me")
+    expect asked(tab) == ["End the game?"]
+    tab.click("Cancel")
+    expect view_of(ann, id) == started and away(started) == ["Bo"]
+    expect started.rounds.size == 1 and started.awaited == [:jellyfish]
+    expect tab.is_visible("Round 1 of 2") and tab.is_visible("Choose your depth")
   })
 }

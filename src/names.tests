@@ -1,15 +1,50 @@
-// A name doesn't change how the words around it read.
-import test_tabs { css }
-import server/scenarios { TestClient, wait }
+// What a name may be, and that it doesn't change how the words around it read.
+import test_tabs { css, open_tab }
+import server/scenarios { TestClient, anonymous, wait }
 import ./absence
 import ./account
 import ./account { joined, joined_as, signed_in }
-import ./helpers { started_by, view_of }
+import ./helpers { hosted_by, started_by, view_of }
 import ./main { play }
 import ./moves
 import ./state { State }
 
 with scenarios, test_tabs
+
+test "a name of 30 characters is shown whole, and one of 31 is refused" {
+  play(() => {
+    (longest, tab) = ("🦀".repeat(30), open_tab("/"))
+    tab.click("Create an account")
+    tab.type("Email", "ann@example.com")
+    tab.type("Name", "{longest}🦀")
+    tab.type("Password", "a-password")
+    tab.click("Join")
+    expect tab.is_visible("Enter a name of up to 30 characters.") and not tab.is_visible("Code")
+
+    // The server refuses it too.
+    for (name, status) in [("{longest}🦀", 400), (copy longest, 200)] {
+      body = "\{\"name\":\"{name}\",\"email\":\"bo@example.com\",\"password\":\"a-password\"}"
+      expect anonymous().post("/_calls/account/join", body).status() == status
+    }
+
+    expect names_shown_to(joined_as(longest, "ann")) == [longest, longest]
+  })
+}
+
+test "a line feed in a name is shown as a space" {
+  play(() => {
+    ann = joined_as("Ann\nLee", "ann")
+    expect ann.send(Server.account.my_name()) == "Ann Lee"
+    expect names_shown_to(ann) == ["Ann Lee", "Ann Lee"]
+  })
+}
+
+// In the top bar, and in their seat in a lobby.
+fn names_shown_to(player: TestClient) -> List<Text> {
+  player.open_tab("/games/{hosted_by(player)}").texts(css(".own-name, .seats strong"))
+}
+
+// ## Names that read from right to left
 
 const sarah = "שרה"
 const david = "דוד"

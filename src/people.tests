@@ -182,3 +182,17 @@ test "inviting someone again doesn't change a role that the screen didn't know t
     expect accounts(admin) == ["fi member invited"]
   })
 }
+
+test "inviting an address again with the same role only changes its name, and doesn't ask" {
+  play(() => {
+    admin = signed_in("admin")
+    admin.send(Server.people.invite("Fi", "fi@example.com", :member))
+    tab = admin.open_tab("/people")
+    tab.type("Their name", "Fiona")
+    tab.type("Their email", "fi@example.com")
+    tab.type("Their role", "member")
+    tab.click("Invite")
+    expect asked(tab) == [] and accounts(admin) == ["Fiona member invited"]
+    expect tab.texts(css(".list li > div"))[1..] == ["Fiona (fi@example.com) member, invited"]
+  })
+}

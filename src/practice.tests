@@ -36,6 +36,21 @@ test "moving a creature starts the practice round over, and its scraps reach the
   })
 }
 
+test "two who have the biggest meal are both named, and a clump that's passed over settles" {
+  play(() => {
+    tab = open_tab("/how-to-play")
+    tab.type("Pinch's depth", "Trench")
+    for name in ["Lumen", "Wobble", "Dawdle"] { tab.type("{name}'s depth", "Sunlight") }
+    for piece in ["Piece 3, worth 2", "Piece 3, worth 4", "Piece 4, worth 1"] { tab.click(piece) }
+    expect tab.texts(css(".pieces button")) == ["10", "4"]
+    tab.click("Piece 2, worth 4")
+    expect tab.texts(css(".divers li"))
+      == ["Lumen ate 2", "Wobble ate 4", "Dawdle ate 1", "Pinch ate 4"]
+    expect tab.is_visible("Wobble and Pinch had the biggest meal, worth 4.")
+    expect tab.texts(css(".seabed small")) == ["10 uneaten"]
+  })
+}
+
 // Takes the biggest piece until the round is over, and returns each row that was offered.
 fn eat_the_biggest(tab: BrowserTab) -> List<Text> {
   var offers = List<Text>()

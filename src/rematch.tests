@@ -1,7 +1,7 @@
 // Playing again once a game is over.
 import tasks
 import test_tabs { css }
-import server/scenarios { becomes_true }
+import server/scenarios { becomes_true, wait }
 import ./account { joined }
 import ./game_list
 import ./helpers { finish, hosted_by, remove_player, start_game, started_by, view_of }
@@ -65,6 +65,27 @@ test "a rematch keeps the settings and the computers, and the others choose to j
     expect becomes_true(5s, () => other.is_visible("Join the rematch"))
     other.click("Join the rematch")
     expect other.texts(css(".seats strong")) == ["bo", "Pinch", "ann"]
+  })
+}
+
+test "someone who is in 30 games has to cancel one before they can host a rematch" with test_tabs {
+  play(() => {
+    (di, bo) = (joined("di"), joined("bo"))
+    id = started_by([copy di, copy bo])
+    finish([copy di, copy bo], id)
+    unfinished = List.filled_by(30, _ => hosted_by(di))
+    (keen, other) = (di.open_tab("/games/{id}"), bo.open_tab("/games/{id}"))
+    keen.click("Play again")
+    expect keen.is_visible("You're in 30 games already. Finish or leave one first.")
+    wait(5s)
+    expect view_of(bo, id).rematch_code is none and not other.is_visible("Join the rematch")
+
+    di.send(Server.lobby.cancel(unfinished[0]))
+    keen.click("Play again")
+    expect keen.texts(css(".seats strong")) == ["di"]
+    expect becomes_true(5s, () => other.is_visible("Join the rematch"))
+    other.click("Join the rematch")
+    expect other.address() == keen.address()
   })
 }
 

@@ -3,7 +3,7 @@ import test_tabs { css }
 import server/scenarios { TestClient, becomes_true }
 import ./account { joined, joined_as }
 import ./game_view { GameView }
-import ./helpers { hosted_by, is_seated, press_late, remove_player, view_of }
+import ./helpers { asked, hosted_by, is_seated, press_late, remove_player, view_of }
 import ./lobby
 import ./main { play }
 
@@ -81,6 +81,27 @@ test "the lobby shows the players as they come, change creatures and go" with te
     host.click("Remove")
     expect host.texts(css(".seats strong")) == ["ann", "Pinch"]
     expect becomes_true(5s, () => guest.has_text(css("h1"), "You aren't in that game."))
+  })
+}
+
+test "someone who finds a game full gets the seat that its host then frees" with test_tabs {
+  play(() => {
+    ann = joined_as("Ann", "ann")
+    id = hosted_by(ann)
+    for _ in 0..7 { ann.send(Server.seating.add_computer(id)) }
+    (host, cy) = (ann.open_tab("/games/{id}"), joined_as("Cy", "cy"))
+    guest = cy.open_tab("/join/{view_of(ann, id).code}")
+    expect guest.texts(css(".invitation li"))
+      == ["Ann", "Lumen", "Pinch", "Dumbo", "Gulper", "Inky", "Twinkle", "Dawdle"]
+    guest.click("Dive in")
+    expect guest.is_visible("That game is full. It has room for 8 players.")
+
+    host.click("Remove Pinch")
+    expect asked(host) == [] and not names_in(ann, id).has("Pinch")
+    guest.click("Dive in")
+    expect view_of(cy, id).me == :crab
+    expect guest.texts(css(".seats strong"))
+      == ["Ann", "Lumen", "Dumbo", "Gulper", "Inky", "Twinkle", "Dawdle", "Cy"]
   })
 }
 
