@@ -1,5 +1,9 @@
-// Names as screens show them. Text has characters that change the direction of what's around them
-// (Unicode's UAX #9), and people can put any of those in their names.
+// People's names, as they're saved and as screens show them. Text has characters that change the
+// direction of what's around them (Unicode's UAX #9), and a name can have any of those.
+
+// A name as it was typed. A form shows the message that follows the `where`.
+pub type UserName = Text
+  where not it.is_blank() and it.char_count() <= 30, "Enter a name of up to 30 characters."
 
 // What's between these two takes its own direction, and leaves the rest of the line alone.
 const isolate_start = "\u{2068}"

@@ -12,7 +12,7 @@ import ./people { invited }
 import ./moves
 
 // This fails if a user can see or change what's another's, or use what's only for staff. It finds
-// each export by itself. What the app is meant to share is listed here.
+// each export by itself. Only the ways into an account and a game's code are shared.
 test "each route keeps users apart" with scenarios {
   set_time_limit(5m)
   access_test.run(play, set_up_users, [
@@ -67,7 +67,7 @@ test "nobody can tell which depth a player has sealed, not even the host or an a
   })
 }
 
-// List what a lower role may use after `except`, so that a route that's added later is refused too.
+// What staff may use comes after `except`, so that a route that's added later is refused too.
 const only_for_admins = """
   /_calls/people/* except /_calls/people/list /_calls/people/invite /_calls/people/withdraw
   /_calls/people/set_disabled

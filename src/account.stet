@@ -1,12 +1,10 @@
 // Joining, signing in, and a user's own account.
 import server/backend { Password, Session, User }
 import ../share/names
-import ../share/names { ShownName }
+import ../share/names { ShownName, UserName }
 import ./account_mail
 import ./roles { Role }
 import ./state { database, State }
-
-pub type UserName = state.UserName
 
 pub fn name_of(db: State, user_id: Str) -> ShownName { names.shown(db.names.get(user_id) else "") }
 
@@ -16,9 +14,8 @@ export query is_staff(user: User) -> Bool { user.role >= Role.staff.rank() }
 export query is_admin(user: User) -> Bool { user.role >= Role.admin.rank() }
 
 // The page calls this twice: the first call mails a code, and the second brings it. Without that, a
-// stranger could take someone's address, and be given their records by staff who go by it. The
-// function that's passed last runs in the transaction that adds the user. It can refuse them or
-// save rows.
+// stranger could take someone's address, and be given a role by an admin who goes by it. The name
+// is saved in the transaction that adds the user.
 export mutation join(
   edit session: Session,
   name: UserName,

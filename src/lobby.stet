@@ -95,10 +95,10 @@ export mutation set_weather(user: User, edit db: State, id: Text, weather: Weath
   db.games.put(id, game)
 }
 
-pub type Invitation = open(Lobby) | already_in(game_id: Text)
+pub type GameInvitation = open(Lobby) | already_in(game_id: Text)
 pub data Lobby { settings: Settings, players: List<Player> }
 
-export query invitation(user: User, db: State, code: Text) -> Invitation {
+export query invitation(user: User, db: State, code: Text) -> GameInvitation {
   (id, game) = access.game_by_code(db, user, code)
   if game.seat_of(user.id) is not none { return :already_in(id) }
   :open(Lobby { settings: game.settings, players: players.in_game(db, game) })

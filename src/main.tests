@@ -28,7 +28,7 @@ SlowClock is Clock {
   fn monotonic_micros(self) -> Int { Clock.monotonic_micros() }
 }
 
-// Put any settings that the server needs here, as in "LIMIT=5".
+// Every scene has an admin, and a simulated relay for its mail.
 fn server_settings() -> List<Text> {
   [
     "ADMIN_EMAIL=admin@example.com",

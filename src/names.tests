@@ -1,6 +1,7 @@
 // What a name may be, and that it doesn't change how the words around it read.
 import test_tabs { css, open_tab }
 import server/scenarios { TestClient, anonymous, wait }
+import ../share/names { UserName }
 import ./absence
 import ./account
 import ./account { joined, joined_as, signed_in }
@@ -152,7 +153,7 @@ test "any saved name is shown with all its letters, and leaves the rest of its l
     for second in all {
       for third in all {
         var db = State {}
-        saved = state.UserName.of("{first}{second}{third}") else continue
+        saved = UserName.of("{first}{second}{third}") else continue
         db.names.insert("eve", saved)
         shown = account.name_of(db, "eve")
         expect leaves_line_alone(shown) and letters(shown) == letters(saved)

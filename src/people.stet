@@ -3,14 +3,13 @@
 // left.
 //
 // Nothing here sets a password or an address, since whoever can do that can sign in as anyone, and
-// read what's private to them. People choose their own passwords, by a link that's mailed to them.
+// see their sealed depths. People choose their own passwords, by a link that's mailed to them.
 import calls
 import server/backend { After, Staff, Tx }
 import server/members
 import server/password_reset
-import ../share/names { ShownName }
+import ../share/names { ShownName, UserName }
 import ./account
-import ./account { UserName }
 import ./account_mail
 import ./roles
 import ./roles { Role }
@@ -53,15 +52,20 @@ export query list(staff: Staff) -> List<Person> {
 
 // Adds a member, and mails them a link. Until they've used it, inviting them again sends a new one.
 // Checking the mail settings needs a port, which a transaction can't use. So this returns `After`,
-// and Invitation's `save` is the transaction.
-export mutation invite(_: Staff, name: UserName, email: Text, role: Role) -> After<Invitation, ()> {
+// and AccountInvitation's `save` is the transaction.
+export mutation invite(
+  _: Staff,
+  name: UserName,
+  email: Text,
+  role: Role,
+) -> After<AccountInvitation, ()> {
   account_mail.check_can_send()
-  After(Invitation { name, email, role })
+  After(AccountInvitation { name, email, role })
 }
 
-data Invitation { name: UserName, email: Text, role: Role }
+data AccountInvitation { name: UserName, email: Text, role: Role }
 
-Invitation is backend.Change {
+AccountInvitation is backend.Change {
   fn save(self, staff: Staff, edit db: State, edit tx: Tx) {
     if @role is not :member { roles.check_at_least(staff.role, :admin) }
     member = password_reset.invite(edit tx, @email, members.as_staff(staff), database)

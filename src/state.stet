@@ -6,13 +6,10 @@ import server/private_rows { Private }
 import server/saved_state
 import server/store
 import ../share/depths { Depth }
+import ../share/names { UserName }
 import ./fair_play
 import ./game { Game }
 import ./roles { Role }
-
-// A form shows the message that follows each `where`.
-pub type UserName = Text
-  where not it.is_blank() and it.char_count() <= 30, "Enter a name of up to 30 characters."
 
 // The depth that a player chose. It's kept apart from the game until everyone has chosen.
 pub data Seal { depth: Depth }
@@ -81,7 +78,7 @@ pub const store_options: saved_state.Options = saved_state.Options {
     token_transport: :cookie,
     names: :confirmed_emails,
     // So that an admin who leaves can be removed by another. Any admin can then demote or disable
-    // the rest, so say that in your README.
+    // the rest.
     top_role: Role.admin.rank(),
   },
 }

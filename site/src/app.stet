@@ -29,7 +29,7 @@ claim before Server.people.set_disabled(_, is_disabled) {
 // A device's clock may be wrong, so nothing goes by it but words such as "2 minutes ago".
 claim never uses Clock.now except [relative_time.RelativeTime]
 
-// The page's settings, which an ordinary app leaves as they are.
+// The page uses Stet's default settings.
 const config = site.Config {}
 
 // This takes a screen's place if there's no such address, or if a query that the screen awaits is

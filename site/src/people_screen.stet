@@ -1,5 +1,6 @@
 // The staff's list of accounts. For anyone else the query is refused, and they get the error page.
 import widgets/dialog
+import ../../share/names { UserName }
 import ../../src/account
 import ../../src/people { Person }
 import ../../src/roles { Role }
@@ -10,7 +11,7 @@ view PeopleScreen() at "/people" in PlayerLayout {
   live is_admin = await Server.account.is_admin()
 
   // Returns false if that would change an earlier invitation's role, and the admin declines.
-  fn invite(name: account.UserName, email: Text, role: Role) -> Bool {
+  fn invite(name: UserName, email: Text, role: Role) -> Bool {
     earlier = copy @everyone.first_where(it => is_open_invitation(it, email) and it.role != role)
     if earlier is some(person) and not await ask_to_set_role(person, role) { return false }
     await Server.people.invite(name, email, role)
