@@ -100,6 +100,10 @@ pub fn Feeding.eat(edit self, position: Int) -> Bool {
   true
 }
 
+pub fn Feeding.has_eaten(self, creature: Creature) -> Bool {
+  @meals.any(meal => meal.creature == creature)
+}
+
 pub fn Feeding.eaten_by(self, creature: Creature) -> Int {
   claim result == @meals.sum(meal => if meal.creature == creature { meal.value } else { 0 })
 

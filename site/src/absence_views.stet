@@ -3,11 +3,10 @@ import icons { Icon }
 import widgets/dialog
 import ../../src/absence
 import ../../src/game_view { GameView }
+import ./roster
 import ./words
 
-pub fn am_away(game: GameView) -> Bool {
-  game.players.any(player => player.creature == game.me and player.is_away)
-}
+pub fn am_away(game: GameView) -> Bool { roster.find(game.players, game.me)?.is_away == true }
 
 pub view AwayNotice(game: GameView) {
   <div id="away-notice" class="alert row" role="status">
@@ -46,12 +45,12 @@ pub view StepAway(game: GameView) {
 
 pub view HurryButton(game: GameView) {
   if game.may_hurry {
-    <button on.click={await ask_to_hurry(copy game)}>"Go on without them"</button>
+    <button on.click={await hurry_if_confirmed(copy game)}>"Go on without them"</button>
   }
 }
 
 // The game may move on under the question, so this keeps it as it was when the button was pressed.
-fn ask_to_hurry(take shown: GameView) {
+fn hurry_if_confirmed(take shown: GameView) {
   if await dialog.confirm(
     "Go on without {words.names(shown.players, shown.awaited)}?",
     "The computer will play for them until they come back, and its moves can't be undone.",

@@ -98,10 +98,7 @@ view Divers(layer: Layer, feeding: Feeding, players: List<Player>) {
 }
 
 fn progress(feeding: Feeding, creature: Creature) -> Text {
-  if feeding.meals.any(meal => meal.creature == creature) {
-    return "ate {feeding.eaten_by(creature)}"
-  }
-
+  if feeding.has_eaten(creature) { return "ate {feeding.eaten_by(creature)}" }
   next = feeding.next() else return "went hungry"
   if next.creature == creature { "is choosing" } else { "is waiting" }
 }

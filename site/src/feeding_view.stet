@@ -28,7 +28,7 @@ pub view FeedingView(game: GameView, feeding: Feeding, number: Int, children: vi
     <Prompt
       title="{words.name(game.players, diver.creature)} is taking a piece"
       detail={
-        if has_eaten(feeding, game.me) {
+        if feeding.has_eaten(game.me) {
           "{outcome(feeding, game.me)}."
         } else {
           "You're still to eat."
@@ -51,10 +51,6 @@ pub view FeedingView(game: GameView, feeding: Feeding, number: Int, children: vi
   />
 }
 
-fn has_eaten(feeding: Feeding, me: Creature) -> Bool {
-  feeding.meals.any(meal => meal.creature == me)
-}
-
 fn outcome(feeding: Feeding, me: Creature) -> Text {
-  if has_eaten(feeding, me) { "You ate {feeding.eaten_by(me)}" } else { "Nothing reached you" }
+  if feeding.has_eaten(me) { "You ate {feeding.eaten_by(me)}" } else { "Nothing reached you" }
 }

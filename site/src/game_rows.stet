@@ -32,6 +32,14 @@ view ProgressBadge(game: ListedGame) {
     :playing(_, true) => <span class="badge primary">"Your move"</span>
     :playing(number, false) => <span class="badge">"Round {number} of {game.round_count}"</span>
     :finished(1, eaten) => <span class="badge success">"Won with {eaten}"</span>
-    :finished(place, eaten) => <span class="badge">"{words.ordinal(place)} with {eaten}"</span>
+    :finished(place, eaten) => <span class="badge">"{ordinal(place)} with {eaten}"</span>
   }
+}
+
+// There are at most eight places.
+table ordinal(place: Int) -> Text {
+  1    => "1st"
+  2    => "2nd"
+  3    => "3rd"
+  else => "{place}th"
 }

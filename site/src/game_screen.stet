@@ -8,23 +8,15 @@ import ./play_view { PlayView }
 view GameScreen(id: Text) at "/games/{id}" in PlayerLayout {
   live game = await Server.game_view.show(id)
 
-  // Following changes rests in a hidden tab, which is where "Your move" in the title matters.
-  task keep_title_fresh {
-    run while not tab.visible and not @game.is_over
+  // Following changes isn't enough. It rests in a hidden tab, which is where "Your move" in the
+  // title matters. In a tab that's showing, its line can die with no sign, as when the device
+  // sleeps, and that would hold up "Go on without them" for half a minute.
+  task keep_fresh {
+    run while not @game.is_over and (tab.online or not tab.visible)
+    restart on tab.visible
 
     loop {
-      await sleep(15s)
-      Server.refresh()
-    }
-  }
-
-  // The line that brings changes can die with no sign, as when the device sleeps, and that would
-  // hold up "Go on without them" for half a minute.
-  task keep_screen_fresh {
-    run while tab.visible and tab.online and not @game.is_over
-
-    loop {
-      await sleep(3s)
+      await sleep(if tab.visible { 3s } else { 15s })
       Server.refresh()
     }
   }

@@ -14,6 +14,7 @@ import ../../src/moves
 import ../../src/players { Player }
 import ../../src/seating
 import ./creature_art { Portrait }
+import ./roster
 import ./words
 
 pub view LobbyView(game: GameView) {
@@ -120,13 +121,22 @@ view SeatTile(game: GameView, player: Player) {
   <li class="creature-{player.creature.name}">
     <Portrait creature={player.creature}/>
     <strong>{player.name}</strong>
-    <small class="muted">{words.seat_note(player, game.me)}</small>
+    <small class="muted">{seat_note(player, game.me)}</small>
     if game.is_host and not player.is_host {
       <button class="icon ghost small" aria-label="Remove {player.name}" on.click={await remove()}>
         <Icon name={icons.x}/>
       </button>
     }
   </li>
+}
+
+fn seat_note(player: Player, me: Creature) -> Str {
+  if player.creature == me {
+    return if player.is_host { "You, the host" } else { "You" }
+  }
+
+  if player.is_host { return "Host" }
+  if player.is_computer { "Computer" } else { "Ready" }
 }
 
 view CreatureChoice(game: GameView) {
@@ -137,7 +147,7 @@ view CreatureChoice(game: GameView) {
         <button
           class="plain creature-{creature.name}"
           aria-pressed={creature == game.me}
-          disabled={creature != game.me and game.players.any(it => it.creature == creature)}
+          disabled={creature != game.me and roster.find(game.players, creature) is not none}
           on.click={await Server.seating.choose_creature(game.id, creature)}
         >
           <Portrait creature={creature}/>

@@ -10,10 +10,11 @@ view PeopleScreen() at "/people" in PlayerLayout {
   live everyone = await Server.people.list()
   live is_admin = await Server.account.is_admin()
 
-  // Returns false if that would change an earlier invitation's role, and the admin declines.
+  // The server won't change a role by an invitation, so if the address has an earlier one with
+  // another role, this asks and saves the new role first. Returns false if the admin declines.
   fn invite(name: UserName, email: Text, role: Role) -> Bool {
     earlier = copy @everyone.first_where(it => is_open_invitation(it, email) and it.role != role)
-    if earlier is some(person) and not await ask_to_set_role(person, role) { return false }
+    if earlier is some(person) and not await set_role_if_confirmed(person, role) { return false }
     await Server.people.invite(name, email, role)
     true
   }
@@ -56,7 +57,7 @@ view PersonRow(person: Person, is_admin: Bool) {
       for role in Role.all.filter(it => is_admin and it != person.role) key role {
         <button
           aria-label="Make {person.email} {role.name}"
-          on.click={_ = await ask_to_set_role(person, role)}
+          on.click={_ = await set_role_if_confirmed(person, role)}
         >
           "Make {role.name}"
         </button>
@@ -68,14 +69,14 @@ view PersonRow(person: Person, is_admin: Bool) {
           if person.is_disabled {
             await Server.people.set_disabled(person.id, false)
           } else {
-            await ask_to_disable(person)
+            await disable_if_confirmed(person)
           }
         }
       >
         {verb}
       </button>
       if person.is_invited {
-        <button aria-label="Delete {person.email}" on.click={await ask_to_withdraw(person)}>
+        <button aria-label="Delete {person.email}" on.click={await withdraw_if_confirmed(person)}>
           "Delete"
         </button>
       }
@@ -93,15 +94,15 @@ fn is_open_invitation(person: Person, email: Str) -> Bool {
     and person.email.equals_no_case_ascii(email.trim())
 }
 
-// Returns whether the admin agreed.
-fn ask_to_set_role(person: Person, role: Role) -> Bool {
+// Returns whether the admin agreed, in which case the role has been saved.
+fn set_role_if_confirmed(person: Person, role: Role) -> Bool {
   title = "Make {name_and_email(person)} {role.name}?"
   if not await dialog.confirm(title, accept: "Make {role.name}") { return false }
   await Server.people.set_role(person.id, role)
   true
 }
 
-fn ask_to_disable(person: Person) {
+fn disable_if_confirmed(person: Person) {
   if await dialog.confirm(
     "Disable {name_and_email(person)}?",
     "They'll be signed out, and can't sign in until they're enabled again.",
@@ -112,7 +113,7 @@ fn ask_to_disable(person: Person) {
   }
 }
 
-fn ask_to_withdraw(person: Person) {
+fn withdraw_if_confirmed(person: Person) {
   if await dialog.confirm(
     "Delete the invitation to {name_and_email(person)}?",
     "Their link will stop working.",

@@ -6,6 +6,7 @@ import ../../share/creatures { Creature }
 import ../../share/scores { Standing }
 import ../../src/game_view { GameView }
 import ../../src/lobby
+import ../../src/players { Player }
 import ./creature_art { Portrait }
 import ./words
 
@@ -19,12 +20,18 @@ pub view ResultView(game: GameView, standings: List<Standing>) {
       }
     </div>
     <hgroup>
-      <h2>{words.verdict(game.players, @winners, game.me)}</h2>
+      <h2>{verdict(game.players, @winners, game.me)}</h2>
       <p>"{standings[0].total} eaten in {game.rounds.size.with_noun("round", "rounds")}"</p>
     </hgroup>
     <ScoreTable game={game} standings={standings}/>
     <PlayAgain game={game}/>
   </div>
+}
+
+fn verdict(players: [Player], winners: [Creature], me: Creature) -> Text {
+  if winners == [me] { return "You're the biggest eater!" }
+  who = words.names(players, winners)
+  if winners.size == 1 { "{who} is the biggest eater!" } else { "{who} share the win!" }
 }
 
 view PlayAgain(game: GameView) {

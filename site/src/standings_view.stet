@@ -1,8 +1,11 @@
 // How much each player has eaten so far, and where they like to dive.
+import ../../share/creatures { Creature }
+import ../../share/depths { Depth }
 import ../../share/scores { Standing }
 import ../../src/game_view { GameView }
 import ../../src/tally { Tally }
 import ./creature_art { Portrait }
+import ./roster
 import ./words
 
 pub view StandingsView(game: GameView, standings: List<Standing>) {
@@ -19,7 +22,7 @@ pub view StandingsView(game: GameView, standings: List<Standing>) {
           <span>
             <strong>{words.name(game.players, standing.creature)}</strong>
             " "
-            <small class="muted">{words.who_plays(game, standing.creature)}</small>
+            <small class="muted">{who_plays(game, standing.creature)}</small>
           </span>
           <b class="number">"{standing.total}"</b>
           <div class="bar" style.width="{100 * standing.total / @most}%"></div>
@@ -32,9 +35,16 @@ pub view StandingsView(game: GameView, standings: List<Standing>) {
   </div>
 }
 
+fn who_plays(game: GameView, creature: Creature) -> Str {
+  if creature == game.me { return "you" }
+  player = roster.find(game.players, creature) else return ""
+  if player.is_away { return "away" }
+  if player.is_computer { "computer" } else { "" }
+}
+
 // Each entry is a span, so that a line only breaks between them.
 view TallyView(tally: Tally) {
-  live entries = words.tally_entries(tally)
+  live entries = tally_entries(tally)
 
   if not @entries.is_empty() {
     <p class="tally muted">
@@ -43,4 +53,16 @@ view TallyView(tally: Tally) {
       }
     </p>
   }
+}
+
+// As in ["Sunlight 2", "Trench 1", "Stand-in 2"].
+fn tally_entries(tally: Tally) -> List<Text> {
+  var entries = List<Text>()
+  for depth in Depth.all {
+    count = tally.own_depths.count(it => it == depth)
+    if count > 0 { entries.push("{depth.label} {count}") }
+  }
+
+  if tally.stand_ins > 0 { entries.push("Stand-in {tally.stand_ins}") }
+  entries
 }

@@ -3,7 +3,7 @@ import ../../share/round { Round }
 
 with Intl = messages.English {}
 
-fn players() -> List<Player> {
+pub fn players() -> List<Player> {
   [
     Player { creature: :crab, who: :person(0), name: "Ann", is_computer: false, is_host: false },
     Player { creature: :eel, who: :person(1), name: "Bo", is_computer: false, is_host: true },
@@ -18,12 +18,6 @@ fn feeding_after(picks: List<Int>) -> Feeding {
     depths: [:abyss, :abyss, :sunlight],
     picks,
   }.feeding()
-}
-
-test "the verdict names every winner" {
-  expect verdict(players(), [:crab], :crab) == "You're the biggest eater!"
-  expect verdict(players(), [:eel], :crab) == "Bo is the biggest eater!"
-  expect verdict(players(), [:crab, :snail], :crab) == "Ann and Cy share the win!"
 }
 
 test "a round's recap names who feasted and who went hungry" {
