@@ -92,10 +92,22 @@ pub fn lobby(db: State, user: User, id: Str) -> Game {
   found
 }
 
+// Where the user's seat is, in a game that they're in.
+pub fn own_position(user: User, joined: Game) -> Size {
+  joined.seats.find_where(seat => seat.user_id == user.id) else panic("a player has a seat")
+}
+
 pub fn hosted_lobby(db: State, user: User, id: Str) -> Game {
   found = lobby(db, user, id)
   if not is_host(user, found) { fail calls.forbidden("Only the host can do that.") }
   found
+}
+
+// The host's seat stays. Nobody else can ask for it to go, so the refusal speaks to the host.
+pub fn check_may_give_up(hosted: Game, seat: Seat) {
+  if seat.user_id == hosted.host_id {
+    fail calls.invalid("You're the host. Cancel the game instead.")
+  }
 }
 
 // A game that the user is in or may join, and its id. The code may be in any case, and have spaces

@@ -1,5 +1,6 @@
 // A game as it's saved.
 import calls
+import server/store
 import ../share/as_told
 import ../share/creatures { Creature }
 import ../share/round { Round }
@@ -29,8 +30,10 @@ pub data Game {
   rematch_code: Text? = none,
   returns: Map<Creature, Return> = Map(),  // each player's latest, which may be of an earlier round
   drawn_snow: List<Snow> = [],  // for each round, once a game of Changing weather has started
-  earlier_ids: List<Text> = [],  // the `arrivals` as they were when a seat was last given up
+  saved_arrivals: List<Text> = [],  // the `arrivals` as they were when a seat was last given up
 } where rounds.size <= settings.round_count
+
+pub Game is store.Row { saved_arrivals as "earlier_ids" }
 
 pub fn Game.has_started(self) -> Bool { not @rounds.is_empty() }
 
@@ -159,17 +162,11 @@ pub fn Game.add_seat(edit self, user_id: Text?) {
   @seats.push(Seat { user_id, creature })
 }
 
-// Every person who has had a seat, in the order that they first came.
+// Every person who has had a seat, in the order that they first came. The seats give that order
+// until one is given up, which is why `seating.give_up_seat` saves it.
 pub fn Game.arrivals(self) -> List<Text> {
   seated_ids = @seats.filter_map(seat => copy seat.user_id)
-  @earlier_ids + seated_ids.filter(id => not @earlier_ids.has(id))
-}
-
-// This has to come before a seat is given up, or its player's place would go to someone else.
-pub fn Game.save_arrivals(edit self) {
-  claim if fair_play.is_sound(old self) { fair_play.is_sound(self) }
-
-  @earlier_ids = @arrivals()
+  @saved_arrivals + seated_ids.filter(id => not @saved_arrivals.has(id))
 }
 
 pub fn Game.set_away(edit self, creatures: [Creature], is_away: Bool) {

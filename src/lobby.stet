@@ -9,6 +9,7 @@ import ./game { Game, Seat }
 import ./luck
 import ./players
 import ./players { Player }
+import ./seating
 import ./state { Games, State }
 
 // Returns the new game's id.
@@ -125,12 +126,7 @@ export mutation leave(user: User, edit db: State, id: Text) {
   claim if (old db).is_valid() { db.is_valid() }
 
   var game = access.lobby(db, user, id)
-  if access.is_host(user, game) {
-    fail calls.invalid("You're the host. Cancel the game instead.")
-  }
-
-  game.save_arrivals()
-  game.seats.retain(seat => seat.user_id != user.id)
+  seating.give_up_seat(edit game, access.own_position(user, game))
   db.games.put(id, game)
 }
 

@@ -8,7 +8,7 @@ import ./helpers { hosted_by, is_seated, view_of, who_is_shown }
 import ./lobby
 import ./main { play }
 import ./moves
-import ./older_data { before_weather, play_with_data }
+import ./older_data { before_renaming, before_weather, play_with_data }
 import ./seating
 
 with scenarios, test_tabs
@@ -119,5 +119,14 @@ test "in a lobby that an older version saved, a newcomer isn't mistaken for the 
     namesake.send(Server.lobby.leave(id))
     _ = bo.send(Server.lobby.join(shown.code))
     ann.send(starting)
+  })
+}
+
+test "a lobby that someone left on an older version still knows who came when" {
+  play_with_data(before_renaming, (ann, bo) => {
+    id = copy ann.send(Server.game_list.unfinished())[0].id
+    for player in [joined("di"), bo] { _ = player.send(Server.lobby.join(view_of(ann, id).code)) }
+    expect view_of(ann, id).players.map(it => (it.name, it.who))
+      == [("ann", :person(0)), ("cy", :person(2)), ("di", :person(3)), ("bo", :person(1))]
   })
 }

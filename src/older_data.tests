@@ -15,6 +15,10 @@ pub const before_weather = embed "../test/before_weather/"
 // Then Bo stepped away too, so the computer finished it.
 pub const before_tallies = embed "../test/before_tallies/"
 
+// The last version that called a game's saved arrivals `earlier_ids`. Bo and then Cy joined Ann's
+// lobby, and Bo left.
+pub const before_renaming = embed "../test/before_renaming/"
+
 // Starts the server on one of those folders, and gives the scene Ann and Bo. It begins `after` that
 // long, since every scene uses the same idempotency keys, and a folder remembers its own for a day.
 pub fn play_with_data(

@@ -6,8 +6,10 @@ import ./fair_play
 import ./game { Game, Seat }
 import ./state { State }
 
-// Tells players apart, since names are shared and creatures change hands. A person's `arrival` is
-// their place among this game's arrivals, so it says nothing of their account.
+// How a call says which player it means. Names are shared, so it's never by name.
+// - In a lobby, creatures change hands, so Start and Remove go by `Who`.
+// - Once a game has started its seats are fixed, so rounds, tallies and hurries go by creature.
+// A person's `arrival` is their place in `Game.arrivals`, so it says nothing of their account.
 pub type Who = person(arrival: Int) | computer(Creature)
 
 pub data Player {

@@ -210,7 +210,7 @@ spec fn has_same_setup(now: Game, was: Game) -> Bool {
     and identical(now.settings, was.settings)
     and identical(now.seats, was.seats)
     and identical(now.removed_ids, was.removed_ids)
-    and identical(now.earlier_ids, was.earlier_ids)
+    and identical(now.saved_arrivals, was.saved_arrivals)
     and identical(now.rematch_code, was.rematch_code)
     and identical(now.returns, was.returns)
     and (not was.has_started() or identical(now.drawn_snow, was.drawn_snow))

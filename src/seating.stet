@@ -4,6 +4,7 @@ import calls { Seen }
 import server/backend { User }
 import ../share/creatures { Creature }
 import ./access
+import ./game { Game }
 import ./players
 import ./players { Player }
 import ./state { State }
@@ -30,7 +31,7 @@ export mutation add_computer(user: User, edit db: State, id: Text) {
   db.games.put(id, game)
 }
 
-// Creatures change hands, so this checks that it's still the player whom the host saw.
+// Creatures change hands, so this checks that the seat still has the `Who` that the host saw.
 export mutation remove(user: User, edit db: State, id: Text, seen: Seen<Player>) {
   claim if (old db).is_valid() { db.is_valid() }
 
@@ -48,14 +49,19 @@ export mutation remove(user: User, edit db: State, id: Text, seen: Seen<Player>)
   position = game.seats.find_where(seat => seat.creature == seen.value.creature)
     else fail calls.invalid("That player has left, or changed creatures.")
   seen.check_unchanged(players.in_seat(db, game, game.seats[position]))
-  game.save_arrivals()
-  if game.seats.remove(position).user_id is some(removed_id) {
-    if removed_id == user.id {
-      fail calls.invalid("You're the host. Cancel the game instead.")
-    }
-
-    game.removed_ids.push(removed_id)
-  }
-
+  removed = game.seats[position]
+  give_up_seat(edit game, position)
+  if removed.user_id is some(removed_id) { game.removed_ids.push(removed_id) }
   db.games.put(id, game)
+}
+
+// The only way that a seat goes, whether its player leaves or the host removes them. Their creature
+// is then free for anyone, but their `Who` never is: the arrivals are saved first, or everyone who
+// came later would move up a place.
+pub fn give_up_seat(edit game: Game, position: Size) {
+  require position < game.seats.size
+
+  access.check_may_give_up(game, game.seats[position])
+  game.saved_arrivals = game.arrivals()
+  _ = game.seats.remove(position)
 }

@@ -5,6 +5,7 @@ import ../share/round { Round }
 import ../share/settings { RoundCount, Settings }
 import ../share/weather { Snow, Weather }
 import ./game { Return, Seat }
+import ./seating
 
 fn gathering() -> Game {
   Game {
@@ -103,8 +104,7 @@ test "depths are revealed as they were sealed, once everyone has chosen" {
 
 test "only the host starts or cancels a game, or changes another's seat" {
   var without_bo = gathering()
-  without_bo.save_arrivals()
-  _ = without_bo.seats.pop()
+  seating.give_up_seat(edit without_bo, 1)
   expect broken_by_change("bo", gathering(), without_bo) == ""
   expect broken_by_change("ann", gathering(), Game { ..without_bo, removed_ids: ["bo"] }) == ""
   expect broken_by_change("cy", gathering(), without_bo).starts_with("only the host")
@@ -162,7 +162,7 @@ test "someone whom the host has removed stays out" {
 test "everyone keeps their place among a game's arrivals" {
   now = each(
     Game { ..gathering(), seats: gathering().seats[..1] },  // so that the next to come would be Bo
-    Game { ..gathering(), earlier_ids: ["bo", "ann"] },
+    Game { ..gathering(), saved_arrivals: ["bo", "ann"] },
   )
   expect broken_by_change("bo", gathering(), now).starts_with("everyone keeps their place")
 }
@@ -170,7 +170,7 @@ test "everyone keeps their place among a game's arrivals" {
 test "nobody has two seats, the host has one, and nobody plays alone" {
   expect broken_by_change("bo", gathering(), with_seat(gathering(), "bo"))
     .starts_with("nobody has two seats")
-  without_ann = Game { ..gathering(), seats: gathering().seats[1..], earlier_ids: ["ann"] }
+  without_ann = Game { ..gathering(), seats: gathering().seats[1..], saved_arrivals: ["ann"] }
   expect broken_by_change("ann", gathering(), without_ann).starts_with("nobody has two seats")
 
   alone = Game { ..gathering(), seats: gathering().seats[..1] }

@@ -1,0 +1,2 @@
+
+1229165114 12540 22 2 5022
