@@ -1,11 +1,13 @@
 // What `State.rules` asks of every change to a game, whichever mutation made it. A game is none
-// before it's hosted, and after it's canceled.
+// before it's hosted, and after it's canceled. soundness.stet has what's true of any one game.
 import ../share/as_told
 import ../share/creatures { Creature }
 import ../share/depths { Depth }
-import ../share/round { Round, rotated }
-import ../share/weather { Snow }
+import ../share/round { Round }
 import ./game { Game, Return, Seat }
+import ./soundness
+
+// ## The host, the settings and the forecast
 
 pub fn keeps_host_and_code(before: Game?, after: Game?) -> Bool {
   was = before else return true
@@ -24,6 +26,32 @@ pub fn respects_host(before: Game?, after: Game?, user_id: Str) -> Bool {
     and now.seats.filter(it => it.user_id != user_id)
       == was.seats.filter(it => it.user_id != user_id)
 }
+
+pub fn keeps_setup(before: Game?, after: Game?) -> Bool {
+  was = before else return true
+  if not was.has_started() { return true }
+  now = after else return false
+  now.settings == was.settings
+    and now.drawn_snow == was.drawn_snow
+    and who_sits(now) == who_sits(was)
+}
+
+fn who_sits(game: Game) -> List<(Text?, Creature)> {
+  game.seats.map(seat => (seat.user_id, seat.creature))
+}
+
+// No player is misled. Whatever a change that keeps these rules does, the forecast that they were
+// shown stays the same, and is true of every row.
+pub proof fn forecast_comes_true(was: Game, now: Game) {
+  require was.has_started() and soundness.follows_forecast(was)
+  require keeps_setup(was, now) and soundness.follows_forecast(now)
+  claim every i in 0..was.settings.round_count { now.snow_in(i) == was.snow_in(i) }
+  claim every i, round in now.rounds {
+    soundness.is_row_of(was.snow_in(i), round.flakes.size, was.seats.size)
+  }
+}
+
+// ## Seating
 
 // Not even the host seats another person, or picks their creature.
 pub fn seats_are_chosen(before: Game?, after: Game?, user_id: Str) -> Bool {
@@ -70,18 +98,113 @@ pub proof fn arrivals_stay_kept(first: Game, second: Game, third: Game) {
   claim keeps_arrivals(first, third)
 }
 
-pub fn keeps_setup(before: Game?, after: Game?) -> Bool {
-  was = before else return true
-  if not was.has_started() { return true }
-  now = after else return false
-  now.settings == was.settings
-    and now.drawn_snow == was.drawn_snow
-    and who_sits(now) == who_sits(was)
+// ## Seals
+
+pub fn may_seal(before: Game?, round_number: Int, user_id: Str) -> Bool {
+  was = before else return false
+  round_number == was.rounds.size
+    and was.rounds.last()?.depths.is_empty() == true
+    and was.seats.any(seat => seat.user_id == user_id and not seat.is_away)
 }
 
-fn who_sits(game: Game) -> List<(Text?, Creature)> {
-  game.seats.map(seat => (seat.user_id, seat.creature))
+// Each person in a round that has just been revealed is at the depth that they sealed, and only
+// those who are away have sealed none. `sealed` takes a round's number and a user's id.
+pub fn reveals_seals(before: Game?, after: Game?, sealed: fn(Int, Str) -> Depth?) -> Bool {
+  now = after else return true
+  every i in 0..now.rounds.size {
+    now.rounds[i].is_sealed()
+      or before?.rounds.get(i)?.is_sealed() == false
+      or now.seats.all(
+        seat => seat.user_id is not some(user_id)
+          or is_at(now.rounds[i], seat, sealed(i + 1, user_id))
+      )
+  }
 }
+
+pub fn is_at(round: Round, seat: Seat, sealed: Depth?) -> Bool {
+  place = round.order.find(seat.creature) else return false
+  if sealed is none { seat.is_away } else { round.depths.get(place) == sealed }
+}
+
+// ## Moves
+
+pub fn keeps_moves(before: Game?, after: Game?) -> Bool {
+  was = before else return true
+  now = after else return not was.has_started()
+  was.rounds.size <= now.rounds.size
+    and (every i in 0..was.rounds.size { continues(was.rounds[i], now.rounds[i]) })
+}
+
+fn continues(was: Round, now: Round) -> Bool {
+  now.flakes == was.flakes
+    and now.order == was.order
+    and (was.is_sealed() or now.depths == was.depths)
+    and was.picks.size <= now.picks.size
+    and now.picks[..was.picks.size] == was.picks
+}
+
+// Wherever a person who is here had a choice of pieces, it was that person who made it. With no
+// `user_id`, it says that no person's piece was chosen at all.
+pub spec fn has_own_picks(before: Game?, now: Game, user_id: Text?) -> Bool {
+  every i, round in now.rounds {
+    every turn in (before?.rounds.get(i)?.picks.size else 0)..round.picks.size {
+      is_own_pick(now.seats, before_turn(round, turn), round.picks[turn], user_id)
+    }
+  }
+}
+
+pub spec fn is_own_pick(seats: [Seat], so_far: Round, position: Int, user_id: Text?) -> Bool {
+  eater = as_told.picker(so_far) else return false
+  offered = as_told.row_at(so_far, so_far.picks.size)
+  0 <= position < offered.size
+    and (offered.size == 1
+      or (any seat in seats {
+        seat.creature == eater and (seat.user_id is none or seat.is_away or seat.user_id == user_id)
+      }))
+}
+
+// The same two as code that can run. They replay the round with the game's own code, where those
+// above go by as_told.stet. The claims check one against the other, so keep them apart.
+pub fn has_own_picks_by_replay(before: Game?, after: Game?, user_id: Str) -> Bool {
+  claim result == (after is not some(now) or has_own_picks(before, now, user_id))
+
+  now = after else return true
+  for i, round in now.rounds {
+    earlier_count = before?.rounds.get(i)?.picks.size else 0
+    for turn in earlier_count..round.picks.size {
+      if not is_own_pick_by_replay(
+        now.seats,
+        before_turn(round, turn),
+        round.picks[turn],
+        user_id,
+      ) {
+        return false
+      }
+    }
+  }
+
+  true
+}
+
+fn is_own_pick_by_replay(seats: [Seat], so_far: Round, position: Int, user_id: Str) -> Bool {
+  claim result == is_own_pick(seats, so_far, position, user_id)
+
+  feeding = so_far.feeding()
+  eater = feeding.next() else return false
+  0 <= position < feeding.row.size
+    and (feeding.row.size == 1 or seats.any(seat => {
+      seat.creature == eater.creature
+        and (seat.user_id is none or seat.is_away or seat.user_id == user_id)
+    }))
+}
+
+pub fn before_turn(round: Round, turn: Size) -> Round {
+  require turn <= round.picks.size
+
+  Round { ..round, picks: round.picks[..turn] }
+}
+
+// ## Patience and hurrying
 
 // The time that patience is counted from is that of the game's latest step, and nothing else
 // moves it. Sealing a depth isn't a step until it's the last.
@@ -107,60 +230,6 @@ fn has_had_time(game: Game, seat: Seat, time: Moment) -> Bool {
   game.rounds.last()?.is_sealed() != true
     or back.round_number != game.rounds.size
     or time >= back.at + limit
-}
-
-// A player's first return in a round, with a depth still to choose, is saved with its true time.
-// Nothing else adds, moves or removes one.
-pub fn records_returns(
-  before: Game?,
-  after: Game?,
-  time: Moment,
-  has_sealed: fn(Int, Str) -> Bool,
-) -> Bool {
-  now = after else return true
-  was = before else return now.returns.is_empty()
-  number = was.rounds.size
-  Creature.all.all(creature => {
-    earlier = was.returns.get(creature)
-    is_first = earlier?.round_number != number and is_back_to_choose(was, now, creature, has_sealed)
-    now.returns.get(creature)
-      == if is_first { some(Return { round_number: number, at: time }) } else { earlier }
-  })
-}
-
-// Nobody can stall a game for good. However a change that keeps these rules sends people away or
-// brings them back, a player who has come back in this round gains no more time, and one who gains
-// any has now come back.
-pub proof fn gains_time_once(
-  was: Game,
-  now: Game,
-  time: Moment,
-  sealed_ids: List<Text>,
-  creature: Creature,
-) {
-  require now.rounds == was.rounds and was.has_started()
-  require keeps_setup(was, now) and keeps_time(was, now, time)
-  require records_returns(was, now, time, (_, user_id) => sealed_ids.has(user_id))
-
-  spec is_unchanged = now.patient_until([creature]) == was.patient_until([creature])
-  claim if was.returned_at(creature) is some(at) {
-    is_unchanged and now.returned_at(creature) == at
-  } else {
-    is_unchanged or now.returned_at(creature) == time
-  }
-}
-
-fn is_back_to_choose(
-  was: Game,
-  now: Game,
-  creature: Creature,
-  has_sealed: fn(Int, Str) -> Bool,
-) -> Bool {
-  was.rounds.last()?.is_sealed() == true
-    and now.seats.any(seat => seat.creature == creature and not seat.is_away)
-    and was.seats.any(seat => {
-      seat.creature == creature and seat.is_away and is_awaited(was, none, seat, has_sealed)
-    })
 }
 
 // Someone else is only sent away if the game was waiting for them, and by a player whom it wasn't
@@ -195,6 +264,8 @@ fn is_awaited(game: Game, picker: Creature?, seat: Seat, has_sealed: fn(Int, Str
   seat.user_id is some(user_id) and not has_sealed(game.rounds.size, user_id)
 }
 
+// ## Coming back
+
 pub fn returns_are_own(before: Game?, after: Game?, user_id: Str) -> Bool {
   was = before else return true
   now = after else return true
@@ -202,196 +273,56 @@ pub fn returns_are_own(before: Game?, after: Game?, user_id: Str) -> Bool {
     or was.seats.all(seat => not seat.is_away or seat.user_id == user_id or now.seats.has(seat))
 }
 
-pub fn keeps_moves(before: Game?, after: Game?) -> Bool {
-  was = before else return true
-  now = after else return not was.has_started()
-  was.rounds.size <= now.rounds.size
-    and (every i in 0..was.rounds.size { continues(was.rounds[i], now.rounds[i]) })
-}
-
-fn continues(was: Round, now: Round) -> Bool {
-  now.flakes == was.flakes
-    and now.order == was.order
-    and (was.is_sealed() or now.depths == was.depths)
-    and was.picks.size <= now.picks.size
-    and now.picks[..was.picks.size] == was.picks
-}
-
-pub fn may_seal(before: Game?, round_number: Int, user_id: Str) -> Bool {
-  was = before else return false
-  round_number == was.rounds.size
-    and was.rounds.last()?.depths.is_empty() == true
-    and was.seats.any(seat => seat.user_id == user_id and not seat.is_away)
-}
-
-// Each person in a round that has just been revealed is at the depth that they sealed, and only
-// those who are away have sealed none. `sealed` takes a round's number and a user's id.
-pub fn reveals_seals(before: Game?, after: Game?, sealed: fn(Int, Str) -> Depth?) -> Bool {
+// A player's first return in a round, with a depth still to choose, is saved with its true time.
+// Nothing else adds, moves or removes one.
+pub fn records_returns(
+  before: Game?,
+  after: Game?,
+  time: Moment,
+  has_sealed: fn(Int, Str) -> Bool,
+) -> Bool {
   now = after else return true
-  every i in 0..now.rounds.size {
-    now.rounds[i].is_sealed()
-      or before?.rounds.get(i)?.is_sealed() == false
-      or now.seats.all(
-        seat => seat.user_id is not some(user_id)
-          or is_at(now.rounds[i], seat, sealed(i + 1, user_id))
-      )
-  }
-}
-
-pub fn is_at(round: Round, seat: Seat, sealed: Depth?) -> Bool {
-  place = round.order.find(seat.creature) else return false
-  if sealed is none { seat.is_away } else { round.depths.get(place) == sealed }
-}
-
-// Wherever a person who is here had a choice of pieces, it was that person who made it.
-pub fn picks_are_own(before: Game?, after: Game?, user_id: Str) -> Bool {
-  claim result == (after is not some(now) or has_own_picks(before, now, user_id))
-
-  now = after else return true
-  for i, round in now.rounds {
-    earlier_count = before?.rounds.get(i)?.picks.size else 0
-    for turn in earlier_count..round.picks.size {
-      if not may_pick(now.seats, before_turn(round, turn), round.picks[turn], user_id) {
-        return false
-      }
-    }
-  }
-
-  true
-}
-
-// The same rule for proofs. With no `user_id`, it says that no person's piece was chosen at all.
-pub spec fn has_own_picks(before: Game?, now: Game, user_id: Text?) -> Bool {
-  every i, round in now.rounds {
-    every turn in (before?.rounds.get(i)?.picks.size else 0)..round.picks.size {
-      is_own_pick(now.seats, before_turn(round, turn), round.picks[turn], user_id)
-    }
-  }
-}
-
-pub fn before_turn(round: Round, turn: Size) -> Round {
-  require turn <= round.picks.size
-
-  Round { ..round, picks: round.picks[..turn] }
-}
-
-fn may_pick(seats: [Seat], so_far: Round, position: Int, user_id: Str) -> Bool {
-  claim result == is_own_pick(seats, so_far, position, user_id)
-
-  feeding = so_far.feeding()
-  eater = feeding.next() else return false
-  0 <= position < feeding.row.size
-    and (feeding.row.size == 1 or seats.any(seat => {
-      seat.creature == eater.creature
-        and (seat.user_id is none or seat.is_away or seat.user_id == user_id)
-    }))
-}
-
-pub spec fn is_own_pick(seats: [Seat], so_far: Round, position: Int, user_id: Text?) -> Bool {
-  eater = as_told.picker(so_far) else return false
-  offered = as_told.row_at(so_far, so_far.picks.size)
-  0 <= position < offered.size
-    and (offered.size == 1
-      or (any seat in seats {
-        seat.creature == eater and (seat.user_id is none or seat.is_away or seat.user_id == user_id)
-      }))
-}
-
-// What's true of every saved game.
-pub spec fn is_sound(game: Game) -> Bool {
-  has_fair_rounds(game) and is_well_seated(game) and follows_forecast(game)
-}
-
-// No game ends early or goes on for too long: it's over just when as many rounds as the host chose
-// have been played out.
-pub proof fn ends_after_its_rounds(game: Game) {
-  require has_fair_rounds(game)
-  claim game.is_played_out()
-    == (game.rounds.size == game.settings.round_count
-      and (every round in game.rounds { as_told.is_played_out(round) }))
-}
-
-// Nobody has two seats, the host has one, and nobody plays alone.
-pub fn is_well_seated(game: Game) -> Bool {
-  seats = game.seats
-  (every i in 0..seats.size {
-    every j in 0..i {
-      seats[i].user_id is none or seats[i].user_id != seats[j].user_id
-    }
+  was = before else return now.returns.is_empty()
+  number = was.rounds.size
+  Creature.all.all(creature => {
+    earlier = was.returns.get(creature)
+    is_first = earlier?.round_number != number and is_back_to_choose(was, now, creature, has_sealed)
+    now.returns.get(creature)
+      == if is_first { some(Return { round_number: number, at: time }) } else { earlier }
   })
-    and seats.any(seat => seat.user_id == game.host_id)
-    and (game.rounds.is_empty() or seats.size >= 2)
 }
 
-// The forecast is one that the weather allows, and every row is of the kind that it gave.
-pub fn follows_forecast(game: Game) -> Bool {
-  drawn = game.drawn_snow
-  is_drawn = game.has_started() and game.settings.weather is :changing
-  drawn.size == (if is_drawn { game.settings.round_count } else { 0 })
-    and goes_in_threes(drawn)
-    and (every i in 0..game.rounds.size {
-      is_row_of(game.snow_in(i), game.rounds[i].flakes.size, game.seats.size)
+fn is_back_to_choose(
+  was: Game,
+  now: Game,
+  creature: Creature,
+  has_sealed: fn(Int, Str) -> Bool,
+) -> Bool {
+  was.rounds.last()?.is_sealed() == true
+    and now.seats.any(seat => seat.creature == creature and not seat.is_away)
+    and was.seats.any(seat => {
+      seat.creature == creature and seat.is_away and is_awaited(was, none, seat, has_sealed)
     })
 }
 
-// No player is misled. Whatever a change that keeps these rules does, the forecast that they were
-// shown stays the same, and is true of every row.
-pub proof fn forecast_comes_true(was: Game, now: Game) {
-  require was.has_started() and follows_forecast(was)
-  require keeps_setup(was, now) and follows_forecast(now)
-  claim every i in 0..was.settings.round_count { now.snow_in(i) == was.snow_in(i) }
-  claim every i, round in now.rounds {
-    is_row_of(was.snow_in(i), round.flakes.size, was.seats.size)
+// Nobody can stall a game for good. However a change that keeps these rules sends people away or
+// brings them back, a player who has come back in this round gains no more time, and one who gains
+// any has now come back.
+pub proof fn gains_time_once(
+  was: Game,
+  now: Game,
+  time: Moment,
+  sealed_ids: List<Text>,
+  creature: Creature,
+) {
+  require now.rounds == was.rounds and was.has_started()
+  require keeps_setup(was, now) and keeps_time(was, now, time)
+  require records_returns(was, now, time, (_, user_id) => sealed_ids.has(user_id))
+
+  spec is_unchanged = now.patient_until([creature]) == was.patient_until([creature])
+  claim if was.returned_at(creature) is some(at) {
+    is_unchanged and now.returned_at(creature) == at
+  } else {
+    is_unchanged or now.returned_at(creature) == time
   }
-}
-
-// No kind comes twice in rounds 1 to 3, or in 4 to 6, and so on.
-pub fn goes_in_threes(forecast: [Snow]) -> Bool {
-  every i in 0..forecast.size {
-    every j in 0..i { i / 3 != j / 3 or forecast[i] != forecast[j] }
-  }
-}
-
-// This has its own numbers, so that it would notice a slip in `Snow.flakes_each`.
-pub fn is_row_of(snow: Snow, flake_count: Size, player_count: Size) -> Bool {
-  least = match snow {
-    :light => player_count
-    :heavy => 2 * player_count
-    :blizzard => 3 * player_count
-  }
-
-  least <= flake_count <= least + 3
-}
-
-// Each player has a creature of their own and one place in each round. A round only begins once the
-// one before is over, with the order moved on by one.
-pub spec fn has_fair_rounds(game: Game) -> Bool {
-  (seats, rounds) = (game.seats, game.rounds)
-  (every i in 0..seats.size {
-    every j in 0..i { seats[i].creature != seats[j].creature }
-  })
-    and (every round in rounds { has_everyone(round.order, seats) })
-    and (every i in 1..rounds.size {
-      as_told.is_played_out(rounds[i - 1])
-        and as_told.moves_on(rounds[i - 1].order, rounds[i].order)
-    })
-}
-
-fn has_everyone(order: [Creature], seats: [Seat]) -> Bool {
-  order.size == seats.size
-    and seats.all(seat => order.has(seat.creature))
-    and order.all(creature => seats.any(seat => seat.creature == creature))
-}
-
-pub fn is_well_formed(game: Game) -> Bool {
-  claim result == has_fair_rounds(game)
-
-  (seats, rounds) = (game.seats, game.rounds)
-  (every i in 0..seats.size {
-    every j in 0..i { seats[i].creature != seats[j].creature }
-  })
-    and rounds.all(round => has_everyone(round.order, seats))
-    and (every i in 1..rounds.size {
-      rounds[i - 1].is_over() and rounds[i].order == rotated(rounds[i - 1].order)
-    })
 }

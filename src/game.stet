@@ -8,7 +8,7 @@ import ../share/scores
 import ../share/scores { Standing }
 import ../share/settings { Settings }
 import ../share/weather { Snow }
-import ./fair_play
+import ./soundness
 
 // A computer player's seat has no `user_id`. The computer also plays for a person who `is_away`.
 pub data Seat { user_id: Text?, creature: Creature, is_away: Bool = false }
@@ -175,7 +175,7 @@ pub fn Game.set_away(edit self, creatures: [Creature], is_away: Bool) {
     identical(@seats[i], if creatures.has(seat.creature) { Seat { ..seat, is_away } } else { seat })
   }
 
-  claim if fair_play.is_sound(old self) { fair_play.is_sound(self) }
+  claim if soundness.is_sound(old self) { soundness.is_sound(self) }
   claim @arrivals() == old @arrivals()
 
   for edit seat in @seats {

@@ -4,12 +4,12 @@ import server/backend { Tx, User }
 import ../share/settings { Settings }
 import ../share/weather { Weather }
 import ./access
-import ./fair_play
 import ./game { Game, Seat }
 import ./luck
 import ./players
 import ./players { Player }
 import ./seating
+import ./soundness
 import ./state { Games, State }
 
 // Returns the new game's id.
@@ -45,11 +45,11 @@ fn seat_as_before(edit rematch: Game, ended: Game, host: Seat) {
   claim rematch.seats
     == [Seat { ..(old rematch).seats[0], creature: host.creature }]
       + ended.seats.filter(it => it.user_id is none)
-  claim if fair_play.is_sound(old rematch)
-      and fair_play.is_sound(ended)
+  claim if soundness.is_sound(old rematch)
+      and soundness.is_sound(ended)
       and ended.seats.has(host)
       and host.user_id is not none {
-    fair_play.is_sound(rematch)
+    soundness.is_sound(rematch)
   }
 
   rematch.seats[0].creature = host.creature

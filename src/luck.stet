@@ -4,7 +4,7 @@ import random { Rng }
 import server/backend { Tx }
 import ../share/creatures { Creature }
 import ../share/weather { Snow }
-import ./fair_play
+import ./soundness
 
 // Each change has its own generator, seeded by the part of a new id that can't be guessed. The seed
 // is never saved or sent, so nothing that a player has seen tells them about a later draw.
@@ -34,7 +34,7 @@ const max_spare_flakes = 3
 // The snow's flakes for each player, and maybe a few more. The shorter the row, the riskier it is
 // to wait.
 pub fn snowfall(snow: Snow, player_count: Size, edit rng: Rng) -> List<Int> {
-  claim fair_play.is_row_of(snow, result.size, player_count)
+  claim soundness.is_row_of(snow, result.size, player_count)
   claim every flake in result { 1 <= flake <= 9 }
 
   var flakes = List<Int>()
@@ -47,11 +47,11 @@ pub fn snowfall(snow: Snow, player_count: Size, edit rng: Rng) -> List<Int> {
 
 // The snow in each round of Changing weather. The rounds go in threes, each in an order of its own.
 pub fn changing_snow(round_count: Size, edit rng: Rng) -> List<Snow> {
-  claim result.size == round_count and fair_play.goes_in_threes(result)
+  claim result.size == round_count and soundness.goes_in_threes(result)
 
   var forecast = List<Snow>()
   while forecast.size < round_count {
-    invariant forecast.size % 3 == 0 and fair_play.goes_in_threes(forecast)
+    invariant forecast.size % 3 == 0 and soundness.goes_in_threes(forecast)
 
     var three = Snow.all.map(snow => snow)
     rng.shuffle(edit three)

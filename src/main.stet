@@ -25,7 +25,7 @@ import ./state { database }
 claim never uses private_rows.read_as except [
   access.own_depth,
   access.open_seals,
-  state.State.rules,
+  state.check_seals,
 ]
 
 // Nor can a guess be sealed and compared with it.

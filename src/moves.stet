@@ -13,6 +13,7 @@ import ./fair_play
 import ./players
 import ./players { Who }
 import ./referee
+import ./soundness
 import ./state { Seal, State }
 
 // People come and go until now, so this checks whom the host saw, in seating order.
@@ -105,13 +106,13 @@ export mutation eat(
 
   (found, seat) = access.game_to_move_in(db, user, id)
   found.check_in_round(round_number)
-  spec was_sound = fair_play.is_sound(found)
+  spec was_sound = soundness.is_sound(found)
   prove if db.is_valid() { was_sound }
   spec before = found
   var game = found
   game.rounds[round_number - 1].pick(seat.creature, position)
   game.moved_at = tx.now
-  prove game.has_started() and if was_sound { fair_play.is_sound(game) }
+  prove game.has_started() and if was_sound { soundness.is_sound(game) }
   prove fair_play.has_own_picks(before, game, user.id)
   referee.play_on(edit db, edit tx, id, game)
 }

@@ -10,6 +10,7 @@ import ./computer
 import ./fair_play
 import ./game { Game }
 import ./luck
+import ./soundness
 import ./state { State }
 
 // The players whom the game is waiting for.
@@ -47,7 +48,7 @@ pub fn play_on(edit db: State, edit tx: Tx, id: Str, take game: Game) {
   }
 
   claim if (old db).is_valid()
-      and fair_play.is_sound(game)
+      and soundness.is_sound(game)
       and (game.has_started() or game.seats.size >= 2) {
     db.is_valid()
   }
@@ -83,7 +84,7 @@ fn step(db: State, id: Str, edit game: Game, edit rng: Rng) -> Bool {
 
 fn begin_round(edit game: Game, edit rng: Rng) {
   claim game.rounds.last() is some(round)
-    and fair_play.is_row_of(game.snow_in(game.rounds.size - 1), round.flakes.size, round.order.size)
+    and soundness.is_row_of(game.snow_in(game.rounds.size - 1), round.flakes.size, round.order.size)
     and round.flakes.all(flake => 1 <= flake <= 9)
 
   order = match game.rounds.last() {
@@ -195,10 +196,10 @@ spec fn is_further(now: Game, was: Game) -> Bool {
 spec fn plays_fair(db: State, id: Str, was: Game, now: Game) -> Bool {
   has_same_setup(now, was)
     and fair_play.keeps_moves(was, now)
-    and if fair_play.has_fair_rounds(was) {
-      fair_play.has_fair_rounds(now)
+    and if soundness.has_fair_rounds(was) {
+      soundness.has_fair_rounds(now)
         and fair_play.has_own_picks(was, now, none)
-        and (not fair_play.follows_forecast(was) or fair_play.follows_forecast(now))
+        and (not soundness.follows_forecast(was) or soundness.follows_forecast(now))
         and if state.has_own_seals(db.seals) { reveals_as_sealed(db, id, was, now) }
     }
 }

@@ -7,6 +7,7 @@ import ./access
 import ./game { Game }
 import ./players
 import ./players { Player }
+import ./soundness
 import ./state { State }
 
 export mutation choose_creature(user: User, edit db: State, id: Text, creature: Creature) {
@@ -60,6 +61,11 @@ export mutation remove(user: User, edit db: State, id: Text, seen: Seen<Player>)
 // came later would move up a place.
 pub fn give_up_seat(edit game: Game, position: Size) {
   require position < game.seats.size
+
+  // This only helps to prove that its callers keep the saved games sound.
+  claim if soundness.is_sound(old game) and not (old game).has_started() {
+    soundness.is_sound(game)
+  }
 
   access.check_may_give_up(game, game.seats[position])
   game.saved_arrivals = game.arrivals()

@@ -10,6 +10,7 @@ import ../share/names { UserName }
 import ./fair_play
 import ./game { Game }
 import ./roles { Role }
+import ./soundness
 
 // The depth that a player chose. It's kept apart from the game until everyone has chosen.
 pub data Seal { depth: Depth }
@@ -92,7 +93,7 @@ pub State is saved_state.Stored {
   // nothing is saved. state.tests breaks each of them on purpose.
   fn rules(before: State, after: State, edit tx: saved_state.Tx) {
     // A new table won't compile until it's listed here.
-    State { names, games, seals } = after
+    State { names, games: _, seals: _ } = after
 
     only_own_name = names.all_changes(before.names, (member_id, _, _) => member_id == tx.user_id)
     kept_names = tx.keeps_rule(
@@ -101,40 +102,10 @@ pub State is saved_state.Stored {
     )
     proved require kept_names
 
-    seals_stay = seals.all_old_rows(before.seals, _ => false)
-    kept_seals = tx.keeps_rule("a sealed depth is never changed or withdrawn", seals_stay)
-    proved require kept_seals
-
-    is_own_seal = seals.all_changes(before.seals, (key, _, seal) => {
-      key.2 == tx.user_id and seal?.owner == tx.user_id
-    })
-
-    kept_own_seals = tx.keeps_rule("nobody seals a depth for someone else", is_own_seal)
-    proved require kept_own_seals
-
-    is_in_time = seals.all_changes(before.seals, (key, _, _) => {
-      fair_play.may_seal(before.games.get(key.0), key.1, key.2)
-    })
-
-    kept_in_time = tx.keeps_rule("only a player seals a depth, and before the reveal", is_in_time)
-    proved require kept_in_time
-
-    reveals_seals = games.all_changes(before.games, (id, was, now) => {
-      fair_play.reveals_seals(was, now, (round_number, user_id) => {
-        seals.get((id, round_number, user_id))?.read(private_rows.read_as(user_id))?.depth
-      })
-    })
-
-    tx.guard_rule(
-      "depths are revealed as they were sealed, once everyone has chosen",
-      reveals_seals,
-    )
-    if not tx.skips_proof {
-      proved require if before.is_valid() { reveals_seals }
-    }
-
+    check_seals(before, after, edit tx)
+    check_setup(before, after, edit tx)
     check_seating(before, after, edit tx)
-    check_play(before, after, edit tx)
+    check_moves(before, after, edit tx)
     check_absences(before, after, edit tx)
 
     // No mutation relies on the invariants' guards to refuse it.
@@ -153,71 +124,42 @@ pub State is saved_state.Stored {
       seals.all_changes(before.seals, (key, _, seal) => seal is none or seal?.owner == key.2),
     )
 
-    // A start has an empty `before`. Its proof can follow a walk, but not the other test.
-    is_start = before.games.size() == 0
     checks.guard_rule(
       "each player has one turn in each round, and the posted order rotates",
-      if is_start {
-        are_all_well_formed(games)
-      } else {
-        games.all_new_values(
-          before.games,
-          game => fair_play.is_well_formed(game),
-          is_fine => is_fine,
-        )
-      },
+      all_new_games(before.games, games, game => soundness.has_fair_rounds_by_replay(game)),
     )
     checks.guard_rule(
       "nobody has two seats, the host has one, and nobody plays alone",
       games.all_new_values(
         before.games,
-        game => fair_play.is_well_seated(game),
+        game => soundness.is_well_seated(game),
         is_fine => is_fine,
       ),
     )
     checks.guard_rule(
       "every row is of the kind that was forecast, and the forecast suits the weather",
-      if is_start {
-        do_all_follow_forecasts(games)
-      } else {
-        games.all_new_values(
-          before.games,
-          game => fair_play.follows_forecast(game),
-          is_fine => is_fine,
-        )
-      },
+      all_new_games(before.games, games, game => soundness.follows_forecast(game)),
     )
 
     // The proof of a start needs the seals as a step of their own.
-    spec has_passed_start = is_start and before.is_valid() and checks.have_passed()
+    spec has_passed_start = before.games.size() == 0 and before.is_valid() and checks.have_passed()
     proved require if has_passed_start { has_own_seals(seals) }
     proved require if has_passed_start { after.is_valid() }
   }
 }
 
-fn are_all_well_formed(games: Games) -> Bool {
-  claim if result {
-    every id: Text {
-      if games.row(id) is some(game) { fair_play.has_fair_rounds(game) }
-    }
+// ## What's true of all the rows
+
+// Whether each game that's new or changed passes a test. When the server starts, `before` is empty
+// and every game is new. `all_new_values` would then give the same answer, but the prover can't
+// tell from it that every row passed one of these tests, as it can from a plain loop.
+fn all_new_games(before: Games, games: Games, passes: fn(Game) -> Bool) -> Bool {
+  if before.size() > 0 {
+    return games.all_new_values(before, passes, is_fine => is_fine)
   }
 
   for row in games.all() {
-    if not fair_play.is_well_formed(row.value()) { return false }
-  }
-
-  true
-}
-
-fn do_all_follow_forecasts(games: Games) -> Bool {
-  claim if result {
-    every id: Text {
-      if games.row(id) is some(game) { fair_play.follows_forecast(game) }
-    }
-  }
-
-  for row in games.all() {
-    if not fair_play.follows_forecast(row.value()) { return false }
+    if not passes(row.value()) { return false }
   }
 
   true
@@ -228,7 +170,7 @@ pub spec fn State.is_valid(self) -> Bool { has_sound_games(@games) and has_own_s
 
 spec fn has_sound_games(games: Games) -> Bool {
   every id: Text {
-    if games.row(id) is some(game) { fair_play.is_sound(game) }
+    if games.row(id) is some(game) { soundness.is_sound(game) }
   }
 }
 
@@ -240,7 +182,42 @@ pub spec fn has_own_seals(seals: store.Table<SealKey, Private<Seal>>) -> Bool {
 
 pub proof fn new_state_is_valid() { claim State {}.is_valid() }
 
-fn check_seating(before: State, after: State, edit tx: saved_state.Tx) {
+// ## The rules for a change
+
+fn check_seals(before: State, after: State, edit tx: saved_state.Tx) {
+  State { games, seals, .. } = after
+  seals_stay = seals.all_old_rows(before.seals, _ => false)
+  kept_seals = tx.keeps_rule("a sealed depth is never changed or withdrawn", seals_stay)
+  proved require kept_seals
+
+  is_own_seal = seals.all_changes(before.seals, (key, _, seal) => {
+    key.2 == tx.user_id and seal?.owner == tx.user_id
+  })
+
+  kept_own_seals = tx.keeps_rule("nobody seals a depth for someone else", is_own_seal)
+  proved require kept_own_seals
+
+  is_in_time = seals.all_changes(before.seals, (key, _, _) => {
+    fair_play.may_seal(before.games.get(key.0), key.1, key.2)
+  })
+
+  kept_in_time = tx.keeps_rule("only a player seals a depth, and before the reveal", is_in_time)
+  proved require kept_in_time
+
+  reveals_seals = games.all_changes(before.games, (id, was, now) => {
+    fair_play.reveals_seals(was, now, (round_number, user_id) => {
+      seals.get((id, round_number, user_id))?.read(private_rows.read_as(user_id))?.depth
+    })
+  })
+
+  tx.guard_rule("depths are revealed as they were sealed, once everyone has chosen", reveals_seals)
+  if not tx.skips_proof {
+    proved require if before.is_valid() { reveals_seals }
+  }
+}
+
+// Who hosts a game, what only they may change, and what nobody may once it has started.
+fn check_setup(before: State, after: State, edit tx: saved_state.Tx) {
   (games, user_id) = (after.games, copy tx.user_id)
   kept_hosts = tx.keeps_rule(
     "nobody hosts a game in someone else's name",
@@ -265,7 +242,10 @@ fn check_seating(before: State, after: State, edit tx: saved_state.Tx) {
     games.all_changes(before.games, (_, was, now) => fair_play.keeps_setup(was, now)),
   )
   proved require kept_setup
+}
 
+fn check_seating(before: State, after: State, edit tx: saved_state.Tx) {
+  (games, user_id) = (after.games, copy tx.user_id)
   kept_seats = tx.keeps_rule(
     "nobody is seated, or given a creature, by someone else",
     games.all_changes(before.games, (_, was, now) => fair_play.seats_are_chosen(was, now, user_id)),
@@ -291,7 +271,7 @@ fn check_seating(before: State, after: State, edit tx: saved_state.Tx) {
   proved require kept_arrivals
 }
 
-fn check_play(before: State, after: State, edit tx: saved_state.Tx) {
+fn check_moves(before: State, after: State, edit tx: saved_state.Tx) {
   (games, user_id) = (after.games, copy tx.user_id)
   kept_moves = tx.keeps_rule(
     "a move that has been made is never changed",
@@ -299,8 +279,10 @@ fn check_play(before: State, after: State, edit tx: saved_state.Tx) {
   )
   proved require kept_moves
 
-  picks_are_own =
-    games.all_changes(before.games, (_, was, now) => fair_play.picks_are_own(was, now, user_id))
+  picks_are_own = games.all_changes(
+    before.games,
+    (_, was, now) => fair_play.has_own_picks_by_replay(was, now, user_id),
+  )
   tx.guard_rule("nobody chooses someone else's piece", picks_are_own)
   if not tx.skips_proof {
     proved require if before.is_valid() { picks_are_own }

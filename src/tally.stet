@@ -7,6 +7,7 @@ import ./access
 import ./fair_play
 import ./game { Game, Seat }
 import ./referee
+import ./soundness
 import ./state { SealKey, State }
 
 pub data Tally {
@@ -20,7 +21,7 @@ pub fn in_game(db: State, id: Str, game: Game) -> List<Tally> {
   claim every i, seat in game.seats { is_tally_of(result[i], db, id, game, seat) }
 
   // In a finished game, each adds up to the number of rounds.
-  claim if fair_play.has_fair_rounds(game) and game.is_played_out() {
+  claim if soundness.has_fair_rounds(game) and game.is_played_out() {
     every tally in result {
       tally.own_depths.size + tally.stand_ins == game.settings.round_count
     }
