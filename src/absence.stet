@@ -12,9 +12,9 @@ import ./state { State }
 // the player has to have agreed that it `may_finish`.
 export mutation step_away(user: User, edit db: State, edit tx: Tx, id: Text, may_finish: Bool) {
   claim if succeeds and (old db).is_valid() { sets_own_seat(old db, db, user, id, true) }
-  claim if succeeds and (old db).is_valid() and old db.games.row(id) is some(was) {
-    db.games.row(id) is some(now) and referee.reveals_as_sealed(db, id, was, now)
-  }
+
+  // This only helps to prove `State.rules`.
+  claim if succeeds { referee.goes_by_seals(old db, db, id) }
 
   (found, seat) = access.game(db, user, id)
   found.check_under_way()
@@ -87,15 +87,7 @@ export mutation hurry(
       and (every creature: Creature {
         if referee.is_waiting_for(old db, id, was, creature) { named.has(creature) }
       })
-      and was.seat_of(user.id) is some(mine)
-      and not mine.is_away
-      and not referee.is_waiting_for(old db, id, was, mine.creature)
-      and tx.now >= was.moved_at + was.settings.patience.limit
-      and (every creature: Creature {
-        if referee.is_waiting_for(old db, id, was, creature) {
-          not was.is_just_back(creature, tx.now)
-        }
-      }))
+      and referee.may_hurry(old db, id, was, user, tx.now))
 
   // Just those whom the game was waiting for are sent away.
   claim if succeeds and old db.games.row(id) is some(was) {
@@ -110,10 +102,10 @@ export mutation hurry(
   }
 
   // The game then goes on by the seals, and nobody who is still here has a piece chosen for them.
-  claim if succeeds and (old db).is_valid() and old db.games.row(id) is some(was) {
-    db.games.row(id) is some(now)
-      and referee.reveals_as_sealed(db, id, was, now)
-      and fair_play.has_own_picks(was, now, none)
+  // These two only help to prove `State.rules`.
+  claim if succeeds { referee.goes_by_seals(old db, db, id) }
+  claim if succeeds and (old db).is_valid() and db.games.row(id) is some(now) {
+    fair_play.has_own_picks((old db).games.row(id), now, none)
   }
 
   (found, seat) = access.game_to_move_in(db, user, id)

@@ -175,6 +175,7 @@ pub fn Game.set_away(edit self, creatures: [Creature], is_away: Bool) {
     identical(@seats[i], if creatures.has(seat.creature) { Seat { ..seat, is_away } } else { seat })
   }
 
+  // These two only help to prove `State.rules` of its callers.
   claim if soundness.is_sound(old self) { soundness.is_sound(self) }
   claim @arrivals() == old @arrivals()
 

@@ -53,19 +53,11 @@ export query show(user: User, db: State, now: Now, id: Text) -> GameView {
       })
   }
 
-  // A hurry is offered just when `hurry` would accept it, by the server's own clock.
+  // A hurry is offered just when there's someone to hurry and `absence.hurry` would accept it.
   claim if succeeds and db.games.row(id) is some(saved) {
     result.may_hurry
       == ((any creature: Creature { referee.is_waiting_for(db, id, saved, creature) })
-        and saved.seat_of(user.id) is some(mine)
-        and not mine.is_away
-        and not referee.is_waiting_for(db, id, saved, mine.creature)
-        and now >= saved.moved_at + saved.settings.patience.limit
-        and (every creature: Creature {
-          if referee.is_waiting_for(db, id, saved, creature) {
-            not saved.is_just_back(creature, now)
-          }
-        }))
+        and referee.may_hurry(db, id, saved, user, now))
   }
 
   (game, seat) = access.game(db, user, id)

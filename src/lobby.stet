@@ -45,6 +45,8 @@ fn seat_as_before(edit rematch: Game, ended: Game, host: Seat) {
   claim rematch.seats
     == [Seat { ..(old rematch).seats[0], creature: host.creature }]
       + ended.seats.filter(it => it.user_id is none)
+
+  // This only helps to prove `State.rules` of `play_again`.
   claim if soundness.is_sound(old rematch)
       and soundness.is_sound(ended)
       and ended.seats.has(host)
@@ -111,7 +113,8 @@ export mutation join(user: User, edit db: State, code: Text) -> Text {
 }
 
 fn take_seat(edit db: State, user: User, code: Str) -> Text {
-  claim if (old db).is_valid() { db.is_valid() }
+  // This only helps to prove `State.rules` of `play_again`.
+  claim state.stays_valid(old db, db)
 
   (id, found) = access.game_by_code(db, user, code)
   if found.seat_of(user.id) is not none { return id }
@@ -123,8 +126,6 @@ fn take_seat(edit db: State, user: User, code: Str) -> Text {
 }
 
 export mutation leave(user: User, edit db: State, id: Text) {
-  claim if (old db).is_valid() { db.is_valid() }
-
   var game = access.lobby(db, user, id)
   seating.give_up_seat(edit game, access.own_position(user, game))
   db.games.put(id, game)

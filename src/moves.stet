@@ -27,9 +27,9 @@ export mutation start(user: User, edit db: State, edit tx: Tx, id: Text, seen: S
       and lobby.seats.size >= 2
       and seen.value == players.who_is_in(lobby))
   claim if succeeds { db.games.row(id)?.has_started() == true }
-  claim if succeeds and (old db).is_valid() and old db.games.row(id) is some(lobby) {
-    db.games.row(id) is some(now) and referee.reveals_as_sealed(db, id, lobby, now)
-  }
+
+  // This only helps to prove `State.rules`. Nobody has sealed yet, but that proof can't assume so.
+  claim if succeeds { referee.goes_by_seals(old db, db, id) }
 
   game = access.hosted_lobby(db, user, id)
   seen.check_unchanged(
@@ -58,9 +58,9 @@ export mutation seal(
       and (old db).seals.row(sealed_at) is none)
   claim if succeeds { db.seals.row(sealed_at) == Private(user.id, Seal { depth }) }
   claim db.seals.differs_only_at(old db.seals, sealed_at)
-  claim if succeeds and (old db).is_valid() and old db.games.row(id) is some(was) {
-    db.games.row(id) is some(now) and referee.reveals_as_sealed(db, id, was, now)
-  }
+
+  // This only helps to prove `State.rules`.
+  claim if succeeds { referee.goes_by_seals(old db, db, id) }
 
   (game, _) = access.game_to_move_in(db, user, id)
   game.check_in_round(round_number)
@@ -99,7 +99,9 @@ export mutation eat(
     db.games.row(id)?.rounds.get(round_number - 1)?.picks.get(round.picks.size) == position
   }
 
-  claim if (old db).is_valid() { db.is_valid() }
+  // These three only help to prove `State.rules`.
+  claim if succeeds { referee.goes_by_seals(old db, db, id) }
+  claim state.stays_valid(old db, db)
   claim if succeeds and (old db).is_valid() and db.games.row(id) is some(now) {
     fair_play.has_own_picks((old db).games.row(id), now, user.id)
   }

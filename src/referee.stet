@@ -1,6 +1,6 @@
 // Moves a game along between the players' own moves.
 import random { Rng }
-import server/backend { Tx }
+import server/backend { Tx, User }
 import ../share/as_told
 import ../share/creatures { Creature }
 import ../share/depths { Depth }
@@ -47,6 +47,7 @@ pub fn play_on(edit db: State, edit tx: Tx, id: Str, take game: Game) {
     }
   }
 
+  // This only helps to prove `State.rules` of its callers.
   claim if (old db).is_valid()
       and soundness.is_sound(game)
       and (game.has_started() or game.seats.size >= 2) {
@@ -170,6 +171,18 @@ pub spec fn is_waiting_for(db: State, id: Str, game: Game, creature: Creature) -
   }
 }
 
+// The user is here and waiting, and everyone whom the game is waiting for is out of time. The
+// claims on `absence.hurry` and on the screen's button both go by this.
+pub spec fn may_hurry(db: State, id: Str, game: Game, user: User, time: Moment) -> Bool {
+  game.seat_of(user.id) is some(mine)
+    and not mine.is_away
+    and not is_waiting_for(db, id, game, mine.creature)
+    and time >= game.moved_at + game.settings.patience.limit
+    and (every creature: Creature {
+      if is_waiting_for(db, id, game, creature) { not game.is_just_back(creature, time) }
+    })
+}
+
 // The game is over, or it's waiting for a person who is here and has a choice to make.
 pub spec fn is_at_rest(db: State, id: Str, game: Game) -> Bool {
   round = game.rounds.last() else return false
@@ -226,5 +239,14 @@ pub spec fn reveals_as_sealed(db: State, id: Str, was: Game, now: Game) -> Bool 
           or fair_play.is_at(now.rounds[i], seat, access.in_seal(db, id, i + 1, seat))
       }
     }
+  }
+}
+
+// The rule that depths are revealed as they were sealed, said of one game. The proof of
+// `State.rules` can't see through `play_on` to that, so each mutation that calls it claims this as
+// a step.
+pub spec fn goes_by_seals(before: State, after: State, id: Str) -> Bool {
+  if before.is_valid() and before.games.row(id) is some(was) {
+    after.games.row(id) is some(now) and reveals_as_sealed(after, id, was, now)
   }
 }

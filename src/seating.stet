@@ -34,8 +34,6 @@ export mutation add_computer(user: User, edit db: State, id: Text) {
 
 // Creatures change hands, so this checks that the seat still has the `Who` that the host saw.
 export mutation remove(user: User, edit db: State, id: Text, seen: Seen<Player>) {
-  claim if (old db).is_valid() { db.is_valid() }
-
   // Only the player whom the call names loses their seat, and nobody else is barred.
   claim if succeeds and old db.games.row(id) is some(was) {
     db.games.row(id) is some(now)
@@ -62,7 +60,7 @@ export mutation remove(user: User, edit db: State, id: Text, seen: Seen<Player>)
 pub fn give_up_seat(edit game: Game, position: Size) {
   require position < game.seats.size
 
-  // This only helps to prove that its callers keep the saved games sound.
+  // This only helps to prove `State.rules` of its callers.
   claim if soundness.is_sound(old game) and not (old game).has_started() {
     soundness.is_sound(game)
   }

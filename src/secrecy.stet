@@ -32,11 +32,16 @@ pub data Case {
 
 pub type Verdict = ProofOnly<Bool>
 
-// The same data, but for the depth in one seal that isn't the user's.
+// The same data, but for the depth in one seal that isn't the user's. Its claims only help the
+// proofs below, by saying what's the same in both worlds.
 fn other_world(case: Case) -> State {
   claim every id: Text, game: Game, creature: Creature {
     referee.is_waiting_for(result, id, game, creature)
       == referee.is_waiting_for(case.db, id, game, creature)
+  }
+
+  claim every id: Text, game: Game {
+    identical(referee.awaited(result, id, game), referee.awaited(case.db, id, game))
   }
 
   claim every id: Text, game: Game {

@@ -110,7 +110,7 @@ pub State is saved_state.Stored {
 
     // No mutation relies on the invariants' guards to refuse it.
     if not tx.skips_proof {
-      proved require if before.is_valid() { after.is_valid() }
+      proved require stays_valid(before, after)
     }
   }
 
@@ -167,6 +167,12 @@ fn all_new_games(before: Games, games: Games, passes: fn(Game) -> Bool) -> Bool 
 
 // What the invariants say of all the rows. The proofs of some rules rest on it.
 pub spec fn State.is_valid(self) -> Bool { has_sound_games(@games) and has_own_seals(@seals) }
+
+// `rules` asks this of every mutation, and it's proved of most with no help. A function only claims
+// it where that proof needs it as a step.
+pub spec fn stays_valid(before: State, after: State) -> Bool {
+  if before.is_valid() { after.is_valid() }
+}
 
 spec fn has_sound_games(games: Games) -> Bool {
   every id: Text {
