@@ -1,18 +1,27 @@
 # Snow on the Seabed
 
-A drafting game for 2 to 8 players, as a web app written in Stet. Each round, a row of marine snow falls. Everyone secretly chooses a depth, and then takes one piece, starting with the shallowest. What's passed over clumps in pairs on its way down, so waiting deep brings a feast or nothing at all. The biggest eater wins.
+Snow on the Seabed is a drafting game for 2 to 8 players, who play in their browsers. It's a web app with a server of its own, written in Stet.
 
-The host chooses the weather. Light snow has one flake for each player, Heavy two and Blizzard three, each with up to three more. Changing weather has each kind once in rounds 1 to 3, once in 4 to 6, and so on, by a forecast that everyone sees from the start.
+Each round, a row of marine snow falls. Everyone secretly chooses a depth, and then takes one piece, starting with the shallowest. What's passed over clumps in pairs on its way down, so waiting deep brings a feast or nothing at all. The biggest eater wins. The standings give each player a tally of the depths that they've chosen, such as "Sunlight 2 · Trench 1", to help with guessing where they'll go.
 
-The standings give each player a tally of the depths that they've chosen, such as "Sunlight 2 · Trench 1", to help with guessing where they'll go. Rounds in which the computer chose for a person are counted apart, as "Stand-in".
+The host chooses the weather. Light snow has one flake for each player, Heavy has two and Blizzard has three, each with up to three more in all. Changing weather has each kind once in rounds 1 to 3, once in 4 to 6, and so on, by a forecast that everyone sees from the start.
 
-Friends join by a link or a code, and play live or over days. Computer players can fill seats, and stand in for anyone who is away. Someone who comes back gets the game's whole patience to choose a depth, once in each round. There's a round to practice on at /how-to-play.
+Friends join by a link or a code, and play live or over days. Computer players can fill seats. Each move may take as long as the game's *patience*. After that, a player who is waiting may *hurry* those who are late, and the computer stands in for them until they come back. A player is *here* unless the computer is standing in for them. A tally counts the rounds in which the computer chose for a person apart, as "Stand-in".
 
-    stet run --watch    # serves it at http://127.0.0.1:8081, and prints the code to create an account with
-    stet test           # runs the tests, which need Node 22.15 or later, and Chromium
-    stet prove          # proves the claims
+## Your first game
+Start the server from this folder, and leave it running:
 
-SPEC.md is the brief, and NOTES.md has the rules and what was decided where the brief is silent.
+    stet run --watch
+
+1. Open http://127.0.0.1:8081, and press **Create an account**.
+2. Enter ann@example.com, the name Ann and the password marine-snow-42, and press **Join**. No mail is really sent. The server prints it instead, and the code is on the line below "Your code to join". Enter that code, and press **Join** again.
+3. Under "Host a game", set **Rounds** to "1 round" and **Weather** to "Blizzard", and press **Host a game**.
+4. Press **Add a computer player**, which seats Lumen. Then press **Start the game**.
+5. Press **Sunlight**, and then **Seal it**. Both depths are revealed.
+6. Press a piece in your row, and then the button that offers to eat it, such as **Eat the 7**. Lumen eats without being asked.
+7. Press **See who won**. The table shows what each of you ate.
+
+The rules are at /how-to-play, with a round to practice on. Press Ctrl-C to stop the server.
 
 ## Limits
 It's a game among friends, so its owner accepts these:
@@ -20,87 +29,69 @@ It's a game among friends, so its owner accepts these:
 - **Finished games and wrong codes have no quota of their own.** Finished games are kept for good, and a script with one account can add about 10,000 a day, or 40 MB, before Stet's limit on writes stops it. Anyone who is signed in may keep guessing codes, of which there are 850 billion.
 - **Whoever runs the server can read sealed depths, and plays on trust.** They're plain text in its data folder, so anyone else who can read that can see them too.
 - **A game from the very first version may have a wrong tally.** That version let someone who came back after a reveal still seal a depth for that round, and the computer's depth then counts as theirs. Telling those apart would mean opening other people's seals for a screen, and secrecy matters more.
+- **A weather button ignores a press while its last one is unanswered.** So on a slow network, a game can start in weather that wasn't pressed last.
+- **A name can be invisible,** such as one that's just U+3164.
+- **Words such as "2 minutes ago" go by the device's clock,** so they're wrong if it is.
 
-## What's proved, and what's tested
-A player is *here* unless the computer is standing in for them. A game's *patience* is the time that each move may take. After that, a player who is waiting may *hurry* those who are late, which has the computer stand in for them.
+## What's proved
+`stet prove` proves the following. The proofs are about calls that return, and take Stet's store on trust. Some rest on the saved games being sound, which a new release checks when it starts.
 
-The proofs are about the rules, and about what the server saves and sends. Apart from two things that are proved about the page, all that it shows or sends is only tested.
+**Rounds and scores follow the brief,** as share/as_told.stet restates it.
+- The shallowest creature eats first, those at one depth keep the posted order, and each gets the piece that was picked for it. Nobody goes hungry while a piece is left.
+- Pieces clump in pairs from the left, just when the next creature is at another depth. No food is created or lost.
+- A game is over exactly when all its rounds have been played out, and is won by just those who have eaten the most.
+- Each flake is worth 1 to 9, and the computer takes the biggest piece.
 
-**Proved about a round and its scores,** against share/as_told.stet, which works them out from the saved moves as the brief tells it:
-- The shallowest creature eats first, and those at one depth keep the posted order. Each gets the piece that was picked for it. Nobody goes hungry while a piece is left.
-- No food is created or lost. Pieces clump in pairs from the left, and an odd one stays alone. They clump just when the next creature is at another depth.
-- A creature's total is all that it has eaten, and it's ranked first exactly when nobody has eaten more.
-- A game is over exactly when all its rounds have been played out, and is filed as won by just those who are first. Counting a player's wins from that is only tested.
-- Each flake is worth 1 to 9. The computer takes the biggest piece.
+**No call can break these rules,** even one that's added later. They're also checked on every save.
+- A player seals only their own depth, and only before the reveal. Depths are revealed as they were sealed, and not until everyone who is here has chosen.
+- A seal or a move is never changed, and nobody chooses a piece for another person who is here.
+- Each player has one seat, a creature of their own and one place in the posted order, which rotates. Every row is as long as the forecast says, and the forecast suits the weather.
+- Only the host changes the weather, starts or cancels the game, adds a computer or removes someone, who then stays out. Nobody is seated by someone else. A game keeps its host and its code, and once it has started, its players, its settings and its forecast.
+- Only a player who is here and waiting can hurry anyone, and only those whom the game has waited the whole patience for. Coming back with a depth to choose starts that time afresh, once in a round. Nobody comes back for someone else.
 
-**Proved about every call that saves anything,** including any that's added later, and also checked on every save:
-- A player can seal only their own depth, and only before the reveal. A seal is never changed or withdrawn.
-- Depths are revealed as they were sealed, and not until everyone who is here has chosen.
-- A move is never changed, and nobody chooses a piece for another person who is here.
-- Each player has one seat, a creature of their own, and one place in each round's posted order, which rotates. A round only begins once the last is played out.
-- Every row has as many flakes as the forecast's kind of snow gives for its round. In Light, Heavy or Blizzard weather, that's the same kind throughout. A Changing forecast covers every round, with no kind twice in rounds 1 to 3, or in 4 to 6, and so on.
-- A game keeps its host and its code. Once it has started, it also keeps its players, its number of rounds, its patience, its weather and its forecast.
-- Only the host changes the weather, starts or cancels the game, adds a computer or removes someone, who then stays out. Nobody is seated or given a creature by someone else.
-- Screens know a person by the order in which people first came to that game. Everyone keeps their place in it, even if they leave, and no two people share one, whatever they're called.
-- Only a player who is here and waiting can hurry anyone, and only those whom the game is waiting for. Nobody comes back for someone else.
-- Nobody is hurried before they've had the whole patience, from the start of the round or of their turn to eat. Someone who comes back with a depth still to choose gets it afresh, but only once in a round.
-
-Some of those proofs rest on the saved games being well formed, which a new release checks when it starts.
-
-**Proved about today's calls**
-- Starting, sealing, eating, hurrying, coming back and changing the weather are accepted exactly when the rules allow them. That stepping away and the lobby's other calls are accepted is only tested.
-- The depth or the piece that's saved is the one that was asked for, in the round that it was meant for. A change of weather saves that weather, and changes nothing else.
-- A game only starts with the very people that the call lists. A removal unseats and bars nobody but the person that it gives, and a hurry only sends away the players that it lists. That a call has the people whom the screen showed is only tested.
-- Coming back takes no time from anyone, and gives none to anyone else.
+**Today's calls do what they're asked.**
+- Starting, sealing, eating, hurrying, coming back and changing the weather are accepted exactly when the rules allow them. The depth, the piece or the weather that's saved is the one that was asked for.
+- Starting, removing and hurrying apply only to the very people whom the call lists, whatever they're called.
 - The server plays on by itself until the game is over, or a person who is here has a choice to make.
-- A game's screen is sent to exactly its players, whatever their role. It has the settings, the whole forecast and the rounds as they were saved. It offers a hurry exactly when one would be accepted, by the server's clock. That an open screen hears of that within 5 seconds is only tested.
-- A player's lists have only their own games.
-- A code finds only the game that has it. A newcomer can use it only before the game starts, and not if they've been removed. That every way to join goes by the code is only tested.
+- A game's screen is sent to exactly its players, with the saved settings, forecast and rounds. It offers a hurry on the same terms on which the server accepts one.
+- Every player is sent the same tallies. A revealed round counts once in each, and a depth that the computer chose never counts as a person's own, apart from the limit above.
+- A player's lists have only their own games. A code finds only the game that has it, and a newcomer can't use it after the start, or if they've been removed.
 
-**Proved about the page**
-- It only hurries anyone, deletes an invitation, disables an account or calls for a change of role after a yes to a question. That the question names the right people, and that a second invitation can't change a role without one, are only tested.
-- The compiler checks that its own code doesn't read the date from the device's clock, except for words such as "2 minutes ago".
+**A sealed depth stays secret.**
+- Someone else's seal makes no difference to the answer to any call about games, and no such call copies it elsewhere, unless it moves that game on. This covers the calls that src/secrecy.stet lists, and says nothing of timing, panics or the server's log.
+- The computer's depth depends only on what everyone can see of the round, and on a random seed.
 
-**Checked on every call:** a name that's sent to a screen has nothing that could change the direction of the words around it. That the check knows every such character is only tested.
+**The page asks first.** It only hurries anyone, deletes an invitation, disables an account or calls for a change of role after a yes to a question.
 
-**Proved about tallies**
-- Every player's screen is sent the same tallies, one for each player. A revealed round counts once in each: for that player's depth, or as a stand-in if they're a person who sealed none. In a finished game, each tally adds up to the number of rounds.
-- A depth that the computer chose never counts as a person's own, even if they come back later. That rests on the rules for every save. The first version lacked one of them, so its games may be an exception, as the limits above say.
+The compiler also checks that a seal is only opened for its owner's screen, for the reveal or to check a save, and that the page reads the device's date only for words such as "2 minutes ago". Two more things are checked on every call: a name that's sent to a screen can't change the direction of the words around it, and a round that's replayed has no pick of a piece that isn't there.
 
-**Proved about sealed depths**
-- What's in someone else's seal makes no difference to any game's screen, either list of games, an invitation, or the answer to any call about games.
-- No such call copies a sealed depth anywhere else. That proof leaves out a game that the call moves on, as a reveal does.
-- The computer's depth depends only on what everyone can see of the round, and on a random seed. That the seed owes nothing to the seals is only tested.
-- The compiler checks that a seal is only opened for its owner's screen, for the reveal, or to check a save.
+## What's only tested
+`stet test` runs the tests, which need Node 22.15 or later, and Chromium. Anything that isn't listed above is only tested, including:
+- **The page.** That covers all that it shows and sends, such as whom a question names, whom a call lists, that "Go on without them" comes within 5 seconds, and that each press of "Add a computer player" adds one.
+- **Accounts.** That covers signing in, roles, that a second invitation can't change a role unasked, that calls about accounts give no seal away, and that the check of names knows every character that matters.
+- **Hosting and leaving.** That covers a game having the settings that its host chose, how long each patience is, rematches, the limit of 30 games, that every way to join goes by the code, and that stepping away and the lobby's other calls are accepted.
+- **The lists of games.** That covers their order and pages, the count of wins, and whose move a list or a screen says it is.
+- **Luck.** That covers the odds of the snowfall, the forecast and the first order, how well the computer chooses a depth, and that its seed owes nothing to the seals.
+- **Older data.** The tests open data folders that four earlier versions wrote.
 
-The first two cover just the calls that src/secrecy.stet lists, so a new one has to be added there, and those about accounts are only tested. They say nothing of timing, panics or the server's log.
-
-All the proofs are about calls that return, and take Stet's store on trust. Replaying a round panics on a pick that isn't there, and nothing is saved then.
-
-**Also only tested:**
-- that a game starts with the number of rounds, the patience and the weather that its host chose, how long each patience is, and that older games are Light
-- whose move a screen or a list says it is, the order and paging of the lists, and the limit of 30 games
-- the odds of the snowfall, of a Changing forecast and of the first posted order, and how well the computer chooses a depth
-- that each press of "Add a computer player" adds one
-- rematches, the warning before the last player steps away, and accounts
-
-Whole games are played against a plain model of NOTES.md, in src/play_model.tests. The tests also include several people acting at once, screens that are out of date, hidden or narrow, repeated presses, devices that sleep or have the wrong time, namesakes, names that read from right to left, lost replies, restarts, strangers, rows of 27 and the longest tally on a phone and a desktop, and data folders from before there were returns, weather or tallies.
+The tests also play whole games against a plain model of the rules, and try people acting at once, stale screens, lost replies, restarts, wrong clocks and narrow phones.
 
 ## Where things are
+- SPEC.md is the brief, NOTES.md has the rules, and AGENTS.md says what to watch for when you change the code.
 - share/ has the game's rules, which the server and the page both use. Start at feeding.stet.
-- src/ is the server. state.stet and fair_play.stet say what's saved and how it may change, access.stet says who may see and do what, and referee.stet moves a game along.
+- src/ is the server. state.stet says what's saved, soundness.stet what's true of any game, and fair_play.stet how a game may change. access.stet says who may see and do what, and referee.stet moves a game along.
 - site/ is the page, which starts in site/src/app.stet. It uses Stet's look, dialogs, toasts, tabs, relative times and data table. Players are drawn as their creatures, so it doesn't use `avatar`.
+- Each .tests file is named for its subject, and src/helpers.tests has the steps that they share. The folders in test/ are simulated data from earlier versions, which src/older_data.tests describes. Their accounts are the tests' own.
 - proofs/ keeps the proofs that took a long search. Commit what `stet prove` puts there.
 - saved/ records the layout of the stored types. Run `stet accept` after changing one.
-- test/before_returns/, test/before_weather/ and test/before_tallies/ are simulated data folders that earlier versions wrote, which src/older_data.tests describes. Their accounts are the tests' own.
 
 ## Putting it online
 Stet's pages are experimental.
 
 For a hosting service, run `stet release --verify --target x86_64-linux-gnu` and then `stet deploy docker`, which adds a Dockerfile and out/backup. Ship everything in out/, and give it these settings. `stet doc DEPLOY BACKUPS` has the rest.
-- HOST=0.0.0.0 serves other machines, and PORT is 8080 by default. HOSTS lists the names that people call it by, separated by commas, such as notes.example.com or a router's nas.lan or nas.fritz.box. The server refuses any other, apart from an address or a local name such as localhost.
+- HOST=0.0.0.0 serves other machines, and PORT is 8080 by default. HOSTS lists the names that people call it by, separated by commas, such as snow.example.com or a router's nas.lan or nas.fritz.box. The server refuses any other, apart from an address or a local name such as localhost.
 - STET_BEHIND_PROXY=https says that a proxy in front of it handles TLS. With no proxy, as on a local network, set it to `none`. Passwords and cookies then travel unencrypted.
 - DATA is the folder that it saves in, which has to be on a disk that lasts. After the first start, set DATA_THERE=1, so that it won't start empty if that disk is missing. Back it up with `out/backup --from FOLDER --to NEW_FOLDER`, and never with cp.
 - ADMIN_EMAIL and ADMIN_PASSWORD add an admin. Use an address that's yours, since its mail can reset the password. If no admin can sign in, a new address adds another.
 - SMTP is the mail relay's HOST:PORT, and SMTP_LOGIN is user:password@HOST if it needs a login. MAIL_FROM is the sender's address, and SITE_URL is where a mail's links lead. Without these a built server starts, but nobody can create an account. To try it on your own machine, SMTP=log prints each mail instead.
-- Admins give roles, and can demote or disable each other. Staff can invite members and disable them, at /people. Neither sees any more of a game than its players do.
+- Anyone who can reach the server and receive its mail can create an account. Admins give roles, and can demote or disable each other. Staff can invite members and disable them, at /people. Neither sees any more of a game than its players do.
