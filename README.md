@@ -45,7 +45,7 @@ It's a game among friends, so its owner accepts these:
 **No call can break these rules,** even one that's added later. They're also checked on every save.
 - A player seals only their own depth, and only before the reveal. Depths are revealed as they were sealed, and not until everyone who is here has chosen.
 - A seal or a move is never changed, and nobody chooses a piece for another person who is here.
-- Each player has one seat, a creature of their own and one place in the posted order, which rotates. Every row is as long as the forecast says, and the forecast suits the weather.
+- Each player has one seat, a creature of their own and one place in the posted order, which rotates. Every row is of the kind of snow that was forecast, and the forecast suits the weather.
 - Only the host changes the weather, starts or cancels the game, adds a computer or removes someone, who then stays out. Nobody is seated by someone else. A game keeps its host and its code, and once it has started, its players, its settings and its forecast.
 - Only a player who is here and waiting can hurry anyone, and only those whom the game has waited the whole patience for. Coming back with a depth to choose starts that time afresh, once in a round. Nobody comes back for someone else.
 
@@ -54,11 +54,11 @@ It's a game among friends, so its owner accepts these:
 - Starting, removing and hurrying apply only to the very people whom the call lists, whatever they're called.
 - The server plays on by itself until the game is over, or a person who is here has a choice to make.
 - A game's screen is sent to exactly its players, with the saved settings, forecast and rounds. It offers a hurry on the same terms on which the server accepts one.
-- Every player is sent the same tallies. A revealed round counts once in each, and a depth that the computer chose never counts as a person's own, apart from the limit above.
+- Every player is sent the same tallies. A revealed round counts once in each, and a depth that the computer chose never counts as a person's own, except in a game from the very first version.
 - A player's lists have only their own games. A code finds only the game that has it, and a newcomer can't use it after the start, or if they've been removed.
 
 **A sealed depth stays secret.**
-- Someone else's seal makes no difference to the answer to any call about games, and no such call copies it elsewhere, unless it moves that game on. This covers the calls that src/secrecy.stet lists, and says nothing of timing, panics or the server's log.
+- What's in someone else's seal makes no difference to the answer to any call about games, and no such call copies it elsewhere. That covers the calls that src/secrecy.stet lists. It says nothing of what's saved in a game that the call moves on, as a reveal does, or of timing, panics or the server's log.
 - The computer's depth depends only on what everyone can see of the round, and on a random seed.
 
 **The page asks first.** It only hurries anyone, deletes an invitation, disables an account or calls for a change of role after a yes to a question.
@@ -66,7 +66,7 @@ It's a game among friends, so its owner accepts these:
 The compiler also checks that a seal is only opened for its owner's screen, for the reveal or to check a save, and that the page reads the device's date only for words such as "2 minutes ago". Two more things are checked on every call: a name that's sent to a screen can't change the direction of the words around it, and a round that's replayed has no pick of a piece that isn't there.
 
 ## What's only tested
-`stet test` runs the tests, which need Node 22.15 or later, and Chromium. Anything that isn't listed above is only tested, including:
+`stet test` runs the tests, which need Node 22.15 or later, and Chromium. Take anything that isn't listed above as only tested, including:
 - **The page.** That covers all that it shows and sends, such as whom a question names, whom a call lists, that "Go on without them" comes within 5 seconds, and that each press of "Add a computer player" adds one.
 - **Accounts.** That covers signing in, roles, that a second invitation can't change a role unasked, that calls about accounts give no seal away, and that the check of names knows every character that matters.
 - **Hosting and leaving.** That covers a game having the settings that its host chose, how long each patience is, rematches, the limit of 30 games, that every way to join goes by the code, and that stepping away and the lobby's other calls are accepted.
